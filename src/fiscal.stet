@@ -1,0 +1,74 @@
+// The caller's fiscal calendar, and where its years begin.
+//
+// A `year` here is the calendar year of a fiscal year's start date, whatever the fiscal year is
+// named. A `day` is a day number, as in time.Date.day_number.
+
+import time
+import ./days
+
+// Describes an organization's fiscal year.
+pub data Calendar {
+  start_month: time.Month,
+  // A month that's too short for this day uses its last day.
+  start_day: time.Day = 1,
+  named_for: NamedFor,
+  layout: Layout = :months,
+}
+
+// A year that runs from July 2023 to June 2024 is FY2023 by `first_year`, and FY2024 by
+// `last_year`. If the start date is January 1, the two are the same.
+pub type NamedFor = first_year | last_year
+
+// A year is twelve months that each begin on the start day, or else 52 or 53 whole weeks.
+pub type Layout = months | weeks(Weeks)
+
+// The year begins on the `starts_on` day that `rule` picks, around the calendar's start date.
+pub data Weeks { starts_on: Weekday, rule: StartRule }
+
+pub type Weekday = monday | tuesday | wednesday | thursday | friday | saturday | sunday
+
+pub table StartRule | most_days_early: Int {
+  on_or_after       | 0
+  nearest           | 3
+  on_or_before      | 6
+}
+
+// Counts weeks that begin on this weekday. Day 4, January 5, 1970, was a Monday.
+pub fn week_at(starts_on: Weekday, day: Int) -> Int { (day - 4 - Int(starts_on)).floor_div(7) }
+
+pub fn week_start(starts_on: Weekday, week: Int) -> Int { week * 7 + 4 + Int(starts_on) }
+
+// Whether the twelve months from the start date reach into a second calendar year.
+internal fn Calendar.straddles_new_year(self) -> Bool { @start_month != 1 or @start_day != 1 }
+
+internal fn Calendar.name_of(self, year: Int) -> Int { year + @name_offset() }
+
+internal fn Calendar.year_named(self, name: Int) -> Int { name - @name_offset() }
+
+fn Calendar.name_offset(self) -> Int {
+  if @named_for == :last_year and @straddles_new_year() { 1 } else { 0 }
+}
+
+// The month of the year's start date, counted as in `days.month_of`.
+fn Calendar.start_month_of(self, year: Int) -> Int { year * 12 + @start_month - 1 }
+
+internal fn Calendar.year_start(self, year: Int) -> Int {
+  start_date = days.day_in_month(@start_month_of(year), @start_day)
+  match @layout {
+    :months => start_date
+    :weeks(weeks) => {
+      latest = start_date - weeks.rule.most_days_early + 6
+      week_start(weeks.starts_on, week_at(weeks.starts_on, latest))
+    }
+  }
+}
+
+// Returns the fiscal year that the date is in.
+internal fn Calendar.year_at(self, date: time.Date) -> Int {
+  // A year of weeks can begin up to six days from its start date, and so across a New Year.
+  for year in reverse date.year - 1..=date.year + 1 {
+    if @year_start(year) <= date.day_number() { return year }
+  }
+
+  date.year - 2
+}
