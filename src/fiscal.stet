@@ -1,4 +1,4 @@
-// The caller's fiscal calendar, and where its years begin.
+// The caller's fiscal calendar, and where its years and periods begin.
 //
 // A `year` here is the calendar year of a fiscal year's start date, whatever the fiscal year is
 // named. A `day` is a day number, as in time.Date.day_number.
@@ -23,7 +23,28 @@ pub type NamedFor = first_year | last_year
 pub type Layout = months | weeks(Weeks)
 
 // The year begins on the `starts_on` day that `rule` picks, around the calendar's start date.
-pub data Weeks { starts_on: Weekday, rule: StartRule }
+pub data Weeks {
+  starts_on: Weekday,
+  rule: StartRule,
+  pattern: Pattern,
+  extra_week_in: ExtraWeek = :last_period,
+}
+
+// The weeks in each of a quarter's three periods, or else thirteen periods of four weeks, where one
+// quarter has four periods.
+pub type Pattern =
+  | four_four_five
+  | four_five_four
+  | five_four_four
+  | thirteen_periods(long_quarter: Quarter)
+
+pub type Quarter = Int where 1 <= it <= 4
+
+// The period that's a week longer in a year of 53 weeks.
+pub type ExtraWeek = last_period | period(PeriodNumber)
+
+// Every calendar has these periods. A thirteenth is `last_period`.
+pub type PeriodNumber = Int where 1 <= it <= 12
 
 pub type Weekday = monday | tuesday | wednesday | thursday | friday | saturday | sunday
 
@@ -71,4 +92,39 @@ internal fn Calendar.year_at(self, date: time.Date) -> Int {
   }
 
   date.year - 2
+}
+
+internal fn Calendar.periods_per_year(self) -> Int {
+  if @layout is :weeks(Weeks { pattern: :thirteen_periods(_), .. }) { 13 } else { 12 }
+}
+
+// Returns how many periods the first few quarters of a year have.
+internal fn Calendar.periods_in_quarters(self, quarters: Int) -> Int {
+  match @layout {
+    :weeks(Weeks { pattern: :thirteen_periods(long), .. }) if long <= quarters => quarters * 3 + 1
+    else => quarters * 3
+  }
+}
+
+// Returns the first day of the period that has `before` others before it in its year.
+internal fn Calendar.period_start(self, year: Int, before: Int) -> Int {
+  require 0 <= before < @periods_per_year()
+
+  :weeks(weeks) = @layout else return days.day_in_month(@start_month_of(year) + before, @start_day)
+  start = @year_start(year)
+  is_long_year = @year_start(year + 1) - start == 53 * 7
+  follows_extra_week = is_long_year and weeks.extra_week_in is :period(number) and number <= before
+  start + 7 * (weeks.pattern.weeks_in_first(before) + Int(follows_extra_week))
+}
+
+// Returns how many weeks the first few periods of a 52-week year have.
+fn Pattern.weeks_in_first(self, periods: Int) -> Int {
+  long_periods = match self {
+    :four_four_five => periods / 3
+    :four_five_four => (periods + 1) / 3
+    :five_four_four => (periods + 2) / 3
+    :thirteen_periods(_) => 0
+  }
+
+  periods * 4 + long_periods
 }

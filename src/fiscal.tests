@@ -23,7 +23,7 @@ test "a year that begins late can hold days of three calendar years" {
     start_month: 12,
     start_day: 31,
     named_for: :first_year,
-    layout: :weeks(Weeks { starts_on: :monday, rule: :on_or_after }),
+    layout: :weeks(Weeks { starts_on: :monday, rule: :on_or_after, pattern: :four_four_five }),
   }
 
   expect late.year_at(date("2025-01-05")) == 2023
