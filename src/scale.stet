@@ -4,12 +4,18 @@
 
 import time
 import ./fiscal { Calendar }
+import ./problem { Problem }
 
 pub type Unit = year | half | quarter | period | week | day
 
 // A calendar of months has no weeks, since nothing says which weekday they would start on.
 pub data Scale { calendar: Calendar, unit: Unit }
   where unit != :week or calendar.layout is :weeks(_)
+
+pub fn Scale.of(calendar: Calendar, unit: Unit) -> Scale fails Problem {
+  if unit == :week and calendar.layout is :months { fail :no_weeks }
+  Scale { calendar, unit }
+}
 
 // Returns the index of the year's first block.
 pub fn Scale.first_index(self, year: Int) -> Int {

@@ -1,0 +1,44 @@
+// Writes canonical labels. A label has its years in full and no relative words, so that it means
+// the same on any day.
+
+import time
+import ./problem { Problem }
+import ./scale { Scale }
+import ./span { Span, date_of }
+
+// The two halves of a label such as "Q3 FY2024". A whole year has no part.
+data Name { part: Text?, year: Text }
+
+pub fn label_of(span: Span) -> Text fails Problem {
+  if span.scale.unit == :day {
+    (first, last) = (date_of(span.first), date_of(span.last))
+    return if first == last { "{first}" } else { "{first} to {last}" }
+  }
+
+  (first, last) = (name_of(span.scale, span.first), name_of(span.scale, span.last))
+  if first == last { return first.text() }
+  if first.year == last.year and first.part is some(part) { return "{part}–{last.text()}" }
+  "{first.text()}–{last.text()}"
+}
+
+fn name_of(scale: Scale, index: Int) -> Name fails Problem {
+  year = scale.calendar.year_at(date_of(scale.start(index)))
+  number = index - scale.first_index(year) + 1
+
+  // A year that isn't four digits long wouldn't read back.
+  digits = (time.Year.of(scale.calendar.name_of(year)) else fail :out_of_range).zero_pad(4)
+  part: Text? = match scale.unit {
+    :year => none
+    :half => "H{number}"
+    :quarter => "Q{number}"
+    :period => "P{number.zero_pad(2)}"
+    :week => "W{number.zero_pad(2)}"
+    :day => panic("a day's label is its date")
+  }
+
+  Name { part, year: "FY{digits}" }
+}
+
+fn Name.text(self) -> Text {
+  if @part is some(part) { "{part} {@year}" } else { @year }
+}
