@@ -1,0 +1,50 @@
+// Splits a name into words, numbers and marks. Letters and digits are always apart, so "Q3FY24"
+// gives the same tokens as "q3 fy 24".
+
+import ./problem { Problem }
+
+pub type Token = word(Text) | number(value: Int, digits: Int) | hyphen | dash | slash | apostrophe
+
+// The words are in lower case, and ".." is the word "to".
+pub fn tokenize(text: Str) -> List<Token> fails Problem {
+  var tokens = List<Token>()
+  for run in text.char_list().chunks_by(kind_of) {
+    match kind_of(run[0]) {
+      :letter => tokens.push(:word(text_of(run)))
+      :digit => tokens.push(:number(text_of(run).to_int() else fail :out_of_range, run.size))
+      :dot => if run.size > 1 { tokens.push(:word("to")) }
+      :space => {}
+      :hyphen => tokens.push(if run.size == 1 { :hyphen } else { :dash })
+      :dash if run.size == 1 => tokens.push(:dash)
+      :slash if run.size == 1 => tokens.push(:slash)
+      :apostrophe if run.size == 1 => tokens.push(:apostrophe)
+      // To skip what isn't understood could change the meaning, as in "<Q3" or "FY24+1".
+      :dash | :slash | :apostrophe | :other => fail :unrecognized
+    }
+  }
+
+  tokens
+}
+
+type Kind = letter | digit | dot | space | hyphen | dash | slash | apostrophe | other
+
+// Names are often pasted from documents, so this includes the marks that word processors put in.
+fn kind_of(char: Char) -> Kind {
+  match char {
+    'a'..='z' | 'A'..='Z' => :letter
+    '0'..='9' => :digit
+    '.' => :dot
+    ',' | '_' => :space
+    '-' | '\u{2010}' | '\u{2011}' => :hyphen
+    '–' | '—' | '−' => :dash
+    '/' => :slash
+    '\'' | '‘' | '’' => :apostrophe
+    else => if char.is_space() { :space } else { :other }
+  }
+}
+
+fn text_of(chars: [Char]) -> Text {
+  var text = ""
+  for char in chars { text.push_char(char.lower_ascii()) }
+  text
+}
