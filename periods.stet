@@ -5,9 +5,12 @@ pub module
 import time
 import ./src/fiscal
 import ./src/label { label_of }
+import ./src/names { Context, read_name }
 import ./src/problem
+import ./src/resolve { resolve }
 import ./src/scale { Scale }
 import ./src/span { Span, date_of }
+import ./src/tokens { tokenize }
 
 pub type PeriodNumber = fiscal.PeriodNumber
 
@@ -33,6 +36,13 @@ pub type Period {
 }
 
 pub Period is Equal
+
+// Reads a name such as "Q3 FY24". `today` settles what the name leaves out.
+pub fn parse(text: Str, calendar: Calendar, today: time.Date) -> Period fails Problem {
+  context = Context { calendar, today }
+  name = read_name(tokenize(text), context) else fail :unrecognized
+  period_of(resolve(name, context))
+}
 
 // Lists a fiscal year's periods in order, or its halves, quarters, weeks or days. `name` is the
 // year as the calendar names it, so it's 2024 for FY2024.

@@ -54,6 +54,8 @@ pub table StartRule | most_days_early: Int {
   on_or_before      | 6
 }
 
+pub const gregorian = Calendar { start_month: 1, named_for: :first_year }
+
 // Counts weeks that begin on this weekday. Day 4, January 5, 1970, was a Monday.
 pub fn week_at(starts_on: Weekday, day: Int) -> Int { (day - 4 - Int(starts_on)).floor_div(7) }
 
@@ -69,6 +71,10 @@ internal fn Calendar.year_named(self, name: Int) -> Int { name - @name_offset() 
 fn Calendar.name_offset(self) -> Int {
   if @named_for == :last_year and @straddles_new_year() { 1 } else { 0 }
 }
+
+// The month that the first period stands for. If a year starts on January 26, that's February, and
+// if it starts on December 26, it's 13, for January of the next calendar year.
+internal fn Calendar.first_month(self) -> Int { @start_month + Int(@start_day > 15) }
 
 // The month of the year's start date, counted as in `days.month_of`.
 fn Calendar.start_month_of(self, year: Int) -> Int { year * 12 + @start_month - 1 }

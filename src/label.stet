@@ -3,7 +3,6 @@
 
 import time
 import ./problem { Problem }
-import ./scale { Scale }
 import ./span { Span, date_of }
 
 // The two halves of a label such as "Q3 FY2024". A whole year has no part.
@@ -15,18 +14,23 @@ pub fn label_of(span: Span) -> Text fails Problem {
     return if first == last { "{first}" } else { "{first} to {last}" }
   }
 
-  (first, last) = (name_of(span.scale, span.first), name_of(span.scale, span.last))
+  (first, last) = (name_of(span, span.first), name_of(span, span.last))
   if first == last { return first.text() }
   if first.year == last.year and first.part is some(part) { return "{part}–{last.text()}" }
   "{first.text()}–{last.text()}"
 }
 
-fn name_of(scale: Scale, index: Int) -> Name fails Problem {
+fn name_of(span: Span, index: Int) -> Name fails Problem {
+  scale = span.scale
   year = scale.calendar.year_at(date_of(scale.start(index)))
   number = index - scale.first_index(year) + 1
 
   // A year that isn't four digits long wouldn't read back.
   digits = (time.Year.of(scale.calendar.name_of(year)) else fail :out_of_range).zero_pad(4)
+  if span.basis == :calendar and scale.unit == :period {
+    return Name { part: time.month_names[number - 1].first_bytes(3), year: digits }
+  }
+
   part: Text? = match scale.unit {
     :year => none
     :half => "H{number}"
@@ -36,7 +40,7 @@ fn name_of(scale: Scale, index: Int) -> Name fails Problem {
     :day => panic("a day's label is its date")
   }
 
-  Name { part, year: "FY{digits}" }
+  Name { part, year: if span.basis == :fiscal { "FY{digits}" } else { "CY{digits}" } }
 }
 
 fn Name.text(self) -> Text {

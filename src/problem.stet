@@ -1,8 +1,11 @@
 // Why a name has no range. The messages are meant for the person who typed the name.
-pub table Problem | message: Str {
-  unrecognized    | "that isn't a period name such as Q3 FY24, Nov 2024 or last quarter"
-  no_weeks        | "this calendar isn't divided into weeks"
-  out_of_range    | "the period is outside the years 0000 to 9999"
+pub table Problem  | message: Str {
+  unrecognized     | "that isn't a period name such as Q3 FY24, Nov 2024 or last quarter"
+  ambiguous_years  | "write one fiscal year as FY2023/24, two as FY23 to FY24, or a month by name"
+  no_such_period   | "that year has no such period or date"
+  no_weeks         | "only a fiscal year of whole weeks has weeks"
+  no_fiscal_months | "this calendar has thirteen periods, which don't match the months"
+  out_of_range     | "the period is outside the years 0000 to 9999"
 }
 
 pub Problem is Shown {

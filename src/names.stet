@@ -1,0 +1,179 @@
+// Reads the name of one block, such as "Q3 FY24", "P07", "Nov 2024" or "2024-03-15".
+
+import time
+import ./fiscal { Calendar }
+import ./problem { Problem }
+import ./scale { Unit }
+import ./span { Basis }
+import ./tokens { Token }
+
+// What a name's meaning depends on.
+pub data Context { calendar: Calendar, today: time.Date }
+
+// A month and a period are the same unit. They differ in that a month is the calendar's, unless
+// the name says that it's fiscal.
+pub table Noun | unit: Unit {
+  year         | :year
+  half         | :half
+  quarter      | :quarter
+  month        | :period
+  period       | :period
+  week         | :week
+  day          | :day
+}
+
+// `refused` is for tokens that have the form of a name, but no single meaning. It isn't a failure
+// yet, since the tokens may turn out to be part of a longer name.
+pub type Name = block(Part, Year?) | date(time.Date) | refused(Problem)
+
+// The number counts from 1, and a month's counts from January.
+pub data Part { noun: Noun, number: Int }
+
+// The basis is none if the year has no mark such as FY or CY.
+pub data Year { name: Int, basis: Basis? }
+
+const whole_year = Part { noun: :year, number: 1 }
+
+pub fn read_name(tokens: [Token], context: Context) -> Name? {
+  read_digits(tokens, context) else read_block(tokens, context)
+}
+
+// Reads the forms that are all digits and hyphens: 2024-03-15 and 2024-03.
+fn read_digits(tokens: [Token], context: Context) -> Name? {
+  match tokens {
+    [:number(year, 4), :hyphen, :number(month, 2), :hyphen, :number(day, 2)] => if time.Date.of(
+      year, month, day,
+    ) is some(date) {
+      :date(date)
+    } else {
+      :refused(:no_such_period)
+    }
+
+    // In many countries, 2011-12 and 2023–24 are how one fiscal year is written. They could also
+    // be December 2011 and a span of two years.
+    [:number(_, 4), :hyphen | :dash, :number(_, _)]
+      if read_split_year(tokens, context) is not none => :refused(:ambiguous_years)
+
+    [:number(year, 4), :hyphen, :number(month, 2)] if 1 <= month <= 12 =>
+      :block(Part { noun: :month, number: month }, Year { name: year, basis: none })
+
+    else => none
+  }
+}
+
+fn read_block(tokens: [Token], context: Context) -> Name? {
+  if read_year(tokens, context) is some(year) { return :block(whole_year, year) }
+  if read_part(tokens) is some(part) { return :block(part, none) }
+
+  // A part is one or two tokens, before or after its year.
+  for size in 1..=min(2, tokens.size) {
+    if read_part(tokens[..size]) is some(part)
+        and read_year_after(part, tokens[size..], context) is some(year) {
+      return :block(part, year)
+    }
+
+    rest = tokens.size - size
+    if read_part(tokens[rest..]) is some(part)
+        and read_year_before(tokens[..rest], context) is some(year) {
+      return :block(part, year)
+    }
+  }
+
+  none
+}
+
+fn read_part(tokens: [Token]) -> Part? {
+  match tokens {
+    [:word(word)] => Part { noun: :month, number: try month_named(word) }
+    [:word(word), :number(number, 1 | 2)] => Part { noun: try part_noun(word), number }
+    [:number(number, 1), :word(word)] if word is "q" | "h" => Part {
+      noun: try part_noun(word),
+      number,
+    }
+    [:word(ordinal), :word(word)] => Part {
+      noun: try part_noun(word),
+      number: try ordinal_named(ordinal),
+    }
+    else => none
+  }
+}
+
+fn read_year_after(part: Part, tokens: [Token], context: Context) -> Year? {
+  match tokens {
+    // This reads "Q3 24". In "Nov 24" the number could be a day, and in "P01-03" a period.
+    [:number(_, 2)] if part.noun != :month => Year {
+      name: try year_number(tokens, context),
+      basis: none,
+    }
+    [:hyphen | :word("of"), ..] => read_year(tokens[1..], context)
+    else => read_year(tokens, context)
+  }
+}
+
+fn read_year_before(tokens: [Token], context: Context) -> Year? {
+  read_year(if tokens is [.., :hyphen] { tokens[..tokens.size - 1] } else { tokens }, context)
+}
+
+fn read_year(tokens: [Token], context: Context) -> Year? {
+  (basis, digits) = strip_year_mark(tokens)
+  if basis != :calendar and read_split_year(digits, context) is some(year) { return year }
+
+  // Two digits by themselves could be a day, a week or a period.
+  if basis is none and digits is [:number(_, 2), ..] { return none }
+  Year { name: try year_number(digits, context), basis }
+}
+
+fn strip_year_mark(tokens: [Token]) -> (Basis?, [Token]) {
+  [:word(word), ..] = tokens else return (none, tokens)
+  basis = basis_named(word) else return (none, tokens)
+  (basis, if tokens is [_, :word("year"), ..] { tokens[2..] } else { tokens[1..] })
+}
+
+// Reads 2023/24 as the fiscal year that starts in 2023, whichever year the calendar names it for.
+fn read_split_year(tokens: [Token], context: Context) -> Year? {
+  [:number(_, _), :slash | :hyphen | :dash, :number(second, digits)] = tokens else return none
+  first = try year_number(tokens[..1], context)
+  is_next = digits == 4 and second == first + 1 or digits == 2 and second == (first + 1) % 100
+  if not is_next or not context.calendar.straddles_new_year() { return none }
+  Year { name: context.calendar.name_of(first), basis: :fiscal }
+}
+
+// A year of two digits is the one from 50 years before today's to 49 years after it.
+fn year_number(tokens: [Token], context: Context) -> Int? {
+  match tokens {
+    [:number(year, 4)] => year
+    [:number(year, 2)] | [:apostrophe, :number(year, 2)] => {
+      earliest = context.today.year - 50
+      earliest + (year - earliest).floor_mod(100)
+    }
+    else => none
+  }
+}
+
+// Three letters or more are enough, as in Sep and Sept.
+fn month_named(word: Str) -> Int? {
+  if word.size < 3 { return none }
+  (try time.month_names.find_where(name => name.lower_ascii().starts_with(word))) + 1
+}
+
+table basis_named(word: Str) -> Basis? {
+  "fy" or "fiscal" or "financial" => :fiscal
+  "cy" or "calendar"              => :calendar
+  else                            => none
+}
+
+table part_noun(word: Str) -> Noun? {
+  "h" or "half"             => :half
+  "q" or "qtr" or "quarter" => :quarter
+  "p" or "period"           => :period
+  "w" or "wk" or "week"     => :week
+  else                      => none
+}
+
+table ordinal_named(word: Str) -> Int? {
+  "first"  => 1
+  "second" => 2
+  "third"  => 3
+  "fourth" => 4
+  else     => none
+}
