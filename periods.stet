@@ -5,7 +5,8 @@ pub module
 import time
 import ./src/fiscal
 import ./src/label { label_of }
-import ./src/names { Context, read_name }
+import ./src/names { Context }
+import ./src/phrase { read_phrase }
 import ./src/problem
 import ./src/resolve { resolve }
 import ./src/scale { Scale }
@@ -37,24 +38,18 @@ pub type Period {
 
 pub Period is Equal
 
-// Reads a name such as "Q3 FY24". `today` settles what the name leaves out.
+// Reads a name such as "Q3 FY24" or "Nov–Feb 2024". `today` settles what the name leaves out.
 pub fn parse(text: Str, calendar: Calendar, today: time.Date) -> Period fails Problem {
   context = Context { calendar, today }
-  name = read_name(tokenize(text), context) else fail :unrecognized
-  period_of(resolve(name, context))
+  phrase = read_phrase(tokenize(text), context) else fail :unrecognized
+  period_of(resolve(phrase, context))
 }
 
 // Lists a fiscal year's periods in order, or its halves, quarters, weeks or days. `name` is the
 // year as the calendar names it, so it's 2024 for FY2024.
 pub fn in_year(calendar: Calendar, name: time.Year, unit: Unit = :period) -> List<Period>
     fails Problem {
-  year = Span.whole_year(Scale.of(calendar, unit), name)
-  var periods = List<Period>()
-  for index in year.first..=year.last {
-    periods.push(period_of(Span { ..year, first: index, last: index }))
-  }
-
-  periods
+  span.blocks_of_year(Scale.of(calendar, unit), name).map(block => period_of(block))
 }
 
 pub fn Period.day_count(self) -> Int { time.days_between(@first, @last) + 1 }
@@ -62,6 +57,7 @@ pub fn Period.day_count(self) -> Int { time.days_between(@first, @last) + 1 }
 pub fn Period.contains(self, date: time.Date) -> Bool { @first <= date <= @last }
 
 fn period_of(span: Span) -> Period fails Problem {
+  if span.last_day() < span.first_day() { fail :backwards }
   (first, last) = (date_of(span.first_day()), date_of(span.last_day()))
   Period { first, last, label: label_of(span), span }
 }

@@ -9,12 +9,19 @@ import ./span { Span, date_of }
 data Name { part: Text?, year: Text }
 
 pub fn label_of(span: Span) -> Text fails Problem {
-  if span.scale.unit == :day {
-    (first, last) = (date_of(span.first), date_of(span.last))
-    return if first == last { "{first}" } else { "{first} to {last}" }
+  match span.end {
+    :day(day) => "{name_of(span, span.first).text()} to {date_of(day)}"
+    :block(last) if span.scale.unit == :day => days_label(date_of(span.first), date_of(last))
+    :block(last) => blocks_label(name_of(span, span.first), name_of(span, last))
   }
+}
 
-  (first, last) = (name_of(span, span.first), name_of(span, span.last))
+// A dash would be hard to see among the hyphens of two dates.
+fn days_label(first: time.Date, last: time.Date) -> Text {
+  if first == last { "{first}" } else { "{first} to {last}" }
+}
+
+fn blocks_label(first: Name, last: Name) -> Text {
   if first == last { return first.text() }
   if first.year == last.year and first.part is some(part) { return "{part}–{last.text()}" }
   "{first.text()}–{last.text()}"

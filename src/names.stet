@@ -24,7 +24,9 @@ pub table Noun | unit: Unit {
 
 // `refused` is for tokens that have the form of a name, but no single meaning. It isn't a failure
 // yet, since the tokens may turn out to be part of a longer name.
-pub type Name = block(Part, Year?) | date(time.Date) | refused(Problem)
+pub type Name = block(Block) | date(time.Date) | refused(Problem)
+
+pub data Block { part: Part, year: Year? }
 
 // The number counts from 1, and a month's counts from January.
 pub data Part { noun: Noun, number: Int }
@@ -32,10 +34,10 @@ pub data Part { noun: Noun, number: Int }
 // The basis is none if the year has no mark such as FY or CY.
 pub data Year { name: Int, basis: Basis? }
 
-const whole_year = Part { noun: :year, number: 1 }
+pub const whole_year = Part { noun: :year, number: 1 }
 
 pub fn read_name(tokens: [Token], context: Context) -> Name? {
-  read_digits(tokens, context) else read_block(tokens, context)
+  read_digits(tokens, context) else read_block(tokens, context).map(block => Name.block(block))
 }
 
 // Reads the forms that are all digits and hyphens: 2024-03-15 and 2024-03.
@@ -54,28 +56,30 @@ fn read_digits(tokens: [Token], context: Context) -> Name? {
     [:number(_, 4), :hyphen | :dash, :number(_, _)]
       if read_split_year(tokens, context) is not none => :refused(:ambiguous_years)
 
-    [:number(year, 4), :hyphen, :number(month, 2)] if 1 <= month <= 12 =>
-      :block(Part { noun: :month, number: month }, Year { name: year, basis: none })
+    [:number(year, 4), :hyphen, :number(month, 2)] if 1 <= month <= 12 => :block(Block {
+      part: Part { noun: :month, number: month },
+      year: Year { name: year, basis: none },
+    })
 
     else => none
   }
 }
 
-fn read_block(tokens: [Token], context: Context) -> Name? {
-  if read_year(tokens, context) is some(year) { return :block(whole_year, year) }
-  if read_part(tokens) is some(part) { return :block(part, none) }
+fn read_block(tokens: [Token], context: Context) -> Block? {
+  if read_year(tokens, context) is some(year) { return Block { part: whole_year, year } }
+  if read_part(tokens) is some(part) { return Block { part, year: none } }
 
   // A part is one or two tokens, before or after its year.
   for size in 1..=min(2, tokens.size) {
     if read_part(tokens[..size]) is some(part)
         and read_year_after(part, tokens[size..], context) is some(year) {
-      return :block(part, year)
+      return Block { part, year }
     }
 
     rest = tokens.size - size
     if read_part(tokens[rest..]) is some(part)
         and read_year_before(tokens[..rest], context) is some(year) {
-      return :block(part, year)
+      return Block { part, year }
     }
   }
 
@@ -138,16 +142,18 @@ fn read_split_year(tokens: [Token], context: Context) -> Year? {
   Year { name: context.calendar.name_of(first), basis: :fiscal }
 }
 
-// A year of two digits is the one from 50 years before today's to 49 years after it.
 fn year_number(tokens: [Token], context: Context) -> Int? {
   match tokens {
     [:number(year, 4)] => year
-    [:number(year, 2)] | [:apostrophe, :number(year, 2)] => {
-      earliest = context.today.year - 50
-      earliest + (year - earliest).floor_mod(100)
-    }
+    [:number(short, 2)] | [:apostrophe, :number(short, 2)] => year_near(context.today.year, short)
     else => none
   }
+}
+
+// Returns the year that ends in these two digits, from 50 years before `near` to 49 years after it.
+pub fn year_near(near: Int, short: Int) -> Int {
+  earliest = near - 50
+  earliest + (short - earliest).floor_mod(100)
 }
 
 // Three letters or more are enough, as in Sep and Sept.

@@ -5,6 +5,8 @@ pub table Problem  | message: Str {
   no_such_period   | "that year has no such period or date"
   no_weeks         | "only a fiscal year of whole weeks has weeks"
   no_fiscal_months | "this calendar has thirteen periods, which don't match the months"
+  mixed_span       | "a span's ends must be the same kind of period, unless it ends on a date"
+  backwards        | "the span ends before it begins"
   out_of_range     | "the period is outside the years 0000 to 9999"
 }
 

@@ -1,27 +1,71 @@
-// Works out which blocks a name means, from the calendar and today's date.
+// Works out which blocks a phrase means, from the calendar and today's date.
 
+import time
 import ./fiscal
-import ./names { Context, Name, Noun, Part }
+import ./names { Block, Context, Noun, Part }
+import ./phrase { Phrase }
 import ./problem { Problem }
 import ./scale { Scale }
 import ./span { Basis, Span }
 
-pub fn resolve(name: Name, context: Context) -> Span fails Problem {
-  match name {
-    :refused(problem) => fail problem
-    :date(date) => {
-      scale = Scale { calendar: context.calendar, unit: :day }
-      Span { scale, basis: :fiscal, first: date.day_number(), last: date.day_number() }
+pub fn resolve(phrase: Phrase, context: Context) -> Span fails Problem {
+  :named(first, last) = phrase
+  match (first, last) {
+    (:refused(problem), _) | (_, :refused(problem)) => fail problem
+    (:block(from), :block(to)) => between_blocks(from, to, context)
+    (:block(from), :date(to)) => from_block_to_date(from, to, context)
+    (:date(from), :date(to)) => Span {
+      scale: Scale { calendar: context.calendar, unit: :day },
+      basis: :fiscal,
+      first: from.day_number(),
+      end: :block(to.day_number()),
     }
-    :block(part, year) => {
-      basis = year?.basis else usual_basis(part.noun)
-      scale = scale_for(part.noun, basis, context)
-      in_year = year.map(written => scale.calendar.year_named(written.name))
-        else current_year(part, context)
-      index = index_of(scale, in_year, number_of(part, scale))
-      Span { scale, basis, first: index, last: index }
-    }
+    (:date(_), :block(_)) => fail :mixed_span
   }
+}
+
+// An end without a year gets the one that makes the span shortest, so "Nov–Feb 2024" begins in
+// 2023.
+fn between_blocks(from: Block, to: Block, context: Context) -> Span fails Problem {
+  noun = from.part.noun
+  basis = written_basis(from) else written_basis(to) else usual_basis(noun)
+  if to.part.noun != noun or (written_basis(to) else basis) != basis { fail :mixed_span }
+
+  scale = scale_for(noun, basis, context)
+  (first, last) = (number_of(from.part, scale), number_of(to.part, scale))
+  years_apart = Int(last < first)
+  last_year = written_year(to, scale)
+    else written_year(from, scale).map(year => year + years_apart)
+    else current_year(to.part, context)
+
+  first_year = written_year(from, scale) else (last_year - years_apart)
+  Span {
+    scale,
+    basis,
+    first: index_of(scale, first_year, first),
+    end: :block(index_of(scale, last_year, last)),
+  }
+}
+
+// A block without a year is the latest one that has begun by the date.
+fn from_block_to_date(from: Block, to: time.Date, context: Context) -> Span fails Problem {
+  basis = written_basis(from) else usual_basis(from.part.noun)
+  scale = scale_for(from.part.noun, basis, context)
+  number = number_of(from.part, scale)
+  last_year = scale.calendar.year_at(to)
+  has_begun = scale.first_index(last_year) + number - 1 <= scale.index_at(to)
+  year = written_year(from, scale) else (if has_begun { last_year } else { last_year - 1 })
+  Span { scale, basis, first: index_of(scale, year, number), end: :day(to.day_number()) }
+}
+
+fn written_year(block: Block, scale: Scale) -> Int? {
+  scale.calendar.year_named((try block.year).name)
+}
+
+// Returns none if the block leaves its basis to the other end of its span, as in "Q1–Q3 CY24".
+fn written_basis(block: Block) -> Basis? {
+  year = try block.year
+  if block.part.noun == :month { year.basis else :calendar } else { year.basis }
 }
 
 fn usual_basis(noun: Noun) -> Basis {

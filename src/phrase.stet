@@ -1,0 +1,41 @@
+// Reads a whole request: one name, or a span from one name to another.
+
+import ./names { Block, Context, Name, Part, Year, read_name }
+import ./tokens { Token }
+
+// A single name is both ends of its span.
+pub type Phrase = named(first: Name, last: Name)
+
+pub fn read_phrase(tokens: [Token], context: Context) -> Phrase? {
+  if read_name(tokens, context) is some(name) { return :named(name, name) }
+  read_span(if tokens is [:word("from"), ..] { tokens[1..] } else { tokens }, context)
+}
+
+// A hyphen may join a span's ends or be inside one, as in "2024-Q1-2024-Q3", so each is tried.
+fn read_span(tokens: [Token], context: Context) -> Phrase? {
+  var found: Phrase? = none
+  for at, token in tokens {
+    if token is not (:hyphen | :dash | :word("to" | "through" | "thru")) { continue }
+    first = read_name(tokens[..at], context) else continue
+    last = read_last(first, tokens[at + 1..], context) else continue
+
+    // "Nov-2024-Feb" has two readings, a year apart.
+    if found is not none { return none }
+    found = :named(first, last)
+  }
+
+  found
+}
+
+fn read_last(first: Name, tokens: [Token], context: Context) -> Name? {
+  // A span of years may shorten its last, as in "FY2021–24".
+  if first is :block(Block { part: Part { noun: :year, .. }, year: some(year) })
+      and tokens is [:number(short, 2)] {
+    return :block(Block {
+      part: names.whole_year,
+      year: Year { ..year, name: names.year_near(year.name, short) },
+    })
+  }
+
+  read_name(tokens, context)
+}
