@@ -162,7 +162,7 @@ fn month_named(word: Str) -> Int? {
   (try time.month_names.find_where(name => name.lower_ascii().starts_with(word))) + 1
 }
 
-table basis_named(word: Str) -> Basis? {
+pub table basis_named(word: Str) -> Basis? {
   "fy" or "fiscal" or "financial" => :fiscal
   "cy" or "calendar"              => :calendar
   else                            => none

@@ -1,14 +1,22 @@
-// Reads a whole request: one name, or a span from one name to another.
+// Reads a whole request: one name, a span from one name to another, or a phrase relative to today.
 
 import ./names { Block, Context, Name, Part, Year, read_name }
+import ./relative { Relative, read_relative, strip_to_date }
 import ./tokens { Token }
 
 // A single name is both ends of its span.
-pub type Phrase = named(first: Name, last: Name)
+pub type Phrase = named(first: Name, last: Name) | relative(Relative)
 
 pub fn read_phrase(tokens: [Token], context: Context) -> Phrase? {
+  if read_relative(tokens) is some(found) { return :relative(found) }
   if read_name(tokens, context) is some(name) { return :named(name, name) }
-  read_span(if tokens is [:word("from"), ..] { tokens[1..] } else { tokens }, context)
+
+  ends = if tokens is [:word("from"), ..] { tokens[1..] } else { tokens }
+  if strip_to_date(ends) is some(first) {
+    return :named(try read_name(first, context), :date(context.today))
+  }
+
+  read_span(ends, context)
 }
 
 // A hyphen may join a span's ends or be inside one, as in "2024-Q1-2024-Q3", so each is tried.

@@ -2,14 +2,47 @@
 
 import time
 import ./fiscal
-import ./names { Block, Context, Noun, Part }
+import ./names { Block, Context, Name, Noun, Part }
 import ./phrase { Phrase }
 import ./problem { Problem }
+import ./relative { Relative }
 import ./scale { Scale }
 import ./span { Basis, Span }
 
+// No more blocks than this fit in the years 0 to 9999.
+const days_in_all_years = 3_652_425
+
 pub fn resolve(phrase: Phrase, context: Context) -> Span fails Problem {
-  :named(first, last) = phrase
+  match phrase {
+    :named(first, last) => between_names(first, last, context)
+    :relative(relative) => around_today(relative, context)
+  }
+}
+
+fn around_today(relative: Relative, context: Context) -> Span fails Problem {
+  // A day is the same on either basis, and its label can't say which it had.
+  basis = if relative.noun == :day {
+    Basis.fiscal
+  } else {
+    relative.basis else usual_basis(relative.noun)
+  }
+
+  scale = scale_for(relative.noun, basis, context)
+  now = scale.index_at(context.today)
+  if relative.reach is :last(count) | :next(count) and count > days_in_all_years {
+    fail :out_of_range
+  }
+
+  match relative.reach {
+    :current => Span { scale, basis, first: now, end: :block(now) }
+    :to_date if relative.noun == :day => Span { scale, basis, first: now, end: :block(now) }
+    :to_date => Span { scale, basis, first: now, end: :day(context.today.day_number()) }
+    :last(count) => Span { scale, basis, first: now - count, end: :block(now - 1) }
+    :next(count) => Span { scale, basis, first: now + 1, end: :block(now + count) }
+  }
+}
+
+fn between_names(first: Name, last: Name, context: Context) -> Span fails Problem {
   match (first, last) {
     (:refused(problem), _) | (_, :refused(problem)) => fail problem
     (:block(from), :block(to)) => between_blocks(from, to, context)

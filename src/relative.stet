@@ -1,0 +1,108 @@
+// Reads a phrase that's relative to today, such as "last full quarter" or "year to date".
+
+import ./names { Noun, basis_named }
+import ./span { Basis }
+import ./tokens { Token }
+
+// The basis is none unless the phrase says "fiscal" or "calendar".
+pub data Relative { reach: Reach, noun: Noun, basis: Basis? = none }
+
+// Which blocks are meant, around the one that today is in. `last` and `next` leave that one out.
+pub type Reach = current | to_date | last(Count) | next(Count)
+
+pub type Count = Int where it >= 1
+
+pub fn read_relative(tokens: [Token]) -> Relative? {
+  words = skip_word(tokens, ["the"])
+  if words is [:word(word)] { return one_word(word) }
+  if strip_to_date(words) is some(rest) { return read_noun(:to_date, skip_word(rest, this_words)) }
+
+  [:word(lead), ..] = words else return none
+  if this_words.has(lead) { return read_noun(:current, words[1..]) }
+
+  // Only full blocks are ever counted, so "full" changes nothing, before or after the count.
+  rest = skip_word(words[1..], full_words)
+  count = read_count(rest)
+  noun = if count is none { rest } else { skip_word(rest[1..], full_words) }
+
+  // "Last months" doesn't say how many, and a "trailing year" isn't the last fiscal year.
+  if count is none and (lead == "trailing" or is_plural(noun)) { return none }
+  match lead {
+    "last" | "previous" | "prior" | "trailing" => read_noun(:last(count else 1), noun)
+    "next" => read_noun(:next(count else 1), noun)
+    else => none
+  }
+}
+
+// Returns what comes before a final "to date".
+pub fn strip_to_date(tokens: [Token]) -> [Token]? {
+  match tokens {
+    [.., :word("to"), :word("date" | "today")] => tokens[..tokens.size - 2]
+    [.., :hyphen, :word("to"), :hyphen, :word("date")] => tokens[..tokens.size - 4]
+    else => none
+  }
+}
+
+fn read_noun(reach: Reach, tokens: [Token]) -> Relative? {
+  if tokens is [:word(word)] and word is "fy" | "cy" {
+    return Relative { reach, noun: :year, basis: basis_named(word) }
+  }
+
+  basis = if tokens is [:word(word), ..] { basis_named(word) } else { none }
+  noun: Noun = match if basis is none { tokens } else { tokens[1..] } {
+    [:word(word)] => try noun_named(word)
+    [:word("half"), :word("year" | "years")] | [:word("half"), :hyphen, :word("year" | "years")] =>
+      :half
+    else => return none
+  }
+
+  Relative { reach, noun, basis }
+}
+
+fn read_count(tokens: [Token]) -> Count? {
+  match tokens {
+    [:number(count, _), ..] => Count.of(count)
+    [:word(word), ..] => Count.of((try count_words.find(word)) + 1)
+    else => none
+  }
+}
+
+fn is_plural(tokens: [Token]) -> Bool { tokens is [.., :word(word)] and word.ends_with("s") }
+
+fn skip_word(tokens: [Token], words: [Str]) -> [Token] {
+  if tokens is [:word(word), ..] and words.has(word) { tokens[1..] } else { tokens }
+}
+
+const this_words: [Str; 2] = ["this", "current"]
+const full_words: [Str; 4] = ["full", "whole", "complete", "completed"]
+
+const count_words: [Str; 13] = [
+  "one", "two", "three", "four", "five", "six", "seven", "eight", "nine", "ten", "eleven", "twelve",
+  "thirteen",
+]
+
+table noun_named(word: Str) -> Noun? {
+  "year" or "years"                => :year
+  "half" or "halves"               => :half
+  "quarter" or "quarters" or "qtr" => :quarter
+  "month" or "months"              => :month
+  "period" or "periods"            => :period
+  "week" or "weeks"                => :week
+  "day" or "days"                  => :day
+  else                             => none
+}
+
+table one_word(word: Str) -> Relative? {
+  "today"         => Relative { reach: :current, noun: :day }
+  "yesterday"     => Relative { reach: :last(1), noun: :day }
+  "tomorrow"      => Relative { reach: :next(1), noun: :day }
+  "ytd" or "fytd" => Relative { reach: :to_date, noun: :year }
+  "cytd"          => Relative { reach: :to_date, noun: :year, basis: :calendar }
+  "htd"           => Relative { reach: :to_date, noun: :half }
+  "qtd"           => Relative { reach: :to_date, noun: :quarter }
+  "mtd"           => Relative { reach: :to_date, noun: :month }
+  "ptd"           => Relative { reach: :to_date, noun: :period }
+  "wtd"           => Relative { reach: :to_date, noun: :week }
+  "ttm" or "ltm"  => Relative { reach: :last(12), noun: :month }
+  else            => none
+}
