@@ -3,6 +3,7 @@
 pub module
 
 import time
+import ./src/earlier
 import ./src/fiscal
 import ./src/label { label_of }
 import ./src/names { Context }
@@ -50,6 +51,12 @@ pub fn parse(text: Str, calendar: Calendar, today: time.Date) -> Period fails Pr
 pub fn in_year(calendar: Calendar, name: time.Year, unit: Unit = :period) -> List<Period>
     fails Problem {
   span.blocks_of_year(Scale.of(calendar, unit), name).map(block => period_of(block))
+}
+
+// Returns the same part of the previous year. The extra week and February 29 have no match, so it's
+// none for a period that has no other days. It fails only if it would begin before the year 0.
+pub fn Period.year_earlier(self) -> Period? fails Problem {
+  period_of(try earlier.year_earlier(@span))
 }
 
 pub fn Period.day_count(self) -> Int { time.days_between(@first, @last) + 1 }

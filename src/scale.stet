@@ -17,16 +17,22 @@ pub fn Scale.of(calendar: Calendar, unit: Unit) -> Scale fails Problem {
   Scale { calendar, unit }
 }
 
+// Returns none for weeks and days, whose number depends on the year.
+pub fn Scale.blocks_per_year(self) -> Int? {
+  match @unit {
+    :year => 1
+    :half => 2
+    :quarter => 4
+    :period => @calendar.periods_per_year()
+    :week | :day => none
+  }
+}
+
 // Returns the index of the year's first block.
 pub fn Scale.first_index(self, year: Int) -> Int {
-  match @unit {
-    :year => year
-    :half => year * 2
-    :quarter => year * 4
-    :period => year * @calendar.periods_per_year()
-    :week => fiscal.week_at(@weekday(), @calendar.year_start(year))
-    :day => @calendar.year_start(year)
-  }
+  if @blocks_per_year() is some(count) { return year * count }
+  start = @calendar.year_start(year)
+  if @unit == :week { fiscal.week_at(@weekday(), start) } else { start }
 }
 
 // Returns the block's first day.

@@ -1,0 +1,58 @@
+// Finds the matching span a year earlier.
+
+import time
+import ./days
+import ./fiscal { Calendar }
+import ./problem { Problem }
+import ./scale { Scale }
+import ./span { End, Span, date_of }
+
+// Returns none if none of the span's days has a match.
+pub fn year_earlier(span: Span) -> Span? fails Problem {
+  scale = span.scale
+  first = match scale.blocks_per_year() {
+    some(count) => span.first - count
+    none => scale.index_at(date_of(match_of(scale.calendar, date_of(span.first_day())).on_or_after))
+  }
+
+  end: End = match (span.end, scale.blocks_per_year()) {
+    (:block(last), some(count)) => :block(last - count)
+    (:block(_), none) => :block(scale.index_at(date_of(last_matching_day(span))))
+    (:day(_), _) => :day(last_matching_day(span))
+  }
+
+  earlier = Span { ..span, first, end }
+  if earlier.first_day() <= earlier.last_day() { earlier } else { none }
+}
+
+fn last_matching_day(span: Span) -> Int fails Problem {
+  match_of(span.scale.calendar, date_of(span.last_day())).on_or_before
+}
+
+// Both of these are the day's match, if it has one. If it doesn't, they're the days on either side
+// of where its match would be, so that no day a year earlier is compared twice.
+data Match { on_or_before: Int, on_or_after: Int }
+
+// In a calendar of weeks, a day matches the same day of the same period, which is the same weekday.
+// In a calendar of months, it matches the same date.
+fn match_of(calendar: Calendar, date: time.Date) -> Match {
+  periods = Scale { calendar, unit: :period }
+  period = periods.index_at(date)
+  earlier = period - calendar.periods_per_year()
+  days_in = date.day_number() - periods.start(period)
+
+  // Periods that start on the 29th or later move with February's length, and their first days
+  // match.
+  is_by_date = calendar.layout is :months and days_in > 0
+  day = if is_by_date {
+    days.day_in_month(days.month_of(date) - 12, date.day)
+  } else {
+    periods.start(earlier) + days_in
+  }
+
+  if day > periods.end(earlier) { return none_after(periods.end(earlier)) }
+  if is_by_date and date.month == 2 and date.day == 29 { return none_after(day) }
+  Match { on_or_before: day, on_or_after: day }
+}
+
+fn none_after(day: Int) -> Match { Match { on_or_before: day, on_or_after: day + 1 } }
