@@ -1,0 +1,140 @@
+// Compares the package with a slow model that walks through dates, for generated calendars. The
+// model calls nothing of the package's.
+
+import periods { Calendar, Weeks }
+import time { Date }
+
+type InnerYear = Int where 5 <= it <= 9995
+
+fn plus(date: Date, days: Int) -> Date {
+  date.plus_days(days) else panic("the year is an inner one")
+}
+
+fn start_date(calendar: Calendar, year: Int, months_later: Int = 0) -> Date {
+  first = Date { year, month: calendar.start_month, day: 1 }
+  month = first.plus_months(months_later) else panic("the year is an inner one")
+  month.with_day(calendar.start_day)
+}
+
+fn first_day(calendar: Calendar, year: Int) -> Date {
+  date = start_date(calendar, year)
+  :weeks(weeks) = calendar.layout else return date
+  candidates = match weeks.rule {
+    :nearest => plus(date, -3).through(plus(date, 3))
+    :on_or_after => date.through(plus(date, 6))
+    :on_or_before => plus(date, -6).through(date)
+  }
+
+  candidates.first_where(day => day.weekday() == Int(weeks.starts_on) + 1)
+    else panic("seven days have every weekday")
+}
+
+fn name_of(calendar: Calendar, year: Int) -> Int {
+  if calendar.named_for == :first_year {
+    year
+  } else {
+    plus(start_date(calendar, year + 1), -1).year
+  }
+}
+
+// The weeks in each period of a 52-week year, grouped by quarter.
+fn usual_weeks(weeks: Weeks) -> List<List<Int>> {
+  match weeks.pattern {
+    :four_four_five => List.filled(4, [4, 4, 5])
+    :four_five_four => List.filled(4, [4, 5, 4])
+    :five_four_four => List.filled(4, [5, 4, 4])
+    :thirteen_periods(long) =>
+      List.filled_by(4, at => List.filled(if at + 1 == long { 4 } else { 3 }, 4))
+  }
+}
+
+// A day of a year, and where it falls.
+data Day { date: Date, quarter: Int, period: Int, day_of_period: Int }
+
+fn days_of(calendar: Calendar, year: Int) -> List<Day> {
+  (start, next) = (first_day(calendar, year), first_day(calendar, year + 1))
+  var days = List<Day>(), period = 0
+  for quarter in 1..=4 {
+    for length in period_lengths(calendar, year, quarter) {
+      period += 1
+      for day_of_period in 1..=length {
+        days.push(Day { date: plus(start, days.size), quarter, period, day_of_period })
+      }
+    }
+  }
+
+  expect days.size == time.days_between(start, next)
+  days
+}
+
+fn period_lengths(calendar: Calendar, year: Int, quarter: Int) -> List<Int> {
+  :weeks(weeks) = calendar.layout else {
+    starts = List.filled_by(4, at => start_date(calendar, year, (quarter - 1) * 3 + at))
+    return List.filled_by(3, at => time.days_between(starts[at], starts[at + 1]))
+  }
+
+  usual = usual_weeks(weeks)
+  extra = time.days_between(first_day(calendar, year), first_day(calendar, year + 1)) - 364
+  longer = match weeks.extra_week_in {
+    :period(number) => Int(number)
+    :last_period => usual.sum(lengths => lengths.size)
+  }
+
+  before = usual[..quarter - 1].sum(lengths => lengths.size)
+  lengths = usual[quarter - 1]
+  List.filled_by(
+    lengths.size,
+    at => lengths[at] * 7 + if before + at + 1 == longer { extra } else { 0 },
+  )
+}
+
+fn dates_of(period: periods.Period) -> List<Date> { period.first.through(period.last) }
+
+test "each name has the model's days" (calendar: Calendar, year: InnerYear, today: Date) {
+  days = days_of(calendar, year)
+  name = "FY{name_of(calendar, year).zero_pad(4)}"
+  var expected = Map<Text, List<Date>>()
+  for at, day in days {
+    var parts: List<Text> = ["", "H{(day.quarter + 1) / 2}", "Q{day.quarter}", "P{day.period}"]
+    if calendar.layout is :weeks(_) { parts.push("W{at / 7 + 1}") }
+    for part in parts { expected.get_or_insert("{part} {name}", []).push(day.date) }
+  }
+
+  for text, dates in expected {
+    expect dates_of(periods.parse(text, calendar, today)) == dates
+  }
+}
+
+test "relative quarters have the model's days" (calendar: Calendar, year: InnerYear, pick: u16) {
+  (last_year, days) = (days_of(calendar, year - 1), days_of(calendar, year))
+  today = days[Int(pick) % days.size]
+  previous_year = if today.quarter == 1 { last_year } else { days }
+  previous = previous_year.filter(day => day.quarter % 4 + 1 == today.quarter)
+  so_far = days.filter(day => day.date <= today.date)
+  for (text, expected) in [
+    ("last full quarter", previous),
+    ("last full year", last_year),
+    ("this quarter", days.filter(day => day.quarter == today.quarter)),
+    ("year to date", so_far),
+    ("period to date", so_far.filter(day => day.period == today.period)),
+  ] {
+    expect dates_of(periods.parse(text, calendar, today.date)) == expected.map(day => day.date)
+  }
+}
+
+test "each day matches the model's day a year earlier" (calendar: Calendar, year: InnerYear) {
+  last_year = days_of(calendar, year - 1)
+  for day in days_of(calendar, year) {
+    expected = last_year.first_where(
+      other => other.period == day.period
+        and if calendar.layout is :weeks(_) or day.day_of_period == 1 {
+          other.day_of_period == day.day_of_period
+        } else {
+          other.date.month == day.date.month and other.date.day == day.date.day
+        }
+    )
+
+    found = periods.parse("today", calendar, day.date).year_earlier()
+    expect found.map(dates_of) == expected.map(other => List.filled(1, other.date))
+  }
+}
