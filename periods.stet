@@ -3,20 +3,14 @@
 pub module
 
 import time
-import ./src/earlier
 import ./src/fiscal
-import ./src/label { label_of }
 import ./src/names { Context }
+import ./src/period { period_for, period_of }
 import ./src/phrase { read_phrase }
 import ./src/problem
-import ./src/resolve { resolve }
 import ./src/scale { Scale }
-import ./src/span { Span, date_of }
+import ./src/span
 import ./src/tokens { tokenize }
-
-pub type PeriodNumber = fiscal.PeriodNumber
-
-pub type Quarter = fiscal.Quarter
 
 pub type Calendar = fiscal.Calendar
 pub type NamedFor = fiscal.NamedFor
@@ -25,46 +19,58 @@ pub type Weeks = fiscal.Weeks
 pub type Weekday = fiscal.Weekday
 pub type StartRule = fiscal.StartRule
 pub type Pattern = fiscal.Pattern
+pub type Quarter = fiscal.Quarter
 pub type ExtraWeek = fiscal.ExtraWeek
+pub type PeriodNumber = fiscal.PeriodNumber
 pub type Unit = scale.Unit
+pub type Period = period.Period
 pub type Problem = problem.Problem
-
-// The days from `first` to `last`, including both.
-pub type Period {
-  pub readonly first: time.Date,
-  pub readonly last: time.Date,
-  pub readonly label: Text,
-  span: Span,
-}
-
-pub Period is Equal
 
 // Reads a name such as "Q3 FY24" or "Nov–Feb 2024". `today` settles what the name leaves out.
 pub fn parse(text: Str, calendar: Calendar, today: time.Date) -> Period fails Problem {
   context = Context { calendar, today }
   phrase = read_phrase(tokenize(text), context) else fail :unrecognized
-  period_of(resolve(phrase, context))
+  period_for(phrase, context)
 }
 
 // Lists a fiscal year's periods in order, or its halves, quarters, weeks or days. `name` is the
 // year as the calendar names it, so it's 2024 for FY2024.
 pub fn in_year(calendar: Calendar, name: time.Year, unit: Unit = :period) -> List<Period>
     fails Problem {
-  span.blocks_of_year(Scale.of(calendar, unit), name).map(block => period_of(block))
-}
+  // The parts begin on the year's first day, and end on the day before the next year's.
+  claim if succeeds {
+    result.size > 0
+      and (result[0].first.day_number(), result[result.size - 1].last.day_number() + 1)
+        == span.year_bounds(calendar, name)
+  }
 
-// Returns the same part of the previous year. The extra week and February 29 have no match, so it's
-// none for a period that has no other days. It fails only if it would begin before the year 0.
-pub fn Period.year_earlier(self) -> Period? fails Problem {
-  period_of(try earlier.year_earlier(@span))
-}
+  // Each part has days, and begins on the day after the one before it ends.
+  claim if succeeds {
+    every part in result { part.first.day_number() <= part.last.day_number() }
+  }
 
-pub fn Period.day_count(self) -> Int { time.days_between(@first, @last) + 1 }
+  claim if succeeds {
+    every at in 1..result.size {
+      result[at].first.day_number() == result[at - 1].last.day_number() + 1
+    }
+  }
 
-pub fn Period.contains(self, date: time.Date) -> Bool { @first <= date <= @last }
+  blocks = span.blocks_of_year(Scale.of(calendar, unit), name)
+  var parts = List<Period>()
+  for done, block in blocks {
+    invariant parts.size == done
+    invariant every at in 0..done { period.has_days_of(parts[at], blocks[at]) }
 
-fn period_of(span: Span) -> Period fails Problem {
-  if span.last_day() < span.first_day() { fail :backwards }
-  (first, last) = (date_of(span.first_day()), date_of(span.last_day()))
-  Period { first, last, label: label_of(span), span }
+    parts.push(period_of(block))
+  }
+
+  prove every at in 1..parts.size {
+    parts[at].first.day_number() == parts[at - 1].last.day_number() + 1
+  } by {
+    prove period.has_days_of(parts[at], blocks[at])
+      and period.has_days_of(parts[at - 1], blocks[at - 1])
+    prove blocks[at].first_day() == blocks[at - 1].last_day() + 1
+  }
+
+  parts
 }

@@ -18,3 +18,14 @@ pub fn day_in_month(month: Int, day: time.Day) -> Int {
   days_before = min(day, time.days_in_month(year_in_cycle, month_in_year)) - 1
   year.floor_div(400) * days_in_400_years + first.day_number() + days_before
 }
+
+pub proof fn months_are_in_order(earlier: Int, later: Int, day: time.Day) {
+  require -1_000_000_000 <= earlier < later <= 1_000_000_000
+
+  decreases later - earlier
+  claim day_in_month(earlier, day) < day_in_month(later, day)
+
+  prove day_in_month(later - 1, day) < day_in_month(later, day)
+
+  if earlier < later - 1 { months_are_in_order(earlier, later - 1, day) }
+}

@@ -92,6 +92,8 @@ internal fn Calendar.year_start(self, year: Int) -> Int {
 
 // Returns the fiscal year that the date is in.
 internal fn Calendar.year_at(self, date: time.Date) -> Int {
+  claim @year_start(result) <= date.day_number() < @year_start(result + 1)
+
   // A year of weeks can begin up to six days from its start date, and so across a New Year.
   for year in reverse date.year - 1..=date.year + 1 {
     if @year_start(year) <= date.day_number() { return year }
@@ -133,4 +135,37 @@ fn Pattern.weeks_in_first(self, periods: Int) -> Int {
   }
 
   periods * 4 + long_periods
+}
+
+// A year of weeks has 52 or 53 of them, and a year of months has 365 days or 366.
+internal proof fn year_lengths(calendar: Calendar, year: Int) {
+  require -10_000_000 <= year <= 10_000_000
+
+  spec length = calendar.year_start(year + 1) - calendar.year_start(year)
+
+  claim if calendar.layout is :months {
+    365 <= length <= 366
+  } else {
+    length == 52 * 7 or length == 53 * 7
+  }
+}
+
+// `later` may be one past the year's last period, which stands for the next year's first.
+internal proof fn periods_are_in_order(calendar: Calendar, year: Int, earlier: Int, later: Int) {
+  require -10_000_000 <= year <= 10_000_000
+  require 0 <= earlier < later <= calendar.periods_per_year()
+
+  claim calendar.period_start(year, earlier)
+    < if later < calendar.periods_per_year() {
+      calendar.period_start(year, later)
+    } else {
+      calendar.period_start(year + 1, 0)
+    }
+
+  year_lengths(calendar, year)
+  days.months_are_in_order(
+    calendar.start_month_of(year) + earlier,
+    calendar.start_month_of(year) + later,
+    calendar.start_day,
+  )
 }

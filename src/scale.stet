@@ -8,6 +8,12 @@ import ./problem { Problem }
 
 pub type Unit = year | half | quarter | period | week | day
 
+// This is well past the years 0 to 9999 in any unit, and keeps the arithmetic from overflowing.
+pub type Index = Int where -10_000_000 <= it <= 10_000_000
+
+// A year that a name or a date can give, whether or not its days fit in a Date.
+pub type NearYear = Int where -1000 <= it <= 11_000
+
 // A calendar of months has no weeks, since nothing says which weekday they would start on.
 pub data Scale { calendar: Calendar, unit: Unit }
   where unit != :week or calendar.layout is :weeks(_)
@@ -54,17 +60,71 @@ pub fn Scale.start(self, index: Int) -> Int {
 pub fn Scale.end(self, index: Int) -> Int { @start(index + 1) - 1 }
 
 // Returns the index of the block that the date is in.
-pub fn Scale.index_at(self, date: time.Date) -> Int {
+pub fn Scale.index_at(self, date: time.Date) -> Index {
+  claim @start(result) <= date.day_number() <= @end(result)
+
   day = date.day_number()
   match @unit {
     :day => day
     :week => fiscal.week_at(@weekday(), day)
     :year | :half | :quarter | :period => {
-      var index = @first_index(@calendar.year_at(date))
-      while @end(index) < day { index += 1 }
-      index
+      year = @calendar.year_at(date)
+      proof years_start_with_a_block(self, year)
+      proof years_start_with_a_block(self, year + 1)
+      last = @first_index(year + 1) - 1
+      for index in @first_index(year)..last {
+        invariant @start(index) <= day
+
+        if day <= @end(index) { return index }
+      }
+
+      last
     }
   }
+}
+
+// A year's first block starts on the year's first day, so no block is in two years.
+pub proof fn years_start_with_a_block(scale: Scale, year: NearYear) {
+  claim scale.start(scale.first_index(year)) == scale.calendar.year_start(year)
+}
+
+// No block is empty or runs backward, so none overlaps another.
+pub proof fn blocks_have_days(scale: Scale, index: Index) {
+  claim scale.start(index) <= scale.end(index)
+
+  calendar = scale.calendar
+  match scale.unit {
+    :year => fiscal.year_lengths(calendar, index)
+    :half => {
+      quarters_have_days(scale, index * 2)
+      quarters_have_days(scale, index * 2 + 1)
+    }
+    :quarter => quarters_have_days(scale, index)
+    :period => {
+      count = calendar.periods_per_year()
+      fiscal.periods_are_in_order(
+        calendar,
+        index.floor_div(count),
+        index.floor_mod(count),
+        index.floor_mod(count) + 1,
+      )
+    }
+    :week | :day => {}
+  }
+}
+
+proof fn quarters_have_days(scale: Scale, quarter: Int) {
+  require -30_000_000 <= quarter <= 30_000_000
+
+  claim scale.quarter_start(quarter) < scale.quarter_start(quarter + 1)
+
+  (calendar, before) = (scale.calendar, quarter.floor_mod(4))
+  fiscal.periods_are_in_order(
+    calendar,
+    quarter.floor_div(4),
+    calendar.periods_in_quarters(before),
+    calendar.periods_in_quarters(before + 1),
+  )
 }
 
 fn Scale.quarter_start(self, quarter: Int) -> Int {

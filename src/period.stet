@@ -1,0 +1,53 @@
+// The answer that a caller gets: a span with its dates and its label.
+
+import time
+import ./earlier
+import ./label { label_of }
+import ./names { Context }
+import ./phrase { Phrase }
+import ./problem { Problem }
+import ./relative { Relative }
+import ./resolve { resolve }
+import ./span { Span, date_of }
+
+// The days from `first` to `last`, including both.
+pub type Period {
+  pub readonly first: time.Date,
+  pub readonly last: time.Date,
+  pub readonly label: Text,
+  span: Span,
+}
+
+pub Period is Equal
+
+// Returns the same part of the previous year. The extra week and February 29 have no match, so it's
+// none for a period that has no other days. It fails only if it would begin before the year 0.
+pub fn Period.year_earlier(self) -> Period? fails Problem {
+  period_of(try earlier.year_earlier(@span))
+}
+
+pub fn Period.day_count(self) -> Int { time.days_between(@first, @last) + 1 }
+
+pub fn Period.contains(self, date: time.Date) -> Bool { @first <= date <= @last }
+
+pub fn period_for(phrase: Phrase, context: Context) -> Period fails Problem {
+  // Full periods are over before today.
+  claim if succeeds and phrase is :relative(Relative { reach: :last(_), .. }) {
+    result.last.day_number() < context.today.day_number()
+  }
+
+  period_of(resolve(phrase, context))
+}
+
+pub fn period_of(span: Span) -> Period fails Problem {
+  claim if succeeds { has_days_of(result, span) }
+
+  if span.last_day() < span.first_day() { fail :backwards }
+  (first, last) = (date_of(span.first_day()), date_of(span.last_day()))
+  Period { first, last, label: label_of(span), span }
+}
+
+pub spec fn has_days_of(period: Period, span: Span) -> Bool {
+  (first, last) = (period.first.day_number(), period.last.day_number())
+  first == span.first_day() and last == span.last_day() and first <= last
+}
