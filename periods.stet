@@ -67,8 +67,6 @@ pub fn in_year(calendar: Calendar, name: time.Year, unit: Unit = :period) -> Lis
   prove every at in 1..parts.size {
     parts[at].first.day_number() == parts[at - 1].last.day_number() + 1
   } by {
-    prove period.has_days_of(parts[at], blocks[at])
-      and period.has_days_of(parts[at - 1], blocks[at - 1])
     prove blocks[at].first_day() == blocks[at - 1].last_day() + 1
   }
 
