@@ -125,6 +125,10 @@ test "what isn't a name is refused" {
   expect read(text) fails :unrecognized
 }
 
+test "a second period or week isn't taken for a year" {
+  expect read(each("P07, 08", "W01 02"), retail) fails :unrecognized
+}
+
 test "a span's year belongs to the end that it's beside" {
   expect read("Nov–Feb 2024") == "Nov 2023–Feb 2024: 2023-11-01..2024-02-29"
   expect read("Nov 2024 to Feb") == "Nov 2024–Feb 2025: 2024-11-01..2025-02-28"

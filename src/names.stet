@@ -104,8 +104,8 @@ fn read_part(tokens: [Token]) -> Part? {
 
 fn read_year_after(part: Part, tokens: [Token], context: Context) -> Year? {
   match tokens {
-    // This reads "Q3 24". In "Nov 24" the number could be a day, and in "P01-03" a period.
-    [:number(_, 2)] if part.noun != :month => Year {
+    // This reads "Q3 24". In "Nov 24" the number could be a day, and in "P07, 08" a period.
+    [:number(_, 2)] if part.noun is :half | :quarter => Year {
       name: try year_number(tokens, context),
       basis: none,
     }
