@@ -90,18 +90,35 @@ fn period_lengths(calendar: Calendar, year: Int, quarter: Int) -> List<Int> {
 
 fn dates_of(period: periods.Period) -> List<Date> { period.first.through(period.last) }
 
-test "each name has the model's days" (calendar: Calendar, year: InnerYear, today: Date) {
-  days = days_of(calendar, year)
-  name = "FY{name_of(calendar, year).zero_pad(4)}"
-  var expected = Map<Text, List<Date>>()
-  for at, day in days {
+// The days of each part of a year, by names such as "Q3". The whole year's name is empty.
+fn parts_of(calendar: Calendar, year: Int) -> Map<Text, List<Date>> {
+  var dates = Map<Text, List<Date>>()
+  for at, day in days_of(calendar, year) {
     var parts: List<Text> = ["", "H{(day.quarter + 1) / 2}", "Q{day.quarter}", "P{day.period}"]
     if calendar.layout is :weeks(_) { parts.push("W{at / 7 + 1}") }
-    for part in parts { expected.get_or_insert("{part} {name}", []).push(day.date) }
+    for part in parts { dates.get_or_insert(part, []).push(day.date) }
   }
 
-  for text, dates in expected {
-    expect dates_of(periods.parse(text, calendar, today)) == dates
+  dates
+}
+
+test "each name has the model's days" (calendar: Calendar, year: InnerYear, today: Date) {
+  name = name_of(calendar, year).zero_pad(4)
+  for part, dates in parts_of(calendar, year) {
+    expect dates_of(periods.parse("{part} FY{name}", calendar, today)) == dates
+  }
+}
+
+test "each part matches the model's a year earlier" (
+  calendar: Calendar,
+  year: InnerYear,
+  today: Date,
+) {
+  name = name_of(calendar, year + 1).zero_pad(4)
+  for part, dates in parts_of(calendar, year) {
+    // A week goes by its days, which have their own test.
+    if part.starts_with("W") { continue }
+    expect periods.parse("{part} FY{name}", calendar, today).year_earlier().map(dates_of) == dates
   }
 }
 
