@@ -21,3 +21,21 @@ SPEC.md is a brief, and leaves these open. Each has the answer that the package 
 3. When I ask for full periods, I never get today or any of the period that's still in progress.
 4. The period a year earlier is the same part of the previous year.
 5. Whatever I type, I get a range or a reason, and never a crash.
+
+## Other rules
+- A label keeps the unit that was asked for: `Q1–Q2 FY24` isn't relabeled `H1 FY2024`.
+- A year of two digits is from 50 years before today's to 49 after. At the end of a span, as in
+  `FY2021–24`, it's near the span's first year instead. With no FY, CY or apostrophe, it's only read
+  there, after a quarter or a half, or in a pair such as `23/24`, so `Nov 24` is refused.
+- Where fiscal years don't start on January 1, `2023/24` and `FY2023-24` are the one year that starts
+  in 2023, and two years are written `FY23–FY24`. A bare `2023-24` or `2011-12` is refused there as
+  ambiguous. Where they do, `FY2023-24` is two years and `2023/24` is refused.
+- A span's ends are the same kind of period, or it ends on a date. If neither end has a year, its
+  last end is in today's fiscal year. Before a date, a first end with no year is the latest begun.
+- `FY24 to date` runs through today, even if FY24 is over.
+- A year is named by its start date, even if its first week begins in another calendar year.
+- In a month too short for the start day, a period starts on the month's last day. A period's first
+  day still matches the first day of the same period a year earlier.
+- The first period stands for the start month, or for the next if the start day is after the 15th.
+  A calendar of thirteen periods has no fiscal months.
+- A range's dates and its years' names have to be in the years 0000 to 9999.
