@@ -43,12 +43,9 @@ pub fn read_name(tokens: [Token], context: Context) -> Name? {
 // Reads the forms that are all digits and hyphens: 2024-03-15 and 2024-03.
 fn read_digits(tokens: [Token], context: Context) -> Name? {
   match tokens {
-    [:number(year, 4), :hyphen, :number(month, 2), :hyphen, :number(day, 2)] => if time.Date.of(
-      year, month, day,
-    ) is some(date) {
+    [:number(year, 4), :hyphen, :number(month, 2), :hyphen, :number(day, 2)] => {
+      date = time.Date.of(year, month, day) else return :refused(:no_such_period)
       :date(date)
-    } else {
-      :refused(:no_such_period)
     }
 
     // In many countries, 2011-12 and 2023–24 are how one fiscal year is written. They could also
