@@ -1,16 +1,16 @@
 // Compares the package with a slow model that walks through dates, for generated calendars. The
 // model calls nothing of the package's.
 
-import periods { Calendar, Weeks }
+import periods { Calendar, Unit, Weeks }
 import time { Date }
 
 type InnerYear = Int where 5 <= it <= 9995
 
-fn plus(date: Date, days: Int) -> Date {
+pub fn plus(date: Date, days: Int) -> Date {
   date.plus_days(days) else panic("the year is an inner one")
 }
 
-fn start_date(calendar: Calendar, year: Int, months_later: Int = 0) -> Date {
+pub fn start_date(calendar: Calendar, year: Int, months_later: Int = 0) -> Date {
   first = Date { year, month: calendar.start_month, day: 1 }
   month = first.plus_months(months_later) else panic("the year is an inner one")
   month.with_day(calendar.start_day)
@@ -29,7 +29,7 @@ fn first_day(calendar: Calendar, year: Int) -> Date {
     else panic("seven days have every weekday")
 }
 
-fn name_of(calendar: Calendar, year: Int) -> Int {
+pub fn name_of(calendar: Calendar, year: Int) -> Int {
   if calendar.named_for == :first_year {
     year
   } else {
@@ -49,9 +49,9 @@ fn usual_weeks(weeks: Weeks) -> List<List<Int>> {
 }
 
 // A day of a year, and where it falls.
-data Day { date: Date, quarter: Int, period: Int, day_of_period: Int }
+pub data Day { date: Date, quarter: Int, period: Int, day_of_period: Int }
 
-fn days_of(calendar: Calendar, year: Int) -> List<Day> {
+pub fn days_of(calendar: Calendar, year: Int) -> List<Day> {
   (start, next) = (first_day(calendar, year), first_day(calendar, year + 1))
   var days = List<Day>(), period = 0
   for quarter in 1..=4 {
@@ -101,6 +101,41 @@ fn parts_of(calendar: Calendar, year: Int) -> Map<Text, List<Date>> {
 
   dates
 }
+
+// These leave room for several years on each side.
+pub type MiddleYear = Int where 20 <= it <= 9980
+
+pub const gregorian = Calendar { start_month: 1, named_for: :first_year }
+
+// A whole quarter, week or the like. `year` is the calendar year of its fiscal year's start date.
+pub data Block { year: Int, number: Int, first: Date, last: Date }
+
+// Cuts some years into blocks of one unit, in order.
+pub fn blocks_of(calendar: Calendar, unit: Unit, first_year: Int, last_year: Int) -> List<Block> {
+  var blocks = List<Block>()
+  for year in first_year..=last_year {
+    for at, day in days_of(calendar, year) {
+      number = match unit {
+        :year => 1
+        :half => (day.quarter + 1) / 2
+        :quarter => day.quarter
+        :period => day.period
+        :week => at / 7 + 1
+        :day => at + 1
+      }
+
+      if blocks.last() is some(block) and block.year == year and block.number == number {
+        blocks[blocks.size - 1].last = day.date
+      } else {
+        blocks.push(Block { year, number, first: day.date, last: day.date })
+      }
+    }
+  }
+
+  blocks
+}
+
+pub fn ends_of(period: periods.Period) -> (Date, Date) { (period.first, period.last) }
 
 test "each name has the model's days" (calendar: Calendar, year: InnerYear, today: Date) {
   name = name_of(calendar, year).zero_pad(4)

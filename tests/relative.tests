@@ -1,0 +1,125 @@
+// Compares phrases that are relative to today with the model, in every unit and wording.
+
+import periods { Calendar, Problem, Unit }
+import time { Date }
+import ../src/samples
+import ./model { MiddleYear, blocks_of, days_of, ends_of, gregorian }
+
+// Checks the phrases for one noun. A count reaches up to about three years from today.
+fn expect_counts(noun: Str, unit: Unit, counted_in: Calendar, calendar: Calendar, today: Date) {
+  blocks = blocks_of(counted_in, unit, today.year - 4, today.year + 3)
+  now = blocks.find_where(block => today <= block.last) else panic("today is in those years")
+  (before, current, after) = (blocks[..now], blocks[now], blocks[now + 1..])
+  expect ends_of(periods.parse("this {noun}", calendar, today)) == (current.first, current.last)
+  expect ends_of(periods.parse("{noun} to date", calendar, today)) == (current.first, today)
+  for count in [1, 2, 3, 4, 5, 12, 13, 14, 27, 52, 53, 54, 105, 365, 366, 800] {
+    if count <= before.size {
+      expect ends_of(periods.parse("last {count} {noun}", calendar, today))
+        == (before[now - count].first, before[now - 1].last)
+    }
+
+    if count <= after.size {
+      expect ends_of(periods.parse("next {count} {noun}", calendar, today))
+        == (after[0].first, after[count - 1].last)
+    }
+  }
+}
+
+fn expect_refused(noun: Str, expected: Problem, calendar: Calendar, today: Date) {
+  for text in ["this {noun}", "{noun} to date", "last 2 {noun}", "next 2 {noun}"] {
+    expect periods.parse(text, calendar, today) fails expected
+  }
+}
+
+test "counts back and forward have the model's days" (
+  calendar: Calendar,
+  year: MiddleYear,
+  pick: u16,
+) {
+  days = days_of(calendar, year)
+  for today in [days[0].date, days[Int(pick) % days.size].date, days[days.size - 1].date] {
+    for unit in Unit.all {
+      for noun in ["{unit.name}", "fiscal {unit.name}"] {
+        if unit == :week and calendar.layout is :months {
+          expect_refused(noun, :no_weeks, calendar, today)
+        } else {
+          expect_counts(noun, unit, calendar, calendar, today)
+        }
+      }
+
+      if unit != :week {
+        expect_counts("calendar {unit.name}", unit, gregorian, calendar, today)
+      }
+    }
+
+    expect_refused("calendar week", :no_weeks, calendar, today)
+    expect_counts("month", :period, gregorian, calendar, today)
+    expect_counts("calendar month", :period, gregorian, calendar, today)
+    if days[days.size - 1].period == 13 {
+      expect_refused("fiscal month", :no_fiscal_months, calendar, today)
+    } else {
+      expect_counts("fiscal month", :period, calendar, calendar, today)
+    }
+  }
+}
+
+const noun_wordings: List<(Text, List<Text>)> = [
+  ("year", ["year", "years", "FY", "fiscal years", "financial year"]),
+  ("calendar year", ["CY", "calendar years"]),
+  ("half", ["half", "halves", "half year", "half-years"]),
+  ("quarter", ["quarter", "quarters", "qtr"]),
+  ("month", ["month", "months"]),
+  ("period", ["period", "periods"]),
+  ("week", ["week", "weeks"]),
+  ("day", ["day", "days"]),
+]
+
+test "every wording of last means the same full periods" {
+  (calendar, today) = (samples.retail, samples.date("2024-02-03"))
+  lead = each("", "the ") + each("last", "previous", "prior", "trailing")
+  full = each("", "full", "whole", "complete", "completed")
+  counts = "one two three four five six seven eight nine ten eleven twelve thirteen".words().list()
+  for (plain_noun, nouns) in noun_wordings {
+    for at, count_word in counts {
+      plain = periods.parse("last {at + 1} {plain_noun}", calendar, today)
+      expect plain.last < today
+      for noun in nouns {
+        for count in ["{at + 1}", "{count_word}"] {
+          expect periods.parse("{lead} {full} {count} {noun}", calendar, today) == plain
+          expect periods.parse("{lead} {count} {full} {noun}", calendar, today) == plain
+        }
+      }
+    }
+
+    for noun in nouns {
+      text = "{lead} {full} {noun}"
+      if lead.ends_with("trailing") or noun.ends_with("s") {
+        expect periods.parse(text, calendar, today) fails :unrecognized
+      } else {
+        expect periods.parse(text, calendar, today)
+          == periods.parse("last 1 {plain_noun}", calendar, today)
+      }
+    }
+  }
+}
+
+test "a single word means the phrase that it's short for" {
+  (word, phrase) = each(
+    ("today", "this day"),
+    ("yesterday", "last 1 day"),
+    ("tomorrow", "next 1 day"),
+    ("TTM", "last 12 months"),
+    ("LTM", "last 12 months"),
+    ("YTD", "year to date"),
+    ("FYTD", "year to date"),
+    ("CYTD", "calendar year to date"),
+    ("HTD", "half to date"),
+    ("QTD", "quarter to date"),
+    ("MTD", "month to date"),
+    ("PTD", "period to date"),
+    ("WTD", "week to date"),
+  )
+
+  (calendar, today) = (samples.retail, samples.date("2024-02-03"))
+  expect periods.parse(word, calendar, today) == periods.parse(phrase, calendar, today)
+}
