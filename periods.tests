@@ -142,6 +142,13 @@ test "a span without a year ends in today's fiscal year" {
   expect read("May–Aug") == "May–Aug 2024: 2024-05-01..2024-08-31"
 }
 
+test "a W53 without a year isn't looked for more than a year away" {
+  expect read("W52 FY23–W53", retail) == "W52–W53 FY2023: 2024-01-21..2024-02-03"
+  expect read("W53 to 2024-03-01", retail) == "W53 FY2023 to 2024-03-01: 2024-01-28..2024-03-01"
+  text = each("W53", "W53–W02 FY25", "W52 FY22–W53", "W53 to 2025-03-01")
+  expect read(text, retail) fails :no_such_period
+}
+
 test "a span has many spellings and one label" {
   text = each("q1-q3 fy24", "FY24 Q1..Q3", "2024-Q1-2024-Q3", "from Q1 2023/24 through Q3 FY24")
   expect read(text) == "Q1–Q3 FY2024: 2023-07-01..2024-03-31"

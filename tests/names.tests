@@ -1,0 +1,175 @@
+// Compares the year that a name gets with the model, which searches a list of blocks for it.
+
+import periods { Calendar, Unit }
+import time { Date }
+import ./model { Block, MiddleYear, blocks_of, days_of, ends_of, gregorian, name_of, start_date }
+
+const months: List<Text> = [
+  "Jan", "Feb", "Mar", "Apr", "May", "Jun", "Jul", "Aug", "Sep", "Oct", "Nov", "Dec",
+]
+
+// A block, and the two halves of one way to write it, such as "Q3" and "FY2024".
+data Named { part: Text, year: Text, block: Block }
+
+// The calendar month that a fiscal year's period stands for, as its first day.
+fn month_for(calendar: Calendar, year: Int, period: Int) -> Date {
+  start_date(calendar, year, if calendar.start_day <= 15 { period - 1 } else { period }).with_day(1)
+}
+
+// Names the blocks of `year` and of the years on each side, as in "Q3" and "FY2024".
+fn numbered(calendar: Calendar, unit: Unit, mark: Str, year: Int) -> List<Named> {
+  blocks_of(calendar, unit, year - 1, year + 1).map(block => Named {
+    part: if unit == :year { "" } else { "{unit.name.first_bytes(1)}{block.number}" },
+    year: "{mark}{name_of(calendar, block.year).zero_pad(4)}",
+    block,
+  })
+}
+
+// Names the periods of `year` and of two years on each side by their months.
+fn by_month(calendar: Calendar, mark: Str, year: Int) -> List<Named> {
+  blocks_of(calendar, :period, year - 2, year + 2).map(block => Named {
+    part: months[month_for(calendar, block.year, block.number).month - 1],
+    year: "{mark}{name_of(calendar, block.year).zero_pad(4)}",
+    block,
+  })
+}
+
+fn parts_in(calendar: Calendar) -> List<Unit> {
+  var units: List<Unit> = [:half, :quarter, :period]
+  if calendar.layout is :weeks(_) { units.push(:week) }
+  units
+}
+
+// Has a list for each way to name a part of a year that the calendar allows.
+fn namings(calendar: Calendar, year: Int) -> List<List<Named>> {
+  var all: List<List<Named>> = [by_month(gregorian, "", year), by_month(gregorian, "CY", year)]
+  if blocks_of(calendar, :period, year, year).size == 12 {
+    all.push(by_month(calendar, "FY", year))
+  }
+
+  for unit in parts_in(calendar) {
+    all.push(numbered(calendar, unit, "FY", year))
+    all.push(numbered(calendar, unit, "", year))
+  }
+
+  all + parts_in(gregorian).map(unit => numbered(gregorian, unit, "CY", year))
+}
+
+fn namings_with_years(calendar: Calendar, year: Int) -> List<List<Named>> {
+  namings(calendar, year) + [
+    numbered(calendar, :year, "FY", year),
+    numbered(calendar, :year, "", year),
+    numbered(gregorian, :year, "CY", year),
+  ]
+}
+
+// Who's asking, and when.
+data Reader { calendar: Calendar, today: Date }
+
+fn Reader.expect_days(self, text: Str, first: Date, last: Date) {
+  if last < first {
+    expect periods.parse(text, @calendar, @today) fails :backwards
+    return
+  }
+
+  period = periods.parse(text, @calendar, @today)
+  expect ends_of(period) == (first, last)
+}
+
+test "a name with a year, and a span with two, have the model's days" (
+  reader: Reader,
+  year: MiddleYear,
+  pick: u16,
+) {
+  for names in namings_with_years(reader.calendar, year) {
+    to = names[Int(pick) % names.size]
+    for from in names {
+      reader.expect_days("{from.part} {from.year}", from.block.first, from.block.last)
+      for (first, last) in [(from, to), (to, from)] {
+        text = "{first.part} {first.year} to {last.part} {last.year}"
+        reader.expect_days(text, first.block.first, last.block.last)
+      }
+    }
+  }
+}
+
+test "the end of a span that has no year is the nearest one with its name" (
+  reader: Reader,
+  year: MiddleYear,
+  pick: u16,
+) {
+  for names in namings(reader.calendar, year) {
+    in_year = names.filter(name => name.block.year == year)
+    given = in_year[Int(pick) % in_year.size]
+
+    // Only some years have a W53, so it has its own test.
+    for other in in_year.first_items(52) {
+      from = latest_begun(names, other.part, given.block.first)
+      reader.expect_days("{other.part}–{given.part} {given.year}", from.first, given.block.last)
+
+      to = names.first_where(
+        name => name.part == other.part and name.block.last >= given.block.last
+      ) else panic("the next year has this part")
+      reader.expect_days("{given.part} {given.year}–{other.part}", given.block.first, to.block.last)
+    }
+  }
+}
+
+fn latest_begun(names: [Named], part: Str, day: Date) -> Block {
+  name = names.last_where(name => name.part == part and name.block.first <= day)
+    else panic("the year before has this part")
+  name.block
+}
+
+// Each naming that needs no mark, and the names in it that belong to the fiscal year.
+fn bare_namings(calendar: Calendar, year: Int) -> List<(List<Named>, List<Named>)> {
+  fiscal = parts_in(calendar).map(unit => {
+    names = numbered(calendar, unit, "", year)
+    (names, names.filter(name => name.block.year == year))
+  })
+
+  all_months = by_month(gregorian, "", year)
+  (first, last) = (month_for(calendar, year, 1), month_for(calendar, year, 12))
+  fiscal + [(all_months, all_months.filter(name => first <= name.block.first <= last))]
+}
+
+test "with no year, a name or the end of a span is in today's fiscal year" (
+  calendar: Calendar,
+  year: MiddleYear,
+  pick: u16,
+) {
+  days = days_of(calendar, year)
+  for (names, in_year) in bare_namings(calendar, year) {
+    other = in_year[Int(pick) % min(in_year.size, 52)].part
+    for today in [days[0].date, days[Int(pick) % days.size].date, days[days.size - 1].date] {
+      reader = Reader { calendar, today }
+      for name in in_year {
+        reader.expect_days(name.part, name.block.first, name.block.last)
+        from = latest_begun(names, other, name.block.first)
+        reader.expect_days("{other}–{name.part}", from.first, name.block.last)
+      }
+    }
+  }
+}
+
+test "a name runs to a date in any later period" (reader: Reader, year: MiddleYear, pick: u16) {
+  days = days_of(reader.calendar, year)
+  dates = [days[0].date, days[Int(pick) % days.size].date, days[days.size - 1].date]
+  for names in namings_with_years(reader.calendar, year) {
+    for name in names {
+      for date in dates {
+        reader.expect_days("{name.part} {name.year} to {date}", name.block.first, date)
+      }
+    }
+  }
+
+  for (names, in_year) in bare_namings(reader.calendar, year) {
+    for name in in_year.first_items(52) {
+      for date in dates {
+        first = latest_begun(names, name.part, date).first
+        reader.expect_days("{name.part} to {date}", first, date)
+        Reader { ..reader, today: date }.expect_days("{name.part} to date", first, date)
+      }
+    }
+  }
+}
