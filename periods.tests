@@ -283,3 +283,20 @@ test "a period that starts at the end of February matches from its first day" {
 }
 
 expect before(each("Q4 FY0000", "0000-12-31"), january) fails :out_of_range
+
+test "a match fails if its fiscal year would be named for the year -1" {
+  expect read("Q4 FY0000", uk_tax) == "Q4 FY0000: 0001-01-06..0001-04-05"
+  expect before("Q4 FY0000", uk_tax) fails :out_of_range
+}
+
+test "what has no match has none in the year 0 too" {
+  late_march = Calendar {
+    start_month: 3,
+    start_day: 30,
+    named_for: :first_year,
+    layout: :weeks(Weeks { starts_on: :sunday, rule: :nearest, pattern: :five_four_four }),
+  }
+
+  expect before("0000-03-31", late_march) == "no match"
+  expect before("0000-02-29", january) == "no match"
+}

@@ -9,20 +9,24 @@ import ./span { End, Span, date_of }
 
 // Returns none if none of the span's days has a match.
 pub fn year_earlier(span: Span) -> Span? fails Problem {
+  count = span.scale.blocks_per_year() else return matching_days(span)
+  end: End = match span.end {
+    :block(last) => :block(last - count)
+    :day(_) => :day(last_matching_day(span))
+  }
+
+  Span { ..span, first: span.first - count, end }
+}
+
+// Years differ in their number of weeks and days, so those go by the matches of their days.
+fn matching_days(span: Span) -> Span? fails Problem {
   scale = span.scale
-  first = match scale.blocks_per_year() {
-    some(count) => span.first - count
-    none => scale.index_at(date_of(match_of(scale.calendar, date_of(span.first_day())).on_or_after))
-  }
+  first = match_of(scale.calendar, date_of(span.first_day())).on_or_after
+  last = last_matching_day(span)
+  if last < first { return none }
 
-  end: End = match (span.end, scale.blocks_per_year()) {
-    (:block(last), some(count)) => :block(last - count)
-    (:block(_), none) => :block(scale.index_at(date_of(last_matching_day(span))))
-    (:day(_), _) => :day(last_matching_day(span))
-  }
-
-  earlier = Span { ..span, first, end }
-  if earlier.first_day() <= earlier.last_day() { earlier } else { none }
+  end: End = if span.end is :day(_) { :day(last) } else { :block(scale.index_at(date_of(last))) }
+  Span { ..span, first: scale.index_at(date_of(first)), end }
 }
 
 fn last_matching_day(span: Span) -> Int fails Problem {

@@ -21,7 +21,8 @@ pub type Period {
 pub Period is Equal
 
 // Returns the same part of the previous year. The extra week and February 29 have no match, so it's
-// none for a period that has no other days. It fails only if it would begin before the year 0.
+// none for a period that has no other days. It fails only if the match would begin before the year
+// 0, or in a fiscal year that's named for one before it.
 pub fn Period.year_earlier(self) -> Period? fails Problem {
   period_of(try earlier.year_earlier(@span))
 }

@@ -8,9 +8,20 @@ type Basis = fiscal | calendar
 type Count = Int where 1 <= it <= 60
 
 // The label has to give an equal Period, which then has the same label and year-earlier match too.
-fn expect_reads_back(period: Period, calendar: Calendar, other_day: Date) {
+// That match's label has to read back as well.
+pub fn expect_reads_back(period: Period, calendar: Calendar, other_day: Date) {
   expect period.first <= period.last
   expect periods.parse(period.label, calendar, other_day) == period
+
+  // edges.tests says exactly which of the first years' periods fail here.
+  found = period.year_earlier() catch problem {
+    expect problem == :out_of_range and period.first.year < 3
+    return
+  }
+
+  earlier = found else return
+  expect earlier.first <= earlier.last
+  expect periods.parse(earlier.label, calendar, other_day) == earlier
 }
 
 // Calendars differ in what they have, and the calendar's ends cut some periods off.
@@ -40,10 +51,6 @@ test "every label reads back on any day" (
       for text in ["this {what}", "{what} to date", "last {count} {what}", "next {count} {what}"] {
         period = parse_if_it_exists(text, calendar, today) else continue
         expect_reads_back(period, calendar, other_day)
-        if period.first.year < 3 { continue }
-        if period.year_earlier() is some(earlier) {
-          expect_reads_back(earlier, calendar, other_day)
-        }
       }
     }
   }

@@ -2,6 +2,7 @@
 
 import periods { Calendar, Unit }
 import time { Date }
+import ./labels { expect_reads_back }
 import ./model { Block, MiddleYear, blocks_of, days_of, ends_of, gregorian, name_of, start_date }
 
 const months: List<Text> = [
@@ -63,8 +64,8 @@ fn namings_with_years(calendar: Calendar, year: Int) -> List<List<Named>> {
   ]
 }
 
-// Who's asking, and when.
-data Reader { calendar: Calendar, today: Date }
+// Who's asking, and when. They read each label back on `other_day`.
+data Reader { calendar: Calendar, today: Date, other_day: Date }
 
 fn Reader.expect_days(self, text: Str, first: Date, last: Date) {
   if last < first {
@@ -74,6 +75,7 @@ fn Reader.expect_days(self, text: Str, first: Date, last: Date) {
 
   period = periods.parse(text, @calendar, @today)
   expect ends_of(period) == (first, last)
+  expect_reads_back(period, @calendar, @other_day)
 }
 
 test "a name with a year, and a span with two, have the model's days" (
@@ -135,6 +137,7 @@ fn bare_namings(calendar: Calendar, year: Int) -> List<(List<Named>, List<Named>
 
 test "with no year, a name or the end of a span is in today's fiscal year" (
   calendar: Calendar,
+  other_day: Date,
   year: MiddleYear,
   pick: u16,
 ) {
@@ -142,7 +145,7 @@ test "with no year, a name or the end of a span is in today's fiscal year" (
   for (names, in_year) in bare_namings(calendar, year) {
     other = in_year[Int(pick) % min(in_year.size, 52)].part
     for today in [days[0].date, days[Int(pick) % days.size].date, days[days.size - 1].date] {
-      reader = Reader { calendar, today }
+      reader = Reader { calendar, today, other_day }
       for name in in_year {
         reader.expect_days(name.part, name.block.first, name.block.last)
         from = latest_begun(names, other, name.block.first)
