@@ -174,19 +174,23 @@ test "relative quarters have the model's days" (calendar: Calendar, year: InnerY
   }
 }
 
+// Searches the previous year's days for this day's match.
+pub fn match_in(last_year: [Day], day: Day, calendar: Calendar) -> Date? {
+  last_year.first_where(
+    other => other.period == day.period
+      and if calendar.layout is :weeks(_) or day.day_of_period == 1 {
+        other.day_of_period == day.day_of_period
+      } else {
+        other.date.month == day.date.month and other.date.day == day.date.day
+      }
+  )?.date
+}
+
 test "each day matches the model's day a year earlier" (calendar: Calendar, year: InnerYear) {
   last_year = days_of(calendar, year - 1)
   for day in days_of(calendar, year) {
-    expected = last_year.first_where(
-      other => other.period == day.period
-        and if calendar.layout is :weeks(_) or day.day_of_period == 1 {
-          other.day_of_period == day.day_of_period
-        } else {
-          other.date.month == day.date.month and other.date.day == day.date.day
-        }
-    )
-
+    expected = match_in(last_year, day, calendar)
     found = periods.parse("today", calendar, day.date).year_earlier()
-    expect found.map(dates_of) == expected.map(other => List.filled(1, other.date))
+    expect found.map(dates_of) == expected.map(date => List.filled(1, date))
   }
 }
