@@ -54,8 +54,13 @@ fn expect_every_phrase(calendar: Calendar, today: Date) {
   }
 }
 
-test "the first and last years are like any others, as far as they go" (calendar: Calendar) {
-  for days_in in 0..1200 by 5 {
+type Offset = Int where 0 <= it < 20
+
+test "the first and last years are like any others, as far as they go" (
+  calendar: Calendar,
+  offset: Offset,
+) {
+  for days_in in offset..1200 by 20 {
     expect_every_phrase(calendar, plus(Date { year: 0, month: 1, day: 1 }, days_in))
     expect_every_phrase(calendar, plus(Date { year: 9999, month: 12, day: 31 }, -days_in))
   }
