@@ -2,6 +2,10 @@
 
 pub module
 
+// Whatever is typed, the caller gets a range or a reason.
+must not panic
+must terminate
+
 import time
 import ./src/fiscal
 import ./src/names { Context }

@@ -4,12 +4,15 @@ import time
 import ./days
 import ./fiscal { Calendar }
 import ./problem { Problem }
-import ./scale { Scale }
-import ./span { End, Span, date_of }
+import ./scale as scales { Scale }
+import ./span as spans { End, Span, date_of }
 
 // Returns none if none of the span's days has a match.
 pub fn year_earlier(span: Span) -> Span? fails Problem {
+  proved require span.has_dates()
+
   count = span.scale.blocks_per_year() else return matching_days(span)
+  proof spans.ends_are_found_by_date(span)
   end: End = match span.end {
     :block(last) => :block(last - count)
     :day(_) => :day(last_matching_day(span))
@@ -40,6 +43,8 @@ data Match { on_or_before: Int, on_or_after: Int }
 // In a calendar of weeks, a day matches the same day of the same period, which is the same weekday.
 // In a calendar of months, it matches the same date.
 fn match_of(calendar: Calendar, date: time.Date) -> Match {
+  claim 364 <= date.day_number() - result.on_or_before <= 371
+
   periods = Scale { calendar, unit: :period }
   period = periods.index_at(date)
   earlier = period - calendar.periods_per_year()
@@ -54,9 +59,13 @@ fn match_of(calendar: Calendar, date: time.Date) -> Match {
     periods.start(earlier) + days_in
   }
 
+  proof scales.periods_recur_yearly(calendar, period)
+  proof scales.periods_recur_yearly(calendar, period + 1)
+  proof days.a_date_is_in_its_month(date)
+  proof days.twelve_months_are_a_year(days.month_of(date), date.day)
   if day > periods.end(earlier) { return none_after(periods.end(earlier)) }
   if is_by_date and date.month == 2 and date.day == 29 { return none_after(day) }
   Match { on_or_before: day, on_or_after: day }
 }
 
-fn none_after(day: Int) -> Match { Match { on_or_before: day, on_or_after: day + 1 } }
+fn none_after(day: days.Day) -> Match { Match { on_or_before: day, on_or_after: day + 1 } }

@@ -56,17 +56,26 @@ pub table StartRule | most_days_early: Int {
 
 pub const gregorian = Calendar { start_month: 1, named_for: :first_year }
 
-// Counts weeks that begin on this weekday. Day 4, January 5, 1970, was a Monday.
-pub fn week_at(starts_on: Weekday, day: Int) -> Int { (day - 4 - Int(starts_on)).floor_div(7) }
+// A count such as "last 3000000 years" reaches far past the years that a Date holds before it's
+// refused. This has room for that, and keeps the arithmetic from overflowing.
+pub type Year = Int where -50_000_000 <= it <= 50_000_000
 
-pub fn week_start(starts_on: Weekday, week: Int) -> Int { week * 7 + 4 + Int(starts_on) }
+// A day or a week of such a year, with room to spare.
+type DayOrWeek = Int where -50_000_000_000 <= it <= 50_000_000_000
+
+// Counts weeks that begin on this weekday. Day 4, January 5, 1970, was a Monday.
+pub fn week_at(starts_on: Weekday, day: DayOrWeek) -> Int {
+  (day - 4 - Int(starts_on)).floor_div(7)
+}
+
+pub fn week_start(starts_on: Weekday, week: DayOrWeek) -> Int { week * 7 + 4 + Int(starts_on) }
 
 // Whether the twelve months from the start date reach into a second calendar year.
 internal fn Calendar.straddles_new_year(self) -> Bool { @start_month != 1 or @start_day != 1 }
 
-internal fn Calendar.name_of(self, year: Int) -> Int { year + @name_offset() }
+internal fn Calendar.name_of(self, year: Year) -> Int { year + @name_offset() }
 
-internal fn Calendar.year_named(self, name: Int) -> Int { name - @name_offset() }
+internal fn Calendar.year_named(self, name: Year) -> Int { name - @name_offset() }
 
 fn Calendar.name_offset(self) -> Int {
   if @named_for == :last_year and @straddles_new_year() { 1 } else { 0 }
@@ -76,10 +85,10 @@ fn Calendar.name_offset(self) -> Int {
 // if it starts on December 26, it's 13, for January of the next calendar year.
 internal fn Calendar.first_month(self) -> Int { @start_month + Int(@start_day > 15) }
 
-// The month of the year's start date, counted as in `days.month_of`.
-fn Calendar.start_month_of(self, year: Int) -> Int { year * 12 + @start_month - 1 }
+// The month of the year's start date.
+fn Calendar.start_month_of(self, year: Year) -> days.Month { year * 12 + @start_month - 1 }
 
-internal fn Calendar.year_start(self, year: Int) -> Int {
+internal fn Calendar.year_start(self, year: Year) -> Int {
   start_date = days.day_in_month(@start_month_of(year), @start_day)
   match @layout {
     :months => start_date
@@ -92,6 +101,7 @@ internal fn Calendar.year_start(self, year: Int) -> Int {
 
 // Returns the fiscal year that the date is in.
 internal fn Calendar.year_at(self, date: time.Date) -> Int {
+  claim date.year - 2 <= result <= date.year + 1
   claim @year_start(result) <= date.day_number() < @year_start(result + 1)
 
   // A year of weeks can begin up to six days from its start date, and so across a New Year.
@@ -108,6 +118,8 @@ internal fn Calendar.periods_per_year(self) -> Int {
 
 // Returns how many periods the first few quarters of a year have.
 internal fn Calendar.periods_in_quarters(self, quarters: Int) -> Int {
+  require 0 <= quarters <= 4
+
   match @layout {
     :weeks(Weeks { pattern: :thirteen_periods(long), .. }) if long <= quarters => quarters * 3 + 1
     else => quarters * 3
@@ -115,7 +127,8 @@ internal fn Calendar.periods_in_quarters(self, quarters: Int) -> Int {
 }
 
 // Returns the first day of the period that has `before` others before it in its year.
-internal fn Calendar.period_start(self, year: Int, before: Int) -> Int {
+internal fn Calendar.period_start(self, year: Year, before: Int) -> Int {
+  require year < 50_000_000
   require 0 <= before < @periods_per_year()
 
   :weeks(weeks) = @layout else return days.day_in_month(@start_month_of(year) + before, @start_day)
@@ -127,6 +140,8 @@ internal fn Calendar.period_start(self, year: Int, before: Int) -> Int {
 
 // Returns how many weeks the first few periods of a 52-week year have.
 fn Pattern.weeks_in_first(self, periods: Int) -> Int {
+  require 0 <= periods <= 13
+
   long_periods = match self {
     :four_four_five => periods / 3
     :four_five_four => (periods + 1) / 3

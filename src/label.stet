@@ -3,6 +3,7 @@
 
 import time
 import ./problem { Problem }
+import ./scale as scales { Index }
 import ./span { Span, date_of }
 
 // The two halves of a label such as "Q3 FY2024". A whole year has no part.
@@ -27,9 +28,14 @@ fn blocks_label(first: Name, last: Name) -> Text {
   "{first.text()}–{last.text()}"
 }
 
-fn name_of(span: Span, index: Int) -> Name fails Problem {
+fn name_of(span: Span, index: Index) -> Name fails Problem {
+  require span.scale.unit != :day
+
   scale = span.scale
-  year = scale.calendar.year_at(date_of(scale.start(index)))
+  start = date_of(scale.start(index))
+  year = scale.calendar.year_at(start)
+  proof scales.a_date_has_one_block(scale, start, index)
+  proof scales.a_block_has_one_year(scale, start)
   number = index - scale.first_index(year) + 1
 
   // A year that isn't four digits long wouldn't read back.

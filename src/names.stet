@@ -29,14 +29,26 @@ pub type Name = block(Block) | date(time.Date) | refused(Problem)
 pub data Block { part: Part, year: Year? }
 
 // The number counts from 1, and a month's counts from January.
-pub data Part { noun: Noun, number: Int }
+pub data Part { noun: Noun, number: TwoDigits } where noun != :day
+
+pub type TwoDigits = Int where 0 <= it <= 99
 
 // The basis is none if the year has no mark such as FY or CY.
-pub data Year { name: Int, basis: Basis? }
+pub data Year { name: YearName, basis: Basis? }
+
+// A year of two digits can fall outside 0000 to 9999, and is refused once it has dates.
+pub type YearName = Int where -100 <= it <= 10_100
+
+// This leaves room for a span's last year to be written near it.
+pub spec fn Name.is_near_a_date(self) -> Bool {
+  if self is :block(Block { year: some(year), .. }) { -50 <= year.name <= 10_050 } else { true }
+}
 
 pub const whole_year = Part { noun: :year, number: 1 }
 
 pub fn read_name(tokens: [Token], context: Context) -> Name? {
+  claim if result is some(name) { name.is_near_a_date() }
+
   read_digits(tokens, context) else read_block(tokens, context).map(block => Name.block(block))
 }
 
@@ -55,7 +67,7 @@ fn read_digits(tokens: [Token], context: Context) -> Name? {
 
     [:number(year, 4), :hyphen, :number(month, 2)] if 1 <= month <= 12 => :block(Block {
       part: Part { noun: :month, number: month },
-      year: Year { name: year, basis: none },
+      year: Year { name: try time.Year.of(year), basis: none },
     })
 
     else => none
@@ -86,17 +98,15 @@ fn read_block(tokens: [Token], context: Context) -> Block? {
 fn read_part(tokens: [Token]) -> Part? {
   match tokens {
     [:word(word)] => Part { noun: :month, number: try month_named(word) }
-    [:word(word), :number(number, 1 | 2)] => Part { noun: try part_noun(word), number }
-    [:number(number, 1), :word(word)] if word is "q" | "h" => Part {
-      noun: try part_noun(word),
-      number,
-    }
-    [:word(ordinal), :word(word)] => Part {
-      noun: try part_noun(word),
-      number: try ordinal_named(ordinal),
-    }
+    [:word(word), :number(number, 1 | 2)] => numbered_part(word, number)
+    [:number(number, 1), :word(word)] if word is "q" | "h" => numbered_part(word, number)
+    [:word(ordinal), :word(word)] => numbered_part(word, try ordinal_named(ordinal))
     else => none
   }
+}
+
+fn numbered_part(word: Str, number: Int) -> Part? {
+  Part { noun: try part_noun(word), number: try TwoDigits.of(number) }
 }
 
 fn read_year_after(part: Part, tokens: [Token], context: Context) -> Year? {
@@ -141,14 +151,15 @@ fn read_split_year(tokens: [Token], context: Context) -> Year? {
 
 fn year_number(tokens: [Token], context: Context) -> Int? {
   match tokens {
-    [:number(year, 4)] => year
-    [:number(short, 2)] | [:apostrophe, :number(short, 2)] => year_near(context.today.year, short)
+    [:number(year, 4)] => try time.Year.of(year)
+    [:number(short, 2)] | [:apostrophe, :number(short, 2)] =>
+      year_near(context.today.year, try TwoDigits.of(short))
     else => none
   }
 }
 
 // Returns the year that ends in these two digits, from 50 years before `near` to 49 years after it.
-pub fn year_near(near: Int, short: Int) -> Int {
+pub fn year_near(near: YearName, short: TwoDigits) -> Int {
   earliest = near - 50
   earliest + (short - earliest).floor_mod(100)
 }

@@ -17,6 +17,7 @@ pub type Period {
   pub readonly label: Text,
   span: Span,
 }
+  claim has_days_of(self, @span)
 
 pub Period is Equal
 

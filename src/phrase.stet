@@ -36,12 +36,14 @@ fn read_span(tokens: [Token], context: Context) -> Phrase? {
 }
 
 fn read_last(first: Name, tokens: [Token], context: Context) -> Name? {
+  proved require first.is_near_a_date()
+
   // A span of years may shorten its last, as in "FY2021–24".
   if first is :block(Block { part: Part { noun: :year, .. }, year: some(year) })
       and tokens is [:number(short, 2)] {
     return :block(Block {
       part: names.whole_year,
-      year: Year { ..year, name: names.year_near(year.name, short) },
+      year: Year { ..year, name: names.year_near(year.name, try names.TwoDigits.of(short)) },
     })
   }
 

@@ -2,11 +2,11 @@
 
 import time
 import ./fiscal
-import ./names { Block, Context, Name, Noun, Part }
+import ./names { Block, Context, Name, Noun, Part, TwoDigits }
 import ./phrase { Phrase }
 import ./problem { Problem }
 import ./relative { Relative }
-import ./scale { Scale }
+import ./scale { Index, Scale }
 import ./span { Basis, Span }
 
 // No more blocks than this fit in the years 0 to 9999.
@@ -125,7 +125,9 @@ fn number_of(part: Part, scale: Scale) -> Int {
   (part.number - scale.calendar.first_month()).floor_mod(12) + 1
 }
 
-fn index_of(scale: Scale, year: Int, number: Int) -> Int fails Problem {
+fn index_of(scale: Scale, year: Int, number: TwoDigits) -> Index fails Problem {
+  require -500 <= year <= 10_500
+
   index = scale.first_index(year) + number - 1
   if number < 1 or index >= scale.first_index(year + 1) { fail :no_such_period }
   index

@@ -3,6 +3,7 @@
 // one starts, so blocks can't leave a gap.
 
 import time
+import ./days
 import ./fiscal { Calendar }
 import ./problem { Problem }
 
@@ -35,7 +36,7 @@ pub fn Scale.blocks_per_year(self) -> Int? {
 }
 
 // Returns the index of the year's first block.
-pub fn Scale.first_index(self, year: Int) -> Int {
+pub fn Scale.first_index(self, year: NearYear) -> Index {
   if @blocks_per_year() is some(count) { return year * count }
   start = @calendar.year_start(year)
   if @unit == :week { fiscal.week_at(@weekday(), start) } else { start }
@@ -43,6 +44,9 @@ pub fn Scale.first_index(self, year: Int) -> Int {
 
 // Returns the block's first day.
 pub fn Scale.start(self, index: Int) -> Int {
+  // The last Index ends where the block after it starts.
+  require -10_000_000 <= index <= 10_000_001
+
   match @unit {
     :year => @calendar.year_start(index)
     :half => @quarter_start(index * 2)
@@ -57,11 +61,12 @@ pub fn Scale.start(self, index: Int) -> Int {
 }
 
 // Returns the block's last day.
-pub fn Scale.end(self, index: Int) -> Int { @start(index + 1) - 1 }
+pub fn Scale.end(self, index: Index) -> Int { @start(index + 1) - 1 }
 
 // Returns the index of the block that the date is in.
 pub fn Scale.index_at(self, date: time.Date) -> Index {
   claim @start(result) <= date.day_number() <= @end(result)
+  claim -1_000_000 <= result <= 3_000_000
 
   day = date.day_number()
   match @unit {
@@ -113,6 +118,56 @@ pub proof fn blocks_have_days(scale: Scale, index: Index) {
   }
 }
 
+pub proof fn blocks_are_in_order(scale: Scale, earlier: Index, later: Index) {
+  decreases max(later - earlier, 0)
+  claim if earlier < later { scale.start(later) - scale.end(earlier) >= later - earlier }
+
+  if earlier < later - 1 {
+    blocks_are_in_order(scale, earlier, later - 1)
+    blocks_have_days(scale, later - 1)
+  }
+}
+
+// A date is in no block but the one that `index_at` finds.
+pub proof fn a_date_has_one_block(scale: Scale, date: time.Date, index: Index) {
+  claim (scale.start(index) <= date.day_number()) == (index <= scale.index_at(date))
+  claim (date.day_number() <= scale.end(index)) == (scale.index_at(date) <= index)
+
+  blocks_have_days(scale, index)
+  blocks_are_in_order(scale, index, scale.index_at(date))
+  blocks_are_in_order(scale, scale.index_at(date), index)
+}
+
+// A date's block is one of the blocks of its year.
+pub proof fn a_block_has_one_year(scale: Scale, date: time.Date) {
+  spec year = scale.calendar.year_at(date)
+
+  claim scale.first_index(year) <= scale.index_at(date) < scale.first_index(year + 1)
+
+  years_start_with_a_block(scale, year)
+  years_start_with_a_block(scale, year + 1)
+  a_date_has_one_block(scale, date, scale.first_index(year))
+  a_date_has_one_block(scale, date, scale.first_index(year + 1))
+}
+
+// In a calendar of weeks, a period starts 52 or 53 weeks after the same one did last year.
+pub proof fn periods_recur_yearly(calendar: Calendar, index: Index) {
+  require index >= -9_000_000
+
+  spec periods = Scale { calendar, unit: :period }
+  spec gap = periods.start(index) - periods.start(index - calendar.periods_per_year())
+
+  claim if calendar.layout is :months { 365 <= gap <= 366 } else { gap == 364 or gap == 371 }
+
+  if calendar.layout is :months {
+    days.twelve_months_are_a_year(index + calendar.start_month - 1, calendar.start_day)
+  } else {
+    year = index.floor_div(calendar.periods_per_year())
+    fiscal.year_lengths(calendar, year - 1)
+    fiscal.year_lengths(calendar, year)
+  }
+}
+
 proof fn quarters_have_days(scale: Scale, quarter: Int) {
   require -30_000_000 <= quarter <= 30_000_000
 
@@ -128,10 +183,14 @@ proof fn quarters_have_days(scale: Scale, quarter: Int) {
 }
 
 fn Scale.quarter_start(self, quarter: Int) -> Int {
+  require -40_000_000 <= quarter <= 40_000_000
+
   @calendar.period_start(quarter.floor_div(4), @calendar.periods_in_quarters(quarter.floor_mod(4)))
 }
 
 fn Scale.weekday(self) -> fiscal.Weekday {
+  require @unit == :week
+
   :weeks(weeks) = @calendar.layout else panic("only a calendar of weeks is cut into weeks")
   weeks.starts_on
 }

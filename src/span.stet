@@ -1,15 +1,19 @@
 // What a name means, once its year is known.
 
 import time
+import ./days { is_date }
 import ./problem { Problem }
-import ./fiscal { Calendar }
+import ./fiscal { Calendar, gregorian }
 import ./scale as scales { Index, Scale }
 
 // Whether a name counts in the caller's fiscal years, or in years from January to December.
 pub type Basis = fiscal | calendar
 
-// Consecutive blocks of a scale, given by their indexes.
+// Consecutive blocks of a scale, given by their indexes. A span of days has just one form, since a
+// label of dates couldn't say which it had.
 pub data Span { scale: Scale, basis: Basis, first: Index, end: End }
+  where basis == :fiscal or scale.calendar == gregorian,
+    scale.unit != :day or (basis == :fiscal and end is :block(_))
 
 // A span ends with a whole block, or else on a day, as a year to date does.
 pub type End = block(Index) | day(Index)
@@ -48,6 +52,28 @@ pub fn Span.last_day(self) -> Int {
   }
 }
 
+// Whether the span has any days, and they're all in the years 0 to 9999.
+pub spec fn Span.has_dates(self) -> Bool {
+  is_date(@first_day()) and is_date(@last_day()) and @first_day() <= @last_day()
+}
+
 pub fn date_of(day: Int) -> time.Date fails Problem {
+  claim if is_date(day) { succeeds and result.day_number() == day } else { fails :out_of_range }
+
   time.Date.from_day_number(time.DayNumber.of(day) else fail :out_of_range)
+}
+
+// A span's blocks are the ones that its first and last dates are in.
+pub proof fn ends_are_found_by_date(span: Span) {
+  require span.has_dates()
+
+  claim span.first == span.scale.index_at(date_of(span.first_day()))
+  claim if span.end is :block(last) { last == span.scale.index_at(date_of(span.last_day())) }
+
+  scales.blocks_have_days(span.scale, span.first)
+  scales.a_date_has_one_block(span.scale, date_of(span.first_day()), span.first)
+  if span.end is :block(last) {
+    scales.blocks_have_days(span.scale, last)
+    scales.a_date_has_one_block(span.scale, date_of(span.last_day()), last)
+  }
 }
