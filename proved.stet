@@ -1,11 +1,12 @@
 // Rules that compare several calls. Nothing calls these, and they're proved for all arguments.
 
 import time
-import ./periods { Calendar, Unit, in_year }
+import ./periods { Calendar, Period, Problem, Unit, in_year }
 import ./src/names { Context, Noun }
-import ./src/period { period_for }
-import ./src/relative { Count, Relative }
-import ./src/span { Basis }
+import ./src/period { period_for, span_of }
+import ./src/relative { Count, Reach, Relative }
+import ./src/scale { a_date_has_one_block }
+import ./src/span { Basis, ends_are_found_by_date }
 
 // Whatever two years in a row are cut into, the second begins on the day after the first ends.
 pub proof fn years_leave_no_gap(calendar: Calendar, name: time.Year, unit: Unit, next_unit: Unit) {
@@ -30,5 +31,71 @@ pub proof fn full_periods_are_over(noun: Noun, basis: Basis?, count: Count, cont
       ) returns current {
     full.last.day_number() + 1 == current.first.day_number()
       and current.first.day_number() <= context.today.day_number() <= current.last.day_number()
+  }
+}
+
+// Something to count around a day, such as a calendar's fiscal quarters.
+pub data Counted { calendar: Calendar, noun: Noun, basis: Basis? }
+
+pub fn Counted.on(self, today: time.Date, reach: Reach) -> Period fails Problem {
+  relative = Relative { reach, noun: @noun, basis: @basis }
+  period_for(:relative(relative), Context { calendar: @calendar, today })
+}
+
+// "This quarter" is the same on each of its days, so it's one whole quarter.
+pub proof fn this_is_one_whole_period(counted: Counted, today: time.Date, other_day: time.Date) {
+  claim if counted.on(today, :current) returns current and current.contains(other_day) {
+    counted.on(other_day, :current) == current
+  }
+
+  if counted.on(today, :current) returns current {
+    a_date_has_one_block(span_of(current).scale, other_day, span_of(current).first)
+  }
+}
+
+// "Last quarter" and "next quarter" are each what "this quarter" is on their own days.
+pub proof fn a_count_of_one_is_one_period(counted: Counted, today: time.Date, reach: Reach) {
+  require reach is :last(1) | :next(1)
+
+  claim if counted.on(today, reach) returns one { counted.on(one.first, :current) == one }
+
+  if counted.on(today, reach) returns one { ends_are_found_by_date(span_of(one)) }
+}
+
+// "Last N + 1 quarters" begins one quarter before "last N quarters" does. So, starting from one,
+// each has exactly as many as it says.
+pub proof fn last_adds_one_period(counted: Counted, today: time.Date, count: Count) {
+  require count < Int.max_value()
+
+  claim if counted.on(today, :last(count)) returns shorter
+      and counted.on(today, :last(count + 1)) returns longer {
+    longer.first.day_number() == counted.on(shorter.first, :last(1)).first.day_number()
+  }
+
+  if counted.on(today, :last(count)) returns shorter { ends_are_found_by_date(span_of(shorter)) }
+}
+
+// "Next N + 1 quarters" ends one quarter after "next N quarters" does.
+pub proof fn next_adds_one_period(counted: Counted, today: time.Date, count: Count) {
+  require count < Int.max_value()
+
+  claim if counted.on(today, :next(count)) returns shorter
+      and counted.on(today, :next(count + 1)) returns longer {
+    longer.last.day_number() == counted.on(shorter.last, :next(1)).last.day_number()
+  }
+
+  if counted.on(today, :next(count)) returns shorter { ends_are_found_by_date(span_of(shorter)) }
+}
+
+// "Next N quarters" begins on the day after this one, and "quarter to date" is this one so far.
+pub proof fn next_and_to_date_meet_this(counted: Counted, today: time.Date, count: Count) {
+  claim if counted.on(today, :current) returns current
+      and counted.on(today, :next(count)) returns next {
+    next.first.day_number() == current.last.day_number() + 1
+  }
+
+  claim if counted.on(today, :current) returns current
+      and counted.on(today, :to_date) returns so_far {
+    so_far.first == current.first and so_far.last.day_number() == today.day_number()
   }
 }

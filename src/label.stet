@@ -2,14 +2,19 @@
 // the same on any day.
 
 import time
+import ./days { is_date }
 import ./problem { Problem }
 import ./scale as scales { Index }
-import ./span { Span, date_of }
+import ./span as spans { Span, date_of }
 
 // The two halves of a label such as "Q3 FY2024". A whole year has no part.
 data Name { part: Text?, year: Text }
 
 pub fn label_of(span: Span) -> Text fails Problem {
+  proved require span.has_dates()
+  claim succeeds == span.has_names()
+
+  proof spans.ends_are_in_order(span)
   match span.end {
     :day(day) => "{name_of(span, span.first).text()} to {date_of(day)}"
     :block(last) if span.scale.unit == :day => days_label(date_of(span.first), date_of(last))
@@ -30,12 +35,12 @@ fn blocks_label(first: Name, last: Name) -> Text {
 
 fn name_of(span: Span, index: Index) -> Name fails Problem {
   require span.scale.unit != :day
+  claim if is_date(span.scale.start(index)) { succeeds == span.scale.has_name(index) }
 
   scale = span.scale
   start = date_of(scale.start(index))
   year = scale.calendar.year_at(start)
-  proof scales.a_date_has_one_block(scale, start, index)
-  proof scales.a_block_has_one_year(scale, start)
+  proof scales.a_block_is_in_its_first_days_year(scale, index, start)
   number = index - scale.first_index(year) + 1
 
   // A year that isn't four digits long wouldn't read back.

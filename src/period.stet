@@ -30,7 +30,13 @@ pub fn Period.year_earlier(self) -> Period? fails Problem {
 
 pub fn Period.day_count(self) -> Int { time.days_between(@first, @last) + 1 }
 
-pub fn Period.contains(self, date: time.Date) -> Bool { @first <= date <= @last }
+pub fn Period.contains(self, date: time.Date) -> Bool {
+  claim result == (@first.day_number() <= date.day_number() <= @last.day_number())
+
+  proof time.epoch_day_is_monotonic(date, @first)
+  proof time.epoch_day_is_monotonic(@last, date)
+  @first <= date <= @last
+}
 
 pub fn period_for(phrase: Phrase, context: Context) -> Period fails Problem {
   // Full periods are over before today.
@@ -42,7 +48,8 @@ pub fn period_for(phrase: Phrase, context: Context) -> Period fails Problem {
 }
 
 pub fn period_of(span: Span) -> Period fails Problem {
-  claim if succeeds { has_days_of(result, span) }
+  claim succeeds == (span.has_dates() and span.has_names())
+  claim if succeeds { has_days_of(result, span) and result.span == span }
 
   if span.last_day() < span.first_day() { fail :backwards }
   (first, last) = (date_of(span.first_day()), date_of(span.last_day()))
@@ -53,3 +60,5 @@ pub spec fn has_days_of(period: Period, span: Span) -> Bool {
   (first, last) = (period.first.day_number(), period.last.day_number())
   first == span.first_day() and last == span.last_day() and first <= last
 }
+
+pub spec fn span_of(period: Period) -> Span { period.span }

@@ -42,6 +42,11 @@ pub fn Scale.first_index(self, year: NearYear) -> Index {
   if @unit == :week { fiscal.week_at(@weekday(), start) } else { start }
 }
 
+// Whether the block's year is named with four digits.
+pub spec fn Scale.has_name(self, index: Int) -> Bool {
+  @first_index(@calendar.year_named(0)) <= index < @first_index(@calendar.year_named(10_000))
+}
+
 // Returns the block's first day.
 pub fn Scale.start(self, index: Int) -> Int {
   // The last Index ends where the block after it starts.
@@ -138,16 +143,32 @@ pub proof fn a_date_has_one_block(scale: Scale, date: time.Date, index: Index) {
   blocks_are_in_order(scale, scale.index_at(date), index)
 }
 
-// A date's block is one of the blocks of its year.
-pub proof fn a_block_has_one_year(scale: Scale, date: time.Date) {
-  spec year = scale.calendar.year_at(date)
+// A date's block is one of the blocks of its year, and of no other.
+pub proof fn a_block_has_one_year(scale: Scale, date: time.Date, year: NearYear) {
+  claim (scale.first_index(year) <= scale.index_at(date)) == (year <= scale.calendar.year_at(date))
 
-  claim scale.first_index(year) <= scale.index_at(date) < scale.first_index(year + 1)
-
+  years = Scale { ..scale, unit: :year }
   years_start_with_a_block(scale, year)
-  years_start_with_a_block(scale, year + 1)
   a_date_has_one_block(scale, date, scale.first_index(year))
-  a_date_has_one_block(scale, date, scale.first_index(year + 1))
+  a_date_has_one_block(years, date, year)
+  a_date_has_one_block(years, date, scale.calendar.year_at(date))
+}
+
+// The year of a block's first day is the one that it's numbered in and named for.
+pub proof fn a_block_is_in_its_first_days_year(scale: Scale, index: Index, start: time.Date) {
+  require start.day_number() == scale.start(index)
+
+  spec year = scale.calendar.year_at(start)
+
+  claim scale.first_index(year) <= index < scale.first_index(year + 1)
+  claim scale.has_name(index) == (0 <= scale.calendar.name_of(year) <= 9999)
+
+  blocks_have_days(scale, index)
+  a_date_has_one_block(scale, start, index)
+  a_block_has_one_year(scale, start, year)
+  a_block_has_one_year(scale, start, year + 1)
+  a_block_has_one_year(scale, start, scale.calendar.year_named(0))
+  a_block_has_one_year(scale, start, scale.calendar.year_named(10_000))
 }
 
 // In a calendar of weeks, a period starts 52 or 53 weeks after the same one did last year.

@@ -57,6 +57,12 @@ pub spec fn Span.has_dates(self) -> Bool {
   is_date(@first_day()) and is_date(@last_day()) and @first_day() <= @last_day()
 }
 
+// Whether the blocks that its label mentions have names.
+pub spec fn Span.has_names(self) -> Bool {
+  last = if @end is :block(index) { index } else { @first }
+  @scale.unit == :day or (@scale.has_name(@first) and @scale.has_name(last))
+}
+
 pub fn date_of(day: Int) -> time.Date fails Problem {
   claim if is_date(day) { succeeds and result.day_number() == day } else { fails :out_of_range }
 
@@ -75,5 +81,20 @@ pub proof fn ends_are_found_by_date(span: Span) {
   if span.end is :block(last) {
     scales.blocks_have_days(span.scale, last)
     scales.a_date_has_one_block(span.scale, date_of(span.last_day()), last)
+  }
+}
+
+pub proof fn ends_are_in_order(span: Span) {
+  require span.has_dates()
+
+  claim if span.end is :block(last) {
+    span.first <= last and span.first_day() <= span.scale.start(last) <= span.last_day()
+  }
+
+  if span.end is :block(last) {
+    scales.blocks_have_days(span.scale, last)
+    scales.blocks_have_days(span.scale, span.first)
+    scales.blocks_are_in_order(span.scale, span.first, last)
+    scales.blocks_are_in_order(span.scale, last, span.first)
   }
 }
