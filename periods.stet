@@ -15,6 +15,7 @@ import ./src/problem
 import ./src/scale { Scale }
 import ./src/span
 import ./src/tokens { tokenize }
+import ./src/wording { asks_for_full_periods, says_last }
 
 pub type Calendar = fiscal.Calendar
 pub type NamedFor = fiscal.NamedFor
@@ -32,6 +33,12 @@ pub type Problem = problem.Problem
 
 // Reads a name such as "Q3 FY24" or "Nov–Feb 2024". `today` settles what the name leaves out.
 pub fn parse(text: Str, calendar: Calendar, today: time.Date) -> Period fails Problem {
+  // Text with a word such as "full" anywhere in it never includes today.
+  claim if succeeds and asks_for_full_periods(tokenize(text)) { not result.contains(today) }
+
+  // Text with a word such as "last" anywhere in it is over before today.
+  claim if succeeds and says_last(tokenize(text)) { result.last.day_number() < today.day_number() }
+
   context = Context { calendar, today }
   phrase = read_phrase(tokenize(text), context) else fail :unrecognized
   period_for(phrase, context)

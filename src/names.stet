@@ -6,6 +6,7 @@ import ./problem { Problem }
 import ./scale { Unit }
 import ./span { Basis }
 import ./tokens { Token }
+import ./wording { asks_for_full_periods }
 
 // What a name's meaning depends on.
 pub data Context { calendar: Calendar, today: time.Date }
@@ -48,6 +49,7 @@ pub const whole_year = Part { noun: :year, number: 1 }
 
 pub fn read_name(tokens: [Token], context: Context) -> Name? {
   claim if result is some(name) { name.is_near_a_date() }
+  claim result is none or not asks_for_full_periods(tokens)
 
   read_digits(tokens, context) else read_block(tokens, context).map(block => Name.block(block))
 }
@@ -96,6 +98,8 @@ fn read_block(tokens: [Token], context: Context) -> Block? {
 }
 
 fn read_part(tokens: [Token]) -> Part? {
+  claim result is none or not asks_for_full_periods(tokens)
+
   match tokens {
     [:word(word)] => Part { noun: :month, number: try month_named(word) }
     [:word(word), :number(number, 1 | 2)] => numbered_part(word, number)
@@ -126,6 +130,8 @@ fn read_year_before(tokens: [Token], context: Context) -> Year? {
 }
 
 fn read_year(tokens: [Token], context: Context) -> Year? {
+  claim result is none or not asks_for_full_periods(tokens)
+
   (basis, digits) = strip_year_mark(tokens)
   if basis != :calendar and read_split_year(digits, context) is some(year) { return year }
 

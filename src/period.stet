@@ -39,9 +39,13 @@ pub fn Period.contains(self, date: time.Date) -> Bool {
 }
 
 pub fn period_for(phrase: Phrase, context: Context) -> Period fails Problem {
-  // Full periods are over before today.
+  // Full periods are over before today, or else begin after it.
   claim if succeeds and phrase is :relative(Relative { reach: :last(_), .. }) {
     result.last.day_number() < context.today.day_number()
+  }
+
+  claim if succeeds and phrase is :relative(Relative { reach: :next(_), .. }) {
+    context.today.day_number() < result.first.day_number()
   }
 
   period_of(resolve(phrase, context))

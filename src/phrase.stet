@@ -3,11 +3,16 @@
 import ./names { Block, Context, Name, Part, Year, read_name }
 import ./relative { Relative, read_relative, strip_to_date }
 import ./tokens { Token }
+import ./wording { asks_for_full_periods }
 
 // A single name is both ends of its span.
 pub type Phrase = named(first: Name, last: Name) | relative(Relative)
 
 pub fn read_phrase(tokens: [Token], context: Context) -> Phrase? {
+  // No wording loses a word such as "last" or "full".
+  claim if result is some(:relative(found)) { found.heeds(tokens) }
+  claim if result is some(:named(_, _)) { not asks_for_full_periods(tokens) }
+
   if read_relative(tokens) is some(found) { return :relative(found) }
   if read_name(tokens, context) is some(name) { return :named(name, name) }
 
@@ -21,8 +26,14 @@ pub fn read_phrase(tokens: [Token], context: Context) -> Phrase? {
 
 // A hyphen may join a span's ends or be inside one, as in "2024-Q1-2024-Q3", so each is tried.
 fn read_span(tokens: [Token], context: Context) -> Phrase? {
+  claim if result is some(phrase) { phrase is :named(_, _) and not asks_for_full_periods(tokens) }
+
   var found: Phrase? = none
   for at, token in tokens {
+    invariant if found is some(phrase) {
+      phrase is :named(_, _) and not asks_for_full_periods(tokens)
+    }
+
     if token is not (:hyphen | :dash | :word("to" | "through" | "thru")) { continue }
     first = read_name(tokens[..at], context) else continue
     last = read_last(first, tokens[at + 1..], context) else continue

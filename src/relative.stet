@@ -3,6 +3,7 @@
 import ./names { Noun, basis_named }
 import ./span { Basis }
 import ./tokens { Token }
+import ./wording { asks_for_full_periods, says_last }
 
 // The basis is none unless the phrase says "fiscal" or "calendar".
 pub data Relative { reach: Reach, noun: Noun, basis: Basis? = none }
@@ -12,7 +13,18 @@ pub type Reach = current | to_date | last(Count) | next(Count)
 
 pub type Count = Int where it >= 1
 
+// Whether a word such as "last" or "full" has had its effect.
+pub spec fn Relative.heeds(self, tokens: [Token]) -> Bool {
+  match @reach {
+    :last(_) => says_last(tokens)
+    :next(_) => not says_last(tokens)
+    :current | :to_date => not asks_for_full_periods(tokens)
+  }
+}
+
 pub fn read_relative(tokens: [Token]) -> Relative? {
+  claim if result is some(found) { found.heeds(tokens) }
+
   words = skip_word(tokens, ["the"])
   if words is [:word(word)] { return one_word(word) }
   if strip_to_date(words) is some(rest) { return read_noun(:to_date, skip_word(rest, this_words)) }
@@ -44,6 +56,8 @@ pub fn strip_to_date(tokens: [Token]) -> [Token]? {
 }
 
 fn read_noun(reach: Reach, tokens: [Token]) -> Relative? {
+  claim if result is some(found) { found.reach == reach and not asks_for_full_periods(tokens) }
+
   if tokens is [:word(word)] and word is "fy" | "cy" {
     return Relative { reach, noun: :year, basis: basis_named(word) }
   }
