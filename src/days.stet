@@ -37,6 +37,16 @@ pub proof fn months_are_in_order(earlier: Month, later: Month, day: time.Day) {
   if earlier < later - 1 { months_are_in_order(earlier, later - 1, day) }
 }
 
+pub proof fn days_are_in_order(earlier: Month, day: time.Day, later: Month, later_day: time.Day) {
+  claim if earlier < later { day_in_month(earlier, day) < day_in_month(later, later_day) }
+
+  if earlier < later {
+    prove day_in_month(later - 1, day) < day_in_month(later, later_day)
+  }
+
+  if earlier < later - 1 { months_are_in_order(earlier, later - 1, day) }
+}
+
 pub proof fn twelve_months_are_a_year(month: Month, day: time.Day) {
   require month >= -999_999_988
 

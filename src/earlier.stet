@@ -1,5 +1,7 @@
 // Finds the matching span a year earlier.
 
+part proofs/earlier
+
 import time
 import ./days
 import ./fiscal { Calendar }
@@ -40,10 +42,53 @@ fn last_matching_day(span: Span) -> Int fails Problem {
 // of where its match would be, so that no day a year earlier is compared twice.
 data Match { on_or_before: Int, on_or_after: Int }
 
+spec fn Match.exists(self) -> Bool { @on_or_before == @on_or_after }
+
+// How far into its period a date is, and the first and last days of that period a year earlier.
+spec data Place { days_in: Int, earlier_start: Int, earlier_end: Int }
+
+spec fn place_of(calendar: Calendar, date: time.Date) -> Place {
+  periods = Scale { calendar, unit: :period }
+  period = periods.index_at(date)
+  Place {
+    days_in: date.day_number() - periods.start(period),
+    earlier_start: periods.start(period - calendar.periods_per_year()),
+    earlier_end: periods.end(period - calendar.periods_per_year()),
+  }
+}
+
+spec fn is_leap_day(date: time.Date) -> Bool { date.month == 2 and date.day == 29 }
+
+// Whether a period starts on this date in some years only.
+spec fn moves_with_february(calendar: Calendar, date: time.Date) -> Bool {
+  calendar.start_day >= 29 and date.month == 2 and date.day >= 28
+}
+
 // In a calendar of weeks, a day matches the same day of the same period, which is the same weekday.
 // In a calendar of months, it matches the same date.
 fn match_of(calendar: Calendar, date: time.Date) -> Match {
   claim 364 <= date.day_number() - result.on_or_before <= 371
+  claim result.exists() or result.on_or_after == result.on_or_before + 1
+
+  // It's in the same period of the previous year, and a period's first day matches its first day.
+  spec place = place_of(calendar, date)
+  claim place.earlier_start <= result.on_or_before <= place.earlier_end
+  claim if place.days_in == 0 {
+    result.exists() and result.on_or_before == place.earlier_start
+  }
+
+  // With weeks, it's on the same weekday, and only a day that last year's period lacked has none.
+  claim if calendar.layout is :weeks(_) {
+    result.exists() == (place.earlier_start + place.days_in <= place.earlier_end)
+      and result.on_or_before == min(place.earlier_start + place.days_in, place.earlier_end)
+      and (not result.exists() or (date.day_number() - result.on_or_before) % 7 == 0)
+  }
+
+  // With months, it's on the same date, and only February 29 has none.
+  claim if calendar.layout is :months and not moves_with_february(calendar, date) {
+    result.exists() == not is_leap_day(date)
+      and result.on_or_before == days.day_in_month(days.month_of(date) - 12, date.day)
+  }
 
   periods = Scale { calendar, unit: :period }
   period = periods.index_at(date)
@@ -63,6 +108,8 @@ fn match_of(calendar: Calendar, date: time.Date) -> Match {
   proof scales.periods_recur_yearly(calendar, period + 1)
   proof days.a_date_is_in_its_month(date)
   proof days.twelve_months_are_a_year(days.month_of(date), date.day)
+  proof dates_keep_their_period(calendar, date)
+  proof scales.blocks_have_days(periods, earlier)
   if day > periods.end(earlier) { return none_after(periods.end(earlier)) }
   if is_by_date and date.month == 2 and date.day == 29 { return none_after(day) }
   Match { on_or_before: day, on_or_after: day }

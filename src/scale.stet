@@ -171,6 +171,13 @@ pub proof fn a_block_is_in_its_first_days_year(scale: Scale, index: Index, start
   a_block_has_one_year(scale, start, scale.calendar.year_named(10_000))
 }
 
+pub proof fn periods_are_months(calendar: Calendar, index: Index) {
+  require calendar.layout is :months
+
+  claim Scale { calendar, unit: :period }.start(index)
+    == days.day_in_month(index + calendar.start_month - 1, calendar.start_day)
+}
+
 // In a calendar of weeks, a period starts 52 or 53 weeks after the same one did last year.
 pub proof fn periods_recur_yearly(calendar: Calendar, index: Index) {
   require index >= -9_000_000
