@@ -2,6 +2,7 @@
 
 import time
 import ./periods { Calendar, Period, Problem, Unit, in_year }
+import ./src/earlier { spans_match_as_their_days_do }
 import ./src/names { Context, Noun }
 import ./src/period { period_for, span_of }
 import ./src/relative { Count, Reach, Relative }
@@ -98,4 +99,18 @@ pub proof fn next_and_to_date_meet_this(counted: Counted, today: time.Date, coun
       and counted.on(today, :to_date) returns so_far {
     so_far.first == current.first and so_far.last.day_number() == today.day_number()
   }
+}
+
+// A period's days have their matches in its match, and no other day does. So it has no match only
+// if none of its days has one. Calendar months and CY ranges match their days by date.
+pub proof fn periods_match_as_their_days_do(period: Period, date: time.Date) {
+  spec days = Counted { calendar: span_of(period).scale.calendar, noun: :day, basis: none }
+
+  claim if period.year_earlier() returns found
+      and days.on(date, :current).year_earlier() returns some(day) {
+    period.contains(date) == (found is some(range) and range.contains(day.first))
+  }
+
+  spans_match_as_their_days_do(span_of(period), date)
+  time.epoch_day_round_trip(date)
 }

@@ -6,7 +6,7 @@ import time
 import ./days
 import ./fiscal { Calendar }
 import ./problem { Problem }
-import ./scale as scales { Scale }
+import ./scale as scales { Index, Scale }
 import ./span as spans { End, Span, date_of }
 
 // Returns none if none of the span's days has a match.
@@ -25,11 +25,22 @@ pub fn year_earlier(span: Span) -> Span? fails Problem {
 
 // Years differ in their number of weeks and days, so those go by the matches of their days.
 fn matching_days(span: Span) -> Span? fails Problem {
+  proved require span.has_dates() and span.scale.blocks_per_year() is none
+
+  spec from = match_of(span.scale.calendar, date_of(span.first_day())).on_or_after
+
+  claim if succeeds { (result is none) == (last_matching_day(span) < from) }
+  claim if succeeds and result is some(earlier) {
+    earlier.first_day() == from and earlier.last_day() == last_matching_day(span)
+  }
+
   scale = span.scale
   first = match_of(scale.calendar, date_of(span.first_day())).on_or_after
   last = last_matching_day(span)
   if last < first { return none }
 
+  proof weeks_match_whole_weeks(scale.calendar, date_of(span.first_day()))
+  proof weeks_match_whole_weeks(scale.calendar, date_of(span.last_day()))
   end: End = if span.end is :day(_) { :day(last) } else { :block(scale.index_at(date_of(last))) }
   Span { ..span, first: scale.index_at(date_of(first)), end }
 }
@@ -43,6 +54,11 @@ fn last_matching_day(span: Span) -> Int fails Problem {
 data Match { on_or_before: Int, on_or_after: Int }
 
 spec fn Match.exists(self) -> Bool { @on_or_before == @on_or_after }
+
+pub spec fn matching_day(calendar: Calendar, date: time.Date) -> Int? {
+  found = match_of(calendar, date)
+  if found.exists() { found.on_or_before } else { none }
+}
 
 // How far into its period a date is, and the first and last days of that period a year earlier.
 spec data Place { days_in: Int, earlier_start: Int, earlier_end: Int }

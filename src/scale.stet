@@ -71,7 +71,7 @@ pub fn Scale.end(self, index: Index) -> Int { @start(index + 1) - 1 }
 // Returns the index of the block that the date is in.
 pub fn Scale.index_at(self, date: time.Date) -> Index {
   claim @start(result) <= date.day_number() <= @end(result)
-  claim -1_000_000 <= result <= 3_000_000
+  claim if @blocks_per_year() is none { days.is_date(result) } else { -100 <= result <= 140_000 }
 
   day = date.day_number()
   match @unit {

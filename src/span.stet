@@ -52,6 +52,8 @@ pub fn Span.last_day(self) -> Int {
   }
 }
 
+pub spec fn Span.has(self, day: Int) -> Bool { @first_day() <= day <= @last_day() }
+
 // Whether the span has any days, and they're all in the years 0 to 9999.
 pub spec fn Span.has_dates(self) -> Bool {
   is_date(@first_day()) and is_date(@last_day()) and @first_day() <= @last_day()

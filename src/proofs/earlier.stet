@@ -43,3 +43,118 @@ proof fn dates_keep_their_period(calendar: Calendar, date: time.Date) {
     days.days_are_in_order(days.month_of(date) - 12, date.day, month - 11, day)
   }
 }
+
+// Later days have later matches, so no day a year earlier is compared twice.
+proof fn matches_are_in_order(calendar: Calendar, date: time.Date, later_date: time.Date) {
+  spec one = match_of(calendar, date)
+  spec later = match_of(calendar, later_date)
+
+  claim if date.day_number() == later_date.day_number() { one == later }
+  claim if date.day_number() < later_date.day_number() { one.on_or_before < later.on_or_after }
+
+  time.epoch_day_round_trip(date)
+  time.epoch_day_round_trip(later_date)
+  if date.day_number() < later_date.day_number() {
+    (periods, count) = (Scale { calendar, unit: :period }, calendar.periods_per_year())
+    (period, later_period) = (periods.index_at(date), periods.index_at(later_date))
+    scales.a_date_has_one_block(periods, later_date, period)
+    if period < later_period {
+      scales.blocks_are_in_order(periods, period - count, later_period - count)
+    } else if calendar.layout is :months {
+      days.a_date_is_in_its_month(date)
+      dates_keep_their_order(days.month_of(date), date.day, later_date)
+      dates_keep_their_period(calendar, later_date)
+    }
+  }
+}
+
+// A date is before a quarter just if its match is before that quarter a year earlier.
+proof fn matches_keep_to_their_blocks(scale: Scale, index: Index, date: time.Date) {
+  require -200_000 <= index <= 200_000
+
+  claim if scale.blocks_per_year() is some(count) {
+    (date.day_number() < scale.start(index))
+      == (match_of(scale.calendar, date).on_or_before < scale.start(index - count))
+  }
+
+  if scale.blocks_per_year() is some(count) {
+    (periods, per_year) = (Scale { ..scale, unit: :period }, scale.calendar.periods_per_year())
+    (first, own) = (first_period(scale, index), periods.index_at(date))
+    blocks_start_with_a_period(scale, index)
+    blocks_start_with_a_period(scale, index - count)
+    prove first_period(scale, index - count) == first - per_year
+    scales.a_date_has_one_block(periods, date, first)
+    scales.blocks_have_days(periods, first - per_year)
+    scales.blocks_are_in_order(periods, first - per_year, own - per_year)
+    scales.blocks_are_in_order(periods, own - per_year, first - per_year)
+  }
+}
+
+// The index of the first period of a year, a half, a quarter or a period.
+spec fn first_period(scale: Scale, index: Int) -> Int {
+  quarter = match scale.unit {
+    :year => index * 4
+    :half => index * 2
+    :quarter => index
+    :period | :week | :day => return index
+  }
+
+  quarter.floor_div(4) * scale.calendar.periods_per_year()
+    + scale.calendar.periods_in_quarters(quarter.floor_mod(4))
+}
+
+proof fn blocks_start_with_a_period(scale: Scale, index: Index) {
+  require -300_000 <= index <= 300_000, scale.blocks_per_year() is not none
+
+  claim -4_000_000 <= first_period(scale, index) <= 4_000_000
+  claim scale.start(index) == Scale { ..scale, unit: :period }.start(first_period(scale, index))
+}
+
+// The match of a week's first or last day is at that end of a week too.
+proof fn weeks_match_whole_weeks(calendar: Calendar, date: time.Date) {
+  spec found = match_of(calendar, date)
+
+  claim if starts_a_week(calendar, date.day_number()) { starts_a_week(calendar, found.on_or_after) }
+
+  claim if starts_a_week(calendar, date.day_number() + 1) {
+    starts_a_week(calendar, found.on_or_before + 1)
+  }
+
+  period = Scale { calendar, unit: :period }.index_at(date)
+  periods_start_a_week(calendar, period + 1 - calendar.periods_per_year())
+}
+
+spec fn starts_a_week(calendar: Calendar, day: Int) -> Bool {
+  calendar.layout is :weeks(weeks) and (day - 4 - Int(weeks.starts_on)).floor_mod(7) == 0
+}
+
+proof fn periods_start_a_week(calendar: Calendar, index: Index) {
+  claim calendar.layout is :months
+    or starts_a_week(calendar, Scale { calendar, unit: :period }.start(index))
+}
+
+// The span's days have their matches in its match, and no other day does.
+pub proof fn spans_match_as_their_days_do(span: Span, date: time.Date) {
+  require span.has_dates()
+
+  claim if year_earlier(span) returns found
+      and matching_day(span.scale.calendar, date) is some(day) {
+    span.has(date.day_number()) == (found is some(earlier) and earlier.has(day))
+  }
+
+  (scale, first, last) = (span.scale, date_of(span.first_day()), date_of(span.last_day()))
+  spans.ends_are_found_by_date(span)
+  if scale.blocks_per_year() is none {
+    matches_are_in_order(scale.calendar, first, date)
+    matches_are_in_order(scale.calendar, date, first)
+  } else {
+    matches_keep_to_their_blocks(scale, span.first, date)
+  }
+
+  if scale.blocks_per_year() is not none and span.end is :block(index) {
+    matches_keep_to_their_blocks(scale, index + 1, date)
+  } else {
+    matches_are_in_order(scale.calendar, last, date)
+    matches_are_in_order(scale.calendar, date, last)
+  }
+}
