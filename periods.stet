@@ -66,11 +66,23 @@ pub fn in_year(calendar: Calendar, name: time.Year, unit: Unit = :period) -> Lis
     }
   }
 
+  // The parts are the year's blocks, in order.
+  claim if succeeds and Scale.of(calendar, unit).blocks_per_year() is some(count) {
+    result.size == count
+  }
+
+  claim if succeeds {
+    every at, part in result {
+      period.span_of(part).is_part(Scale.of(calendar, unit), name, at)
+    }
+  }
+
   blocks = span.blocks_of_year(Scale.of(calendar, unit), name)
   var parts = List<Period>()
   for done, block in blocks {
     invariant parts.size == done
     invariant every at in 0..done { period.has_days_of(parts[at], blocks[at]) }
+    invariant every at in 0..done { period.span_of(parts[at]) == blocks[at] }
 
     parts.push(period_of(block))
   }

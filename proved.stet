@@ -2,12 +2,13 @@
 
 import time
 import ./periods { Calendar, Period, Problem, Unit, in_year }
-import ./src/earlier { spans_match_as_their_days_do }
+import ./src/earlier { spans_match_as_their_days_do, year_earlier }
 import ./src/names { Context, Noun }
-import ./src/period { period_for, span_of }
+import ./src/period { has_days_of, its_ends_are_periods_too, period_for, span_of }
 import ./src/relative { Count, Reach, Relative }
+import ./src/resolve { resolve }
 import ./src/scale { a_date_has_one_block }
-import ./src/span { Basis, ends_are_found_by_date }
+import ./src/span { Basis, Span, ends_are_found_by_date }
 
 // Whatever two years in a row are cut into, the second begins on the day after the first ends.
 pub proof fn years_leave_no_gap(calendar: Calendar, name: time.Year, unit: Unit, next_unit: Unit) {
@@ -43,6 +44,11 @@ pub fn Counted.on(self, today: time.Date, reach: Reach) -> Period fails Problem 
   period_for(:relative(relative), Context { calendar: @calendar, today })
 }
 
+fn Counted.span_on(self, today: time.Date, reach: Reach) -> Span fails Problem {
+  relative = Relative { reach, noun: @noun, basis: @basis }
+  resolve(:relative(relative), Context { calendar: @calendar, today })
+}
+
 // "This quarter" is the same on each of its days, so it's one whole quarter.
 pub proof fn this_is_one_whole_period(counted: Counted, today: time.Date, other_day: time.Date) {
   claim if counted.on(today, :current) returns current and current.contains(other_day) {
@@ -73,7 +79,13 @@ pub proof fn last_adds_one_period(counted: Counted, today: time.Date, count: Cou
     longer.first.day_number() == counted.on(shorter.first, :last(1)).first.day_number()
   }
 
-  if counted.on(today, :last(count)) returns shorter { ends_are_found_by_date(span_of(shorter)) }
+  if counted.on(today, :last(count)) returns shorter
+      and counted.on(today, :last(count + 1)) returns longer {
+    ends_are_found_by_date(span_of(shorter))
+    its_ends_are_periods_too(longer)
+    prove counted.span_on(shorter.first, :last(1))
+      == Span { ..span_of(longer), end: :block(span_of(longer).first) }
+  }
 }
 
 // "Next N + 1 quarters" ends one quarter after "next N quarters" does.
@@ -85,7 +97,13 @@ pub proof fn next_adds_one_period(counted: Counted, today: time.Date, count: Cou
     longer.last.day_number() == counted.on(shorter.last, :next(1)).last.day_number()
   }
 
-  if counted.on(today, :next(count)) returns shorter { ends_are_found_by_date(span_of(shorter)) }
+  if counted.on(today, :next(count)) returns shorter
+      and counted.on(today, :next(count + 1)) returns longer {
+    ends_are_found_by_date(span_of(shorter))
+    its_ends_are_periods_too(longer)
+    prove span_of(longer).end is :block(last)
+      and counted.span_on(shorter.last, :next(1)) == Span { ..span_of(longer), first: last }
+  }
 }
 
 // "Next N quarters" begins on the day after this one, and "quarter to date" is this one so far.
@@ -113,4 +131,24 @@ pub proof fn periods_match_as_their_days_do(period: Period, date: time.Date) {
 
   spans_match_as_their_days_do(span_of(period), date)
   time.epoch_day_round_trip(date)
+}
+
+// Each part of a year matches the same part of the year before, however long the two are.
+pub proof fn parts_match_the_same_parts(calendar: Calendar, name: time.Year, unit: Unit, at: Size) {
+  require name > 0, unit is not (:week | :day)
+
+  claim if in_year(calendar, name, unit) returns parts
+      and in_year(calendar, name - 1, unit) returns before
+      and at < parts.size {
+    at < before.size
+      and parts[at].year_earlier() is some(found)
+      and has_days_of(found, span_of(before[at]))
+  }
+
+  if in_year(calendar, name, unit) returns parts
+      and in_year(calendar, name - 1, unit) returns before
+      and at < parts.size {
+    prove at < before.size
+    prove year_earlier(span_of(parts[at])) == span_of(before[at])
+  }
 }

@@ -12,15 +12,28 @@ import ./span as spans { End, Span, date_of }
 // Returns none if none of the span's days has a match.
 pub fn year_earlier(span: Span) -> Span? fails Problem {
   proved require span.has_dates()
+  claim if succeeds and result is some(earlier) { has_matching_ends(span, earlier) }
 
   count = span.scale.blocks_per_year() else return matching_days(span)
   proof spans.ends_are_found_by_date(span)
+  proof first_days_match(span.scale, span.first, date_of(span.first_day()))
   end: End = match span.end {
     :block(last) => :block(last - count)
     :day(_) => :day(last_matching_day(span))
   }
 
   Span { ..span, first: span.first - count, end }
+}
+
+pub spec fn has_matching_ends(span: Span, earlier: Span) -> Bool fails Problem {
+  first = match_of(span.scale.calendar, date_of(span.first_day())).on_or_after
+  ends_rightly = match (span.end, span.scale.blocks_per_year()) {
+    (:block(index), some(count)) => earlier.end is :block(found) and found == index - count
+    else =>
+      earlier.last_day() == match_of(span.scale.calendar, date_of(span.last_day())).on_or_before
+  }
+
+  earlier.scale == span.scale and earlier.first_day() == first and ends_rightly
 }
 
 // Years differ in their number of weeks and days, so those go by the matches of their days.

@@ -8,7 +8,7 @@ import ./phrase { Phrase }
 import ./problem { Problem }
 import ./relative { Relative }
 import ./resolve { resolve }
-import ./span { Span, date_of }
+import ./span { Span, date_of, ends_are_in_order }
 
 // The days from `first` to `last`, including both.
 pub type Period {
@@ -18,6 +18,7 @@ pub type Period {
   span: Span,
 }
   claim has_days_of(self, @span)
+  claim @span.has_names()
 
 pub Period is Equal
 
@@ -25,6 +26,9 @@ pub Period is Equal
 // none for a period that has no other days. It fails only if the match would begin before the year
 // 0, or in a fiscal year that's named for one before it.
 pub fn Period.year_earlier(self) -> Period? fails Problem {
+  // Whole quarters and the like match whole ones. Any other range ends on its last day's match.
+  claim if succeeds and result is some(found) { earlier.has_matching_ends(@span, found.span) }
+
   period_of(try earlier.year_earlier(@span))
 }
 
@@ -66,3 +70,15 @@ pub spec fn has_days_of(period: Period, span: Span) -> Bool {
 }
 
 pub spec fn span_of(period: Period) -> Span { period.span }
+
+// A period's first and last blocks aren't refused by themselves.
+pub proof fn its_ends_are_periods_too(period: Period) {
+  spec span = period.span
+
+  claim if span.end is :block(last) {
+    period_of(Span { ..span, end: :block(span.first) }) succeeds
+      and period_of(Span { ..span, first: last }) succeeds
+  }
+
+  ends_are_in_order(span)
+}

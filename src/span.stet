@@ -24,6 +24,8 @@ pub fn blocks_of_year(scale: Scale, name: time.Year) -> List<Span> {
   claim (result[0].first_day(), result[result.size - 1].last_day() + 1)
     == year_bounds(scale.calendar, name)
   claim every at in 1..result.size { result[at].first_day() == result[at - 1].last_day() + 1 }
+  claim scale.blocks_per_year() is none or scale.blocks_per_year() == result.size
+  claim every at, block in result { block.is_part(scale, name, at) }
 
   year = scale.calendar.year_named(name)
   proof scales.years_start_with_a_block(scale, year)
@@ -35,6 +37,14 @@ pub fn blocks_of_year(scale: Scale, name: time.Year) -> List<Span> {
     first: first + at,
     end: :block(first + at),
   })
+}
+
+// Whether this is the part that has `before` others before it in the fiscal year with this name.
+pub spec fn Span.is_part(self, scale: Scale, name: time.Year, before: Int) -> Bool {
+  @scale == scale
+    and @basis == :fiscal
+    and @first == scale.first_index(scale.calendar.year_named(name)) + before
+    and @end == :block(@first)
 }
 
 // The first days of the fiscal year with this name, and of the next.
@@ -90,7 +100,9 @@ pub proof fn ends_are_in_order(span: Span) {
   require span.has_dates()
 
   claim if span.end is :block(last) {
-    span.first <= last and span.first_day() <= span.scale.start(last) <= span.last_day()
+    span.first <= last
+      and span.first_day() <= span.scale.start(last) <= span.last_day()
+      and span.first_day() <= span.scale.end(span.first) <= span.last_day()
   }
 
   if span.end is :block(last) {

@@ -90,6 +90,23 @@ proof fn matches_keep_to_their_blocks(scale: Scale, index: Index, date: time.Dat
   }
 }
 
+proof fn first_days_match(scale: Scale, index: Index, start: time.Date) {
+  require -200_000 <= index <= 200_000, start.day_number() == scale.start(index)
+
+  claim if scale.blocks_per_year() is some(count) {
+    matching_day(scale.calendar, start) == scale.start(index - count)
+  }
+
+  if scale.blocks_per_year() is some(count) {
+    (periods, first) = (Scale { ..scale, unit: :period }, first_period(scale, index))
+    blocks_start_with_a_period(scale, index)
+    blocks_start_with_a_period(scale, index - count)
+    prove first_period(scale, index - count) == first - scale.calendar.periods_per_year()
+    scales.blocks_have_days(periods, first)
+    scales.a_date_has_one_block(periods, start, first)
+  }
+}
+
 // The index of the first period of a year, a half, a quarter or a period.
 spec fn first_period(scale: Scale, index: Int) -> Int {
   quarter = match scale.unit {
