@@ -1,14 +1,22 @@
 // Splits a name into words, numbers and marks. Letters and digits are always apart, so "Q3FY24"
 // gives the same tokens as "q3 fy 24".
 
+part proofs/tokens
+
 import ./problem { Problem }
 
 pub type Token = word(Text) | number(value: Int, digits: Int) | hyphen | dash | slash | apostrophe
 
 // The words are in lower case, and ".." is the word "to".
 pub fn tokenize(text: Str) -> List<Token> fails Problem {
+  spec all_runs = text.char_list().chunks_by(kind_of)
+
+  claim if all_runs.all(is_plain) { succeeds and result == all_runs.flat_map(plain_tokens) }
+
   var tokens = List<Token>()
-  for run in text.char_list().chunks_by(kind_of) {
+  for done, run in text.char_list().chunks_by(kind_of) {
+    invariant if all_runs.all(is_plain) { tokens == all_runs[..done].flat_map(plain_tokens) }
+
     match kind_of(run[0]) {
       :letter => tokens.push(:word(text_of(run)))
       :digit => tokens.push(:number(text_of(run).to_int() else fail :out_of_range, run.size))
@@ -26,7 +34,7 @@ pub fn tokenize(text: Str) -> List<Token> fails Problem {
   tokens
 }
 
-type Kind = letter | digit | dot | space | hyphen | dash | slash | apostrophe | other
+pub type Kind = letter | digit | dot | space | hyphen | dash | slash | apostrophe | other
 
 // Names are often pasted from documents, so this includes the marks that word processors put in.
 fn kind_of(char: Char) -> Kind {
@@ -44,7 +52,14 @@ fn kind_of(char: Char) -> Kind {
 }
 
 fn text_of(chars: [Char]) -> Text {
+  claim if is_ascii(chars) { result.bytes == lowered(chars) }
+
   var text = ""
-  for char in chars { text.push_char(char.lower_ascii()) }
+  for done, char in chars {
+    invariant if is_ascii(chars) { text.bytes == lowered(chars[..done]) }
+
+    text.push_char(char.lower_ascii())
+  }
+
   text
 }
