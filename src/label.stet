@@ -1,8 +1,11 @@
 // Writes canonical labels. A label has its years in full and no relative words, so that it means
 // the same on any day.
 
+part proofs/label
+
 import time
 import ./days { is_date }
+import ./fiscal
 import ./problem { Problem }
 import ./scale as scales { Index }
 import ./span as spans { Span, date_of }
@@ -13,8 +16,15 @@ data Name { part: Text?, year: Text }
 pub fn label_of(span: Span) -> Text fails Problem {
   proved require span.has_dates()
   claim succeeds == span.has_names()
+  claim if succeeds { is_label_of(result, span) }
 
   proof spans.ends_are_in_order(span)
+  proof if span.has_names() and span.scale.unit != :day and span.end is :block(last) {
+    a_block_has_a_number(span, span.first)
+    a_block_has_a_number(span, last)
+    spellings_differ(written_block(span, span.first), written_block(span, last))
+  }
+
   match span.end {
     :day(day) => "{name_of(span, span.first).text()} to {date_of(day)}"
     :block(last) if span.scale.unit == :day => days_label(date_of(span.first), date_of(last))
@@ -36,11 +46,14 @@ fn blocks_label(first: Name, last: Name) -> Text {
 fn name_of(span: Span, index: Index) -> Name fails Problem {
   require span.scale.unit != :day
   claim if is_date(span.scale.start(index)) { succeeds == span.scale.has_name(index) }
+  claim if succeeds { result.spells(written_block(span, index)) }
 
   scale = span.scale
   start = date_of(scale.start(index))
   year = scale.calendar.year_at(start)
   proof scales.a_block_is_in_its_first_days_year(scale, index, start)
+  proof a_block_has_a_number(span, index)
+  prove year == year_of_block(span, index)
   number = index - scale.first_index(year) + 1
 
   // A year that isn't four digits long wouldn't read back.

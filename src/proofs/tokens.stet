@@ -28,7 +28,15 @@ pub proof fn a_spelling_gives_its_tokens(spelling: Spelling, text: Str) {
   prove text.char_list() == chars_of(spelling.text)
 }
 
-// Two pieces keep their tokens, unless they run together.
+pub proof fn text_decides_tokens(a: Spelling, b: Spelling) {
+  require a.is_right(), b.is_right()
+
+  claim if a.text == b.text { a.tokens == b.tokens }
+
+  unfold a.is_right()
+  unfold b.is_right()
+}
+
 pub spec fn Spelling.then(self, next: Spelling) -> Spelling {
   Spelling {
     text: @text + next.text,
@@ -38,6 +46,7 @@ pub spec fn Spelling.then(self, next: Spelling) -> Spelling {
   }
 }
 
+// Two pieces keep their tokens, unless they run together.
 pub proof fn pieces_join(a: Spelling, b: Spelling) {
   require a.is_right(), b.is_right(), a.last != b.first
 
@@ -66,14 +75,23 @@ proof fn runs_join(a: [Char], b: [Char]) {
   }
 }
 
-// One run of ASCII letters, digits, spaces or hyphens.
+// One run of characters that are all of one kind.
 pub spec fn piece(text: [u8], kind: Kind, tokens: [Token]) -> Spelling {
   Spelling { text, tokens, first: kind, last: kind }
 }
 
-pub proof fn a_word_is_right(text: [u8], word: Text) {
-  require 0 < text.size <= longest_plain_run, word.bytes == text.lower_ascii()
-  require every byte in text { byte.is_letter() }
+pub spec fn is_word(text: [u8], lower: Str) -> Bool {
+  0 < text.size <= longest_plain_run
+    and lower.bytes == text.lower_ascii()
+    and every byte in text { byte.is_letter() }
+}
+
+pub spec fn fits(value: time.Year, digits: Int) -> Bool {
+  digits == 4 or (digits == 2 and value < 100) or (digits == 1 and value < 10)
+}
+
+pub proof fn a_word_is_right(text: [u8], word: Str) {
+  require is_word(text, word)
 
   claim piece(text, :letter, [:word(word)]).is_right()
 
@@ -83,7 +101,7 @@ pub proof fn a_word_is_right(text: [u8], word: Text) {
 }
 
 pub proof fn a_number_is_right(value: time.Year, digits: Int) {
-  require digits == 4 or (digits == 2 and value < 100) or (digits == 1 and value < 10)
+  require fits(value, digits)
 
   spec text = zero_padded(value, digits)
 
