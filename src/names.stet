@@ -45,11 +45,18 @@ pub spec fn Name.is_near_a_date(self) -> Bool {
   if self is :block(Block { year: some(year), .. }) { -50 <= year.name <= 10_050 } else { true }
 }
 
+// A name has no word such as "last", "full" or "to", and has a dash only in a year such as 2023–24.
+pub spec fn could_be_one_name(tokens: [Token]) -> Bool {
+  not asks_for_full_periods(tokens) and every at, token in tokens {
+    token != :word("to") and (token != :dash or tokens.get(at + 1) is some(:number(_, _)))
+  }
+}
+
 pub const whole_year = Part { noun: :year, number: 1 }
 
 pub fn read_name(tokens: [Token], context: Context) -> Name? {
   claim if result is some(name) { name.is_near_a_date() }
-  claim result is none or not asks_for_full_periods(tokens)
+  claim result is none or could_be_one_name(tokens)
 
   read_digits(tokens, context) else read_block(tokens, context).map(block => Name.block(block))
 }
@@ -98,7 +105,7 @@ fn read_block(tokens: [Token], context: Context) -> Block? {
 }
 
 fn read_part(tokens: [Token]) -> Part? {
-  claim result is none or not asks_for_full_periods(tokens)
+  claim result is none or could_be_one_name(tokens)
 
   match tokens {
     [:word(word)] => Part { noun: :month, number: try month_named(word) }
@@ -130,7 +137,7 @@ fn read_year_before(tokens: [Token], context: Context) -> Year? {
 }
 
 fn read_year(tokens: [Token], context: Context) -> Year? {
-  claim result is none or not asks_for_full_periods(tokens)
+  claim result is none or could_be_one_name(tokens)
 
   (basis, digits) = strip_year_mark(tokens)
   if basis != :calendar and read_split_year(digits, context) is some(year) { return year }

@@ -1,5 +1,7 @@
 // Reads a whole request: one name, a span from one name to another, or a phrase relative to today.
 
+part proofs/phrase
+
 import ./names { Block, Context, Name, Part, Year, read_name }
 import ./relative { Relative, read_relative, strip_to_date }
 import ./tokens { Token }
@@ -28,22 +30,46 @@ pub fn read_phrase(tokens: [Token], context: Context) -> Phrase? {
 fn read_span(tokens: [Token], context: Context) -> Phrase? {
   claim if result is some(phrase) { phrase is :named(_, _) and not asks_for_full_periods(tokens) }
 
+  // If only one joint gives a reading, that's the answer.
+  claim every joint in 0..tokens.size {
+    if is_only_joint(tokens, joint, context) { result == read_ends(tokens, joint, context) }
+  }
+
   var found: Phrase? = none
-  for at, token in tokens {
+  for at in 0..tokens.size {
     invariant if found is some(phrase) {
       phrase is :named(_, _) and not asks_for_full_periods(tokens)
     }
 
-    if token is not (:hyphen | :dash | :word("to" | "through" | "thru")) { continue }
-    first = read_name(tokens[..at], context) else continue
-    last = read_last(first, tokens[at + 1..], context) else continue
+    invariant every joint in 0..tokens.size {
+      if is_only_joint(tokens, joint, context) {
+        found == if joint < at { read_ends(tokens, joint, context) } else { none }
+      }
+    }
+
+    reading = read_ends(tokens, at, context) else continue
 
     // "Nov-2024-Feb" has two readings, a year apart.
     if found is not none { return none }
-    found = :named(first, last)
+    found = reading
   }
 
   found
+}
+
+// Reads the names on either side of the token at `joint`.
+fn read_ends(tokens: [Token], joint: Size, context: Context) -> Phrase? {
+  require joint < tokens.size
+
+  if not may_join(tokens[joint]) { return none }
+  first = try read_name(tokens[..joint], context)
+  :named(first, try read_last(first, tokens[joint + 1..], context))
+}
+
+fn may_join(token: Token) -> Bool { token is :hyphen | :dash | :word("to" | "through" | "thru") }
+
+spec fn is_only_joint(tokens: [Token], joint: Int, context: Context) -> Bool {
+  every other in 0..tokens.size { other == joint or read_ends(tokens, other, context) is none }
 }
 
 fn read_last(first: Name, tokens: [Token], context: Context) -> Name? {

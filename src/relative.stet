@@ -23,7 +23,7 @@ pub spec fn Relative.heeds(self, tokens: [Token]) -> Bool {
 }
 
 pub fn read_relative(tokens: [Token]) -> Relative? {
-  claim if result is some(found) { found.heeds(tokens) }
+  claim if result is some(found) { found.heeds(tokens) and tokens is [.., :word(_)] }
 
   words = skip_word(tokens, ["the"])
   if words is [:word(word)] { return one_word(word) }

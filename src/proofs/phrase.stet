@@ -1,0 +1,52 @@
+// Shows that a label's tokens are read as the names that they spell, and in no other way.
+
+part of phrase
+
+import ./spelling { is_canonical, spell, spell_span }
+
+pub proof fn a_span_reads_back(first: Name, last: Name, context: Context) {
+  require is_canonical(first), is_canonical(last), first is :block(_) or last is :date(_)
+  require last is not :block(Block { year: none, .. })
+
+  claim read_phrase(spell_span(first, last).tokens, context) == :named(first, last)
+
+  a_name_reads_back(first, context)
+  a_name_reads_back(last, context)
+  if first != last {
+    (before, after) = (spell(first).tokens, spell(last).tokens)
+    joint: Token = if last is :date(_) { :word("to") } else { :dash }
+    all = spell_span(first, last).tokens
+    prove all == before + [joint] + after
+    prove all[..before.size] == before and all[before.size + 1..] == after
+    a_clear_joint_is_found(all, before.size, first, last, context)
+  }
+}
+
+proof fn a_name_reads_back(name: Name, context: Context) {
+  require is_canonical(name)
+
+  spec all = spell(name).tokens
+
+  claim 1 <= all.size <= 5
+  claim read_name(all, context) == name
+  claim all[0] != :word("from") and all is not [:number(_, _)]
+  claim if name is :block(_) { all[0] is :word(_) and not all.any(may_join) }
+  claim name is :block(Block { year: none, .. }) or all[all.size - 1] is :number(_, _)
+}
+
+proof fn a_clear_joint_is_found(all: [Token], at: Size, first: Name, last: Name, context: Context) {
+  require 0 < at < all.size - 1, all.size <= 11
+  require all[0] != :word("from"), all[all.size - 1] is :number(_, _)
+  require read_name(all[..at], context) == first, read_last(first, all[at + 1..], context) == last
+  require all[at] == :word("to")
+    or (all[at] == :dash
+      and all[at + 1] is :word(_)
+      and every other, token in all { other == at or not may_join(token) })
+
+  claim read_phrase(all, context) == :named(first, last)
+
+  prove every other in 0..all.size { other == at or read_ends(all, other, context) is none }
+  prove read_ends(all, at, context) == :named(first, last)
+  prove read_span(all, context) == :named(first, last)
+  prove read_name(all, context) is none
+}
