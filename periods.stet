@@ -39,6 +39,9 @@ pub fn parse(text: Str, calendar: Calendar, today: time.Date) -> Period fails Pr
   // Text with a word such as "last" anywhere in it is over before today.
   claim if succeeds and says_last(tokenize(text)) { result.last.day_number() < today.day_number() }
 
+  // proved.stet shows from this that the label reads back.
+  claim if succeeds { period.span_of(result).is_under(calendar) }
+
   context = Context { calendar, today }
   phrase = read_phrase(tokenize(text), context) else fail :unrecognized
   period_for(phrase, context)

@@ -1,14 +1,20 @@
 // Rules that compare several calls. Nothing calls these, and they're proved for all arguments.
 
 import time
-import ./periods { Calendar, Period, Problem, Unit, in_year }
+import ./periods { Calendar, Period, Problem, Unit, in_year, parse }
 import ./src/earlier { spans_match_as_their_days_do, year_earlier }
+import ./src/label
 import ./src/names { Context, Noun }
-import ./src/period { has_days_of, its_ends_are_periods_too, period_for, span_of }
+import ./src/period {
+  a_period_is_made_from_its_span, has_days_of, its_ends_are_periods_too, period_for, span_of,
+}
+import ./src/phrase
+import ./src/proofs/spelling
 import ./src/relative { Count, Reach, Relative }
-import ./src/resolve { resolve }
+import ./src/resolve { resolve, written_ends_mean_their_span }
 import ./src/scale { a_date_has_one_block }
 import ./src/span { Basis, Span, ends_are_found_by_date }
+import ./src/tokens
 
 // Whatever two years in a row are cut into, the second begins on the day after the first ends.
 pub proof fn years_leave_no_gap(calendar: Calendar, name: time.Year, unit: Unit, next_unit: Unit) {
@@ -151,4 +157,64 @@ pub proof fn parts_match_the_same_parts(calendar: Calendar, name: time.Year, uni
     prove at < before.size
     prove year_earlier(span_of(parts[at])) == span_of(before[at])
   }
+}
+
+// Every label reads back on any day, as a Period with the same dates, label and match.
+pub proof fn parsed_labels_read_back(
+  text: Str,
+  calendar: Calendar,
+  today: time.Date,
+  other_day: time.Date,
+) {
+  claim if parse(text, calendar, today) returns period {
+    parse(period.label, calendar, other_day) == period
+  }
+
+  if parse(text, calendar, today) returns period { labels_read_back(period, calendar, other_day) }
+}
+
+pub proof fn listed_labels_read_back(
+  calendar: Calendar,
+  name: time.Year,
+  unit: Unit,
+  at: Size,
+  today: time.Date,
+) {
+  claim if in_year(calendar, name, unit) returns parts and parts.get(at) is some(part) {
+    parse(part.label, calendar, today) == part
+  }
+
+  if in_year(calendar, name, unit) returns parts and parts.get(at) is some(part) {
+    labels_read_back(part, calendar, today)
+  }
+}
+
+// If a label reads back, so does its match's, and so on back through the years.
+pub proof fn earlier_labels_read_back(period: Period, calendar: Calendar, today: time.Date) {
+  claim if parse(period.label, calendar, today) returns again
+      and again == period
+      and period.year_earlier() returns some(found) {
+    parse(found.label, calendar, today) == found
+  }
+
+  if span_of(period).is_under(calendar) and period.year_earlier() returns some(found) {
+    labels_read_back(found, calendar, today)
+  }
+}
+
+proof fn labels_read_back(period: Period, calendar: Calendar, today: time.Date) {
+  require span_of(period).is_under(calendar)
+
+  claim parse(period.label, calendar, today) == period
+
+  context = Context { calendar, today }
+  (first, last) = label.written_ends(span_of(period))
+  unfold label.is_label_of(period.label, span_of(period))
+
+  // The text gives the tokens, those give the two names, and those give the span.
+  spelling.a_span_is_right(first, last)
+  tokens.a_spelling_gives_its_tokens(spelling.spell_span(first, last), period.label)
+  phrase.a_span_reads_back(first, last, context)
+  written_ends_mean_their_span(span_of(period), context)
+  a_period_is_made_from_its_span(period)
 }

@@ -33,7 +33,10 @@ pub spec fn has_matching_ends(span: Span, earlier: Span) -> Bool fails Problem {
       earlier.last_day() == match_of(span.scale.calendar, date_of(span.last_day())).on_or_before
   }
 
-  earlier.scale == span.scale and earlier.first_day() == first and ends_rightly
+  earlier.scale == span.scale
+    and earlier.basis == span.basis
+    and earlier.first_day() == first
+    and ends_rightly
 }
 
 // Years differ in their number of weeks and days, so those go by the matches of their days.

@@ -2,7 +2,7 @@
 
 import time
 import ./earlier
-import ./label { label_of }
+import ./label { is_label_of, label_of }
 import ./names { Context }
 import ./phrase { Phrase }
 import ./problem { Problem }
@@ -18,7 +18,7 @@ pub type Period {
   span: Span,
 }
   claim has_days_of(self, @span)
-  claim @span.has_names()
+  claim @span.has_names() and is_label_of(@label, @span)
 
 pub Period is Equal
 
@@ -81,4 +81,16 @@ pub proof fn its_ends_are_periods_too(period: Period) {
   }
 
   ends_are_in_order(span)
+}
+
+pub proof fn a_period_is_made_from_its_span(period: Period) {
+  claim period_of(period.span) == period
+
+  made = period_of(period.span)
+  time.epoch_day_round_trip(made.first)
+  time.epoch_day_round_trip(made.last)
+  time.epoch_day_round_trip(period.first)
+  time.epoch_day_round_trip(period.last)
+  unfold is_label_of(made.label, period.span)
+  unfold is_label_of(period.label, period.span)
 }

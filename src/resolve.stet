@@ -1,5 +1,7 @@
 // Works out which blocks a phrase means, from the calendar and today's date.
 
+part proofs/resolve
+
 import time
 import ./fiscal
 import ./names { Block, Context, Name, Noun, Part, TwoDigits }
@@ -13,6 +15,8 @@ import ./span { Basis, Span }
 const days_in_all_years = 3_652_425
 
 pub fn resolve(phrase: Phrase, context: Context) -> Span fails Problem {
+  claim if succeeds { result.is_under(context.calendar) }
+
   match phrase {
     :named(first, last) => between_names(first, last, context)
     :relative(relative) => around_today(relative, context)

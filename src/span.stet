@@ -64,6 +64,11 @@ pub fn Span.last_day(self) -> Int {
 
 pub spec fn Span.has(self, day: Int) -> Bool { @first_day() <= day <= @last_day() }
 
+// Whether a name could mean this span to an organization with this calendar.
+pub spec fn Span.is_under(self, calendar: Calendar) -> Bool {
+  @basis == :calendar or @scale.calendar == calendar
+}
+
 // Whether the span has any days, and they're all in the years 0 to 9999.
 pub spec fn Span.has_dates(self) -> Bool {
   is_date(@first_day()) and is_date(@last_day()) and @first_day() <= @last_day()

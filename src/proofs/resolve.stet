@@ -1,0 +1,37 @@
+// Shows that the names in a span's label mean that span, whatever today is.
+
+part of resolve
+
+import ../days
+import ../label { a_block_has_a_number, written_block, written_ends, year_of_block }
+import ../span as spans
+
+pub proof fn written_ends_mean_their_span(span: Span, context: Context) {
+  require span.has_dates(), span.has_names(), span.is_under(context.calendar)
+
+  claim resolve(:named(written_ends(span).0, written_ends(span).1), context) == span
+
+  spans.ends_are_in_order(span)
+  time.date_round_trip_from_day(span.first_day())
+  time.date_round_trip_from_day(span.last_day())
+  if span.scale.unit != :day {
+    a_written_block_means_its_index(span, span.first, context)
+    if span.end is :block(last) { a_written_block_means_its_index(span, last, context) }
+  }
+}
+
+proof fn a_written_block_means_its_index(span: Span, index: Index, context: Context) {
+  require span.scale.unit != :day, days.is_date(span.scale.start(index))
+  require span.scale.has_name(index), span.is_under(context.calendar)
+
+  spec block = written_block(span, index)
+  spec year = year_of_block(span, index)
+
+  claim written_basis(block) == span.basis
+  claim scale_for(block.part.noun, span.basis, context) == span.scale
+  claim written_year(block, span.scale) == year
+  claim number_of(block.part, span.scale) == index - span.scale.first_index(year) + 1
+  claim index_of(span.scale, year, block.part.number) == index
+
+  a_block_has_a_number(span, index)
+}
