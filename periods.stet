@@ -51,6 +51,11 @@ pub fn parse(text: Str, calendar: Calendar, today: time.Date) -> Period fails Pr
 // year as the calendar names it, so it's 2024 for FY2024.
 pub fn in_year(calendar: Calendar, name: time.Year, unit: Unit = :period) -> List<Period>
     fails Problem {
+  // Only the first and last years can be refused, and weeks in a calendar of months.
+  spec exists = 2 <= name <= 9997 and (unit != :week or calendar.layout is :weeks(_))
+
+  claim if exists { succeeds }
+
   // The parts begin on the year's first day, and end on the day before the next year's.
   claim if succeeds {
     result.size > 0
@@ -87,6 +92,7 @@ pub fn in_year(calendar: Calendar, name: time.Year, unit: Unit = :period) -> Lis
     invariant every at in 0..done { period.has_days_of(parts[at], blocks[at]) }
     invariant every at in 0..done { period.span_of(parts[at]) == blocks[at] }
 
+    proof if exists { span.inner_parts_have_dates(block, name, done) }
     parts.push(period_of(block))
   }
 

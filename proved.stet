@@ -1,7 +1,7 @@
 // Rules that compare several calls. Nothing calls these, and they're proved for all arguments.
 
 import time
-import ./periods { Calendar, Period, Problem, Unit, in_year, parse }
+import ./periods { Calendar, Period, Problem, Unit, Weeks, in_year, parse }
 import ./src/earlier { spans_match_as_their_days_do, year_earlier }
 import ./src/label
 import ./src/names { Context, Noun }
@@ -12,7 +12,9 @@ import ./src/phrase
 import ./src/proofs/spelling
 import ./src/relative { Count, Reach, Relative }
 import ./src/resolve { resolve, written_ends_mean_their_span }
-import ./src/scale { a_date_has_one_block }
+import ./src/scale {
+  a_date_has_one_block, blocks_are_in_order, blocks_near_a_date_are_inner, inner_blocks_have_dates,
+}
 import ./src/span { Basis, Span, ends_are_found_by_date }
 import ./src/tokens
 
@@ -53,6 +55,31 @@ pub fn Counted.on(self, today: time.Date, reach: Reach) -> Period fails Problem 
 fn Counted.span_on(self, today: time.Date, reach: Reach) -> Span fails Problem {
   relative = Relative { reach, noun: @noun, basis: @basis }
   resolve(:relative(relative), Context { calendar: @calendar, today })
+}
+
+// A phrase isn't refused if the calendar has its unit, and it can't reach the first or last years
+// even as a count of years.
+pub proof fn phrases_are_accepted(counted: Counted, today: time.Date, reach: Reach) {
+  spec count = if reach is :last(given) | :next(given) { given } else { 0 }
+
+  require count + 3 <= today.year <= 9996 - count
+  require if counted.noun == :week {
+    counted.calendar.layout is :weeks(_) and counted.basis != :calendar
+  }
+
+  require if counted.noun == :month and counted.basis == :fiscal {
+    counted.calendar.layout is not :weeks(Weeks { pattern: :thirteen_periods(_), .. })
+  }
+
+  claim counted.on(today, reach) succeeds
+
+  span = counted.span_on(today, reach)
+  blocks_near_a_date_are_inner(span.scale, today, count)
+  inner_blocks_have_dates(span.scale, span.first)
+  if span.end is :block(last) {
+    inner_blocks_have_dates(span.scale, last)
+    blocks_are_in_order(span.scale, span.first, last)
+  }
 }
 
 // "This quarter" is the same on each of its days, so it's one whole quarter.

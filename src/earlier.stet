@@ -45,9 +45,12 @@ fn matching_days(span: Span) -> Span? fails Problem {
 
   spec from = match_of(span.scale.calendar, date_of(span.first_day())).on_or_after
 
+  claim if days.is_date(from) { succeeds }
   claim if succeeds { (result is none) == (last_matching_day(span) < from) }
   claim if succeeds and result is some(earlier) {
-    earlier.first_day() == from and earlier.last_day() == last_matching_day(span)
+    earlier.first_day() == from
+      and earlier.last_day() == last_matching_day(span)
+      and (earlier.end is :day(_)) == (span.end is :day(_))
   }
 
   scale = span.scale

@@ -171,6 +171,47 @@ pub proof fn a_block_is_in_its_first_days_year(scale: Scale, index: Index, start
   a_block_has_one_year(scale, start, scale.calendar.year_named(10_000))
 }
 
+// In every calendar, the fiscal years that start in 0001 to 9997 fit in Dates and have names.
+pub proof fn inner_blocks_have_dates(scale: Scale, index: Index) {
+  require scale.first_index(1) <= index < scale.first_index(9998)
+
+  claim days.is_date(scale.start(index)) and days.is_date(scale.end(index))
+  claim scale.start(index) <= scale.end(index) and scale.has_name(index)
+
+  years_start_with_a_block(scale, 1)
+  years_start_with_a_block(scale, 9998)
+  blocks_have_days(scale, index)
+  blocks_have_days(scale, scale.first_index(1))
+  blocks_are_in_order(scale, scale.first_index(1), index)
+  blocks_are_in_order(scale, index, scale.first_index(9998))
+  years_are_in_order(scale, scale.calendar.year_named(0), 1)
+  years_are_in_order(scale, 9998, scale.calendar.year_named(10_000))
+}
+
+pub proof fn years_are_in_order(scale: Scale, earlier: NearYear, later: NearYear) {
+  require earlier <= later
+
+  decreases later - earlier
+  claim scale.first_index(later) - scale.first_index(earlier) >= later - earlier
+
+  if earlier < later {
+    years_are_in_order(scale, earlier, later - 1)
+    fiscal.year_lengths(scale.calendar, later - 1)
+  }
+}
+
+pub proof fn blocks_near_a_date_are_inner(scale: Scale, date: time.Date, count: Size) {
+  require count + 3 <= date.year <= 9996 - count
+
+  claim scale.first_index(1) + count <= scale.index_at(date) < scale.first_index(9998) - count
+
+  year = scale.calendar.year_at(date)
+  a_block_has_one_year(scale, date, year)
+  a_block_has_one_year(scale, date, year + 1)
+  years_are_in_order(scale, 1, year)
+  years_are_in_order(scale, year + 1, 9998)
+}
+
 pub proof fn periods_are_months(calendar: Calendar, index: Index) {
   require calendar.layout is :months
 

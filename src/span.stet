@@ -44,6 +44,7 @@ pub spec fn Span.is_part(self, scale: Scale, name: time.Year, before: Int) -> Bo
   @scale == scale
     and @basis == :fiscal
     and @first == scale.first_index(scale.calendar.year_named(name)) + before
+    and @first < scale.first_index(scale.calendar.year_named(name) + 1)
     and @end == :block(@first)
 }
 
@@ -116,4 +117,15 @@ pub proof fn ends_are_in_order(span: Span) {
     scales.blocks_are_in_order(span.scale, span.first, last)
     scales.blocks_are_in_order(span.scale, last, span.first)
   }
+}
+
+pub proof fn inner_parts_have_dates(part: Span, name: time.Year, before: Size) {
+  require part.is_part(part.scale, name, before), 2 <= name <= 9997
+
+  claim part.has_dates() and part.has_names()
+
+  year = part.scale.calendar.year_named(name)
+  scales.years_are_in_order(part.scale, 1, year)
+  scales.years_are_in_order(part.scale, year + 1, 9998)
+  scales.inner_blocks_have_dates(part.scale, part.first)
 }

@@ -175,3 +175,46 @@ pub proof fn spans_match_as_their_days_do(span: Span, date: time.Date) {
     matches_are_in_order(scale.calendar, date, last)
   }
 }
+
+// This is January 1 of the year 3. A year before it, FY0000 has begun in every calendar.
+const first_safe_day = -718_432
+
+pub proof fn later_years_have_matches(span: Span) {
+  require span.has_dates(), span.has_names(), span.first_day() >= first_safe_day
+
+  claim year_earlier(span) succeeds
+  claim if year_earlier(span) is some(earlier) { earlier.has_dates() and earlier.has_names() }
+
+  (scale, first) = (span.scale, date_of(span.first_day()))
+  spans.ends_are_found_by_date(span)
+  spans.ends_are_in_order(span)
+  if year_earlier(span) is some(earlier) {
+    if scale.blocks_per_year() is not none { first_days_match(scale, span.first, first) }
+    spans_match_as_their_days_do(span, first)
+    if span.end is :block(last) and earlier.end is :block(earlier_last) {
+      scales.blocks_are_in_order(scale, earlier_last, last)
+    }
+
+    prove earlier.has_dates()
+    spans.ends_are_in_order(earlier)
+    if scale.unit != :day {
+      earlier_blocks_have_names(scale, earlier.first, span.first)
+      if span.end is :block(last) and earlier.end is :block(earlier_last) {
+        earlier_blocks_have_names(scale, earlier_last, last)
+      }
+    }
+  }
+}
+
+proof fn earlier_blocks_have_names(scale: Scale, earlier: Index, named: Index) {
+  require scale.has_name(named), first_safe_day - 371 <= scale.start(earlier) <= scale.start(named)
+
+  claim scale.has_name(earlier)
+
+  year = scale.calendar.year_named(0)
+  scales.years_start_with_a_block(scale, year)
+  scales.blocks_have_days(scale, earlier)
+  scales.blocks_are_in_order(scale, earlier, scale.first_index(year))
+  scales.blocks_have_days(scale, named)
+  scales.blocks_are_in_order(scale, named, earlier)
+}
