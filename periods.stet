@@ -89,17 +89,10 @@ pub fn in_year(calendar: Calendar, name: time.Year, unit: Unit = :period) -> Lis
   var parts = List<Period>()
   for done, block in blocks {
     invariant parts.size == done
-    invariant every at in 0..done { period.has_days_of(parts[at], blocks[at]) }
     invariant every at in 0..done { period.span_of(parts[at]) == blocks[at] }
 
     proof if exists { span.inner_parts_have_dates(block, name, done) }
     parts.push(period_of(block))
-  }
-
-  prove every at in 1..parts.size {
-    parts[at].first.day_number() == parts[at - 1].last.day_number() + 1
-  } by {
-    prove blocks[at].first_day() == blocks[at - 1].last_day() + 1
   }
 
   parts

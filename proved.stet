@@ -116,6 +116,8 @@ pub proof fn last_adds_one_period(counted: Counted, today: time.Date, count: Cou
       and counted.on(today, :last(count + 1)) returns longer {
     ends_are_found_by_date(span_of(shorter))
     its_ends_are_periods_too(longer)
+
+    // The quarter before the shorter range is the longer one's first.
     prove counted.span_on(shorter.first, :last(1))
       == Span { ..span_of(longer), end: :block(span_of(longer).first) }
   }
@@ -134,6 +136,8 @@ pub proof fn next_adds_one_period(counted: Counted, today: time.Date, count: Cou
       and counted.on(today, :next(count + 1)) returns longer {
     ends_are_found_by_date(span_of(shorter))
     its_ends_are_periods_too(longer)
+
+    // The quarter after the shorter range is the longer one's last.
     prove span_of(longer).end is :block(last)
       and counted.span_on(shorter.last, :next(1)) == Span { ..span_of(longer), first: last }
   }
@@ -163,7 +167,6 @@ pub proof fn periods_match_as_their_days_do(period: Period, date: time.Date) {
   }
 
   spans_match_as_their_days_do(span_of(period), date)
-  time.epoch_day_round_trip(date)
 }
 
 // Each part of a year matches the same part of the year before, however long the two are.
@@ -236,7 +239,6 @@ proof fn labels_read_back(period: Period, calendar: Calendar, today: time.Date) 
 
   context = Context { calendar, today }
   (first, last) = label.written_ends(span_of(period))
-  unfold label.is_label_of(period.label, span_of(period))
 
   // The text gives the tokens, those give the two names, and those give the span.
   spelling.a_span_is_right(first, last)

@@ -32,8 +32,6 @@ pub proof fn months_are_in_order(earlier: Month, later: Month, day: time.Day) {
   decreases later - earlier
   claim day_in_month(earlier, day) < day_in_month(later, day)
 
-  prove day_in_month(later - 1, day) < day_in_month(later, day)
-
   if earlier < later - 1 { months_are_in_order(earlier, later - 1, day) }
 }
 

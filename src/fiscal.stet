@@ -178,9 +178,4 @@ internal proof fn periods_are_in_order(calendar: Calendar, year: Int, earlier: I
     }
 
   year_lengths(calendar, year)
-  days.months_are_in_order(
-    calendar.start_month_of(year) + earlier,
-    calendar.start_month_of(year) + later,
-    calendar.start_day,
-  )
 }

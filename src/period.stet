@@ -40,8 +40,6 @@ pub fn Period.day_count(self) -> Int { time.days_between(@first, @last) + 1 }
 pub fn Period.contains(self, date: time.Date) -> Bool {
   claim result == (@first.day_number() <= date.day_number() <= @last.day_number())
 
-  proof time.epoch_day_is_monotonic(date, @first)
-  proof time.epoch_day_is_monotonic(@last, date)
   @first <= date <= @last
 }
 
@@ -88,12 +86,4 @@ pub proof fn its_ends_are_periods_too(period: Period) {
 
 pub proof fn a_period_is_made_from_its_span(period: Period) {
   claim period_of(period.span) == period
-
-  made = period_of(period.span)
-  time.epoch_day_round_trip(made.first)
-  time.epoch_day_round_trip(made.last)
-  time.epoch_day_round_trip(period.first)
-  time.epoch_day_round_trip(period.last)
-  unfold is_label_of(made.label, period.span)
-  unfold is_label_of(period.label, period.span)
 }

@@ -37,10 +37,6 @@ fn read_span(tokens: [Token], context: Context) -> Phrase? {
 
   var found: Phrase? = none
   for at in 0..tokens.size {
-    invariant if found is some(phrase) {
-      phrase is :named(_, _) and not asks_for_full_periods(tokens)
-    }
-
     invariant every joint in 0..tokens.size {
       if is_only_joint(tokens, joint, context) {
         found == if joint < at { read_ends(tokens, joint, context) } else { none }

@@ -80,9 +80,9 @@ pub fn Scale.index_at(self, date: time.Date) -> Index {
     :year | :half | :quarter | :period => {
       year = @calendar.year_at(date)
       proof years_start_with_a_block(self, year)
-      proof years_start_with_a_block(self, year + 1)
       last = @first_index(year + 1) - 1
       for index in @first_index(year)..last {
+        // The blocks that were passed over ended before the day.
         invariant @start(index) <= day
 
         if day <= @end(index) { return index }
@@ -106,6 +106,7 @@ pub proof fn blocks_have_days(scale: Scale, index: Index) {
   match scale.unit {
     :year => fiscal.year_lengths(calendar, index)
     :half => {
+      // A half is two quarters.
       quarters_have_days(scale, index * 2)
       quarters_have_days(scale, index * 2 + 1)
     }
@@ -233,7 +234,6 @@ pub proof fn periods_recur_yearly(calendar: Calendar, index: Index) {
   } else {
     year = index.floor_div(calendar.periods_per_year())
     fiscal.year_lengths(calendar, year - 1)
-    fiscal.year_lengths(calendar, year)
   }
 }
 

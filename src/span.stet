@@ -97,7 +97,6 @@ pub proof fn ends_are_found_by_date(span: Span) {
   scales.blocks_have_days(span.scale, span.first)
   scales.a_date_has_one_block(span.scale, date_of(span.first_day()), span.first)
   if span.end is :block(last) {
-    scales.blocks_have_days(span.scale, last)
     scales.a_date_has_one_block(span.scale, date_of(span.last_day()), last)
   }
 }
@@ -113,7 +112,6 @@ pub proof fn ends_are_in_order(span: Span) {
 
   if span.end is :block(last) {
     scales.blocks_have_days(span.scale, last)
-    scales.blocks_have_days(span.scale, span.first)
     scales.blocks_are_in_order(span.scale, span.first, last)
     scales.blocks_are_in_order(span.scale, last, span.first)
   }

@@ -55,11 +55,7 @@ fn text_of(chars: [Char]) -> Text {
   claim if is_ascii(chars) { result.bytes == lowered(chars) }
 
   var text = ""
-  for done, char in chars {
-    invariant if is_ascii(chars) { text.bytes == lowered(chars[..done]) }
-
-    text.push_char(char.lower_ascii())
-  }
+  for char in chars { text.push_char(char.lower_ascii()) }
 
   text
 }

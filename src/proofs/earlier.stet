@@ -52,8 +52,6 @@ proof fn matches_are_in_order(calendar: Calendar, date: time.Date, later_date: t
   claim if date.day_number() == later_date.day_number() { one == later }
   claim if date.day_number() < later_date.day_number() { one.on_or_before < later.on_or_after }
 
-  time.epoch_day_round_trip(date)
-  time.epoch_day_round_trip(later_date)
   if date.day_number() < later_date.day_number() {
     (periods, count) = (Scale { calendar, unit: :period }, calendar.periods_per_year())
     (period, later_period) = (periods.index_at(date), periods.index_at(later_date))
@@ -101,7 +99,6 @@ proof fn first_days_match(scale: Scale, index: Index, start: time.Date) {
     (periods, first) = (Scale { ..scale, unit: :period }, first_period(scale, index))
     blocks_start_with_a_period(scale, index)
     blocks_start_with_a_period(scale, index - count)
-    prove first_period(scale, index - count) == first - scale.calendar.periods_per_year()
     scales.blocks_have_days(periods, first)
     scales.a_date_has_one_block(periods, start, first)
   }
@@ -187,7 +184,6 @@ pub proof fn later_years_have_matches(span: Span) {
 
   (scale, first) = (span.scale, date_of(span.first_day()))
   spans.ends_are_found_by_date(span)
-  spans.ends_are_in_order(span)
   if year_earlier(span) is some(earlier) {
     if scale.blocks_per_year() is not none { first_days_match(scale, span.first, first) }
     spans_match_as_their_days_do(span, first)
@@ -195,14 +191,8 @@ pub proof fn later_years_have_matches(span: Span) {
       scales.blocks_are_in_order(scale, earlier_last, last)
     }
 
-    prove earlier.has_dates()
     spans.ends_are_in_order(earlier)
-    if scale.unit != :day {
-      earlier_blocks_have_names(scale, earlier.first, span.first)
-      if span.end is :block(last) and earlier.end is :block(earlier_last) {
-        earlier_blocks_have_names(scale, earlier_last, last)
-      }
-    }
+    if scale.unit != :day { earlier_blocks_have_names(scale, earlier.first, span.first) }
   }
 }
 

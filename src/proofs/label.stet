@@ -75,8 +75,6 @@ pub proof fn a_block_has_a_number(span: Span, index: Index) {
   claim written_block(span, index).part.number == index - span.scale.first_index(year) + 1
   claim if span.scale.has_name(index) { is_canonical(:block(written_block(span, index))) }
 
-  unfold year_of_block(span, index)
-  time.date_round_trip_from_day(span.scale.start(index))
   scales.a_block_is_in_its_first_days_year(
     span.scale,
     index,
@@ -92,14 +90,5 @@ proof fn spellings_differ(a: Block, b: Block) {
   claim (spell_part(a.part).text == spell_part(b.part).text) == (a.part == b.part)
   claim if a.year is some(one) and b.year is some(other) {
     (spell_year(one).text == spell_year(other).text) == (one == other)
-  }
-
-  spelling.a_part_is_right(a.part)
-  spelling.a_part_is_right(b.part)
-  tokens.text_decides_tokens(spell_part(a.part), spell_part(b.part))
-  if a.year is some(one) and b.year is some(other) {
-    spelling.a_year_is_right(one)
-    spelling.a_year_is_right(other)
-    tokens.text_decides_tokens(spell_year(one), spell_year(other))
   }
 }

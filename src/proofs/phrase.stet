@@ -17,7 +17,6 @@ pub proof fn a_span_reads_back(first: Name, last: Name, context: Context) {
     joint: Token = if last is :date(_) { :word("to") } else { :dash }
     all = spell_span(first, last).tokens
     prove all == before + [joint] + after
-    prove all[..before.size] == before and all[before.size + 1..] == after
     a_clear_joint_is_found(all, before.size, first, last, context)
   }
 }
@@ -46,7 +45,5 @@ proof fn a_clear_joint_is_found(all: [Token], at: Size, first: Name, last: Name,
   claim read_phrase(all, context) == :named(first, last)
 
   prove every other in 0..all.size { other == at or read_ends(all, other, context) is none }
-  prove read_ends(all, at, context) == :named(first, last)
   prove read_span(all, context) == :named(first, last)
-  prove read_name(all, context) is none
 }

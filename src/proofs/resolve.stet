@@ -12,7 +12,6 @@ pub proof fn written_ends_mean_their_span(span: Span, context: Context) {
   claim resolve(:named(written_ends(span).0, written_ends(span).1), context) == span
 
   spans.ends_are_in_order(span)
-  time.date_round_trip_from_day(span.first_day())
   time.date_round_trip_from_day(span.last_day())
   if span.scale.unit != :day {
     a_written_block_means_its_index(span, span.first, context)

@@ -107,7 +107,11 @@ pub proof fn a_span_is_right(first: Name, last: Name) {
   a_name_is_right(last)
   marks_are_right()
   a_word_is_right("to", "to")
+
+  // The spaces keep "to" from running into the names.
   three_pieces_join(space(), word("to", "to"), space())
+
+  // A name ends and begins with a letter or a digit, and what joins two names doesn't.
   three_pieces_join(spell(first), if last is :date(_) { spaced_to() } else { dash() }, spell(last))
 }
 
@@ -117,20 +121,13 @@ proof fn a_name_is_right(name: Name) {
   claim spell(name).is_right()
   claim spell(name).first is :letter | :digit and spell(name).last is :letter | :digit
 
-  marks_are_right()
-  if name is :date(date) { a_date_is_right(date) }
   if name is :block(block) {
     a_part_is_right(block.part)
-    if block.year is some(year) {
-      a_year_is_right(year)
-      if block.part.noun != :year {
-        three_pieces_join(spell_part(block.part), space(), spell_year(year))
-      }
-    }
+    if block.year is some(year) { a_year_is_right(year) }
   }
 }
 
-pub proof fn a_part_is_right(part: Part) {
+proof fn a_part_is_right(part: Part) {
   require is_canonical_part(part)
 
   claim spell_part(part).is_right()
@@ -145,30 +142,17 @@ pub proof fn a_part_is_right(part: Part) {
   }
 }
 
-pub proof fn a_year_is_right(year: Year) {
+proof fn a_year_is_right(year: Year) {
   require 0 <= year.name <= 9999
 
   claim spell_year(year).is_right()
 
-  a_number_is_right(year.name, 4)
-  a_numbered_word_is_right("FY", "fy", year.name, 4)
-  a_numbered_word_is_right("CY", "cy", year.name, 4)
-}
-
-proof fn a_date_is_right(date: time.Date) {
-  claim spell_date(date).is_right()
-
-  marks_are_right()
-  a_number_is_right(date.year, 4)
-  a_number_is_right(date.month, 2)
-  a_number_is_right(date.day, 2)
-  pieces_join(hyphen(), number(date.month, 2))
-  pieces_join(hyphen(), number(date.day, 2))
-  three_pieces_join(
-    number(date.year, 4),
-    hyphen().then(number(date.month, 2)),
-    hyphen().then(number(date.day, 2)),
-  )
+  // These are the three ways that a label writes a year.
+  match year.basis {
+    none => a_number_is_right(year.name, 4)
+    some(:fiscal) => a_numbered_word_is_right("FY", "fy", year.name, 4)
+    some(:calendar) => a_numbered_word_is_right("CY", "cy", year.name, 4)
+  }
 }
 
 proof fn a_numbered_word_is_right(text: Str, lower: Str, value: time.Year, digits: Int) {

@@ -24,17 +24,7 @@ pub proof fn a_spelling_gives_its_tokens(spelling: Spelling, text: Str) {
 
   claim tokenize(text) == spelling.tokens
 
-  unfold spelling.is_right()
   prove text.char_list() == chars_of(spelling.text)
-}
-
-pub proof fn text_decides_tokens(a: Spelling, b: Spelling) {
-  require a.is_right(), b.is_right()
-
-  claim if a.text == b.text { a.tokens == b.tokens }
-
-  unfold a.is_right()
-  unfold b.is_right()
 }
 
 pub spec fn Spelling.then(self, next: Spelling) -> Spelling {
@@ -52,9 +42,6 @@ pub proof fn pieces_join(a: Spelling, b: Spelling) {
 
   claim a.then(b).is_right()
 
-  unfold a.is_right()
-  unfold b.is_right()
-  unfold a.then(b).is_right()
   utf8_join(a.text, b.text)
   utf8_chars_join(a.text, b.text)
   prove chars_of(a.text + b.text) == chars_of(a.text) + chars_of(b.text)
@@ -97,7 +84,6 @@ pub proof fn a_word_is_right(text: [u8], word: Str) {
 
   ascii_is_one_run(text, :letter)
   prove lowered(chars_of(text)) == word.bytes
-  unfold piece(text, :letter, [:word(word)]).is_right()
 }
 
 pub proof fn a_number_is_right(value: time.Year, digits: Int) {
@@ -119,11 +105,6 @@ pub proof fn marks_are_right() {
   claim piece(" ", :space, []).is_right()
   claim piece("-", :hyphen, [:hyphen]).is_right()
   claim piece("–", :dash, [:dash]).is_right()
-
-  ascii_is_one_run(" ", :space)
-  ascii_is_one_run("-", :hyphen)
-  utf8_one(0x2013)
-  prove chars_of("–") == ['–']
 }
 
 proof fn ascii_is_one_run(text: [u8], kind: Kind) {
@@ -132,7 +113,6 @@ proof fn ascii_is_one_run(text: [u8], kind: Kind) {
   claim is_utf8(text) and chars_of(text) == text.map(byte => Char(byte))
   claim chars_of(text).chunks_by(kind_of) == [chars_of(text)]
 
-  utf8_ascii(text)
   ascii_bytes_are_characters(text)
 }
 
