@@ -11,20 +11,30 @@ import ./span as spans { End, Span, date_of }
 
 // Returns none if none of the span's days has a match.
 pub fn year_earlier(span: Span) -> Span? fails Problem {
-  proved require span.has_dates()
-  claim if succeeds and result is some(earlier) { has_matching_ends(span, earlier) }
+  claim if span.has_dates() and succeeds and result is some(earlier) {
+    has_matching_ends(span, earlier)
+  }
 
   count = span.scale.blocks_per_year() else return matching_days(span)
-  proof spans.ends_are_found_by_date(span)
-  proof first_days_match(span.scale, span.first, date_of(span.first_day()))
+  proof if span.has_dates() {
+    spans.ends_are_found_by_date(span)
+    first_days_match(span.scale, span.first, date_of(span.first_day()))
+  }
+
   end: End = match span.end {
-    :block(last) => :block(last - count)
+    :block(last) => :block(blocks_before(last, count))
     :day(_) => :day(last_matching_day(span))
   }
 
-  Span { ..span, first: span.first - count, end }
+  Span { ..span, first: blocks_before(span.first, count), end }
 }
 
+fn blocks_before(index: Index, count: Size) -> Index fails Problem {
+  Index.of(index - count) else fail :out_of_range
+}
+
+// A match begins at its first day's match. Whole quarters and the like end with the same one a year
+// earlier, and any other span ends at its last day's match.
 pub spec fn has_matching_ends(span: Span, earlier: Span) -> Bool fails Problem {
   first = match_of(span.scale.calendar, date_of(span.first_day())).on_or_after
   ends_rightly = match (span.end, span.scale.blocks_per_year()) {
@@ -41,11 +51,11 @@ pub spec fn has_matching_ends(span: Span, earlier: Span) -> Bool fails Problem {
 
 // Years differ in their number of weeks and days, so those go by the matches of their days.
 fn matching_days(span: Span) -> Span? fails Problem {
-  proved require span.has_dates() and span.scale.blocks_per_year() is none
+  require span.scale.blocks_per_year() is none
 
   spec from = match_of(span.scale.calendar, date_of(span.first_day())).on_or_after
 
-  claim if days.is_date(from) { succeeds }
+  claim if span.has_dates() and days.is_date(from) { succeeds }
   claim if succeeds { (result is none) == (last_matching_day(span) < from) }
   claim if succeeds and result is some(earlier) {
     earlier.first_day() == from

@@ -27,8 +27,6 @@ pub Period is Equal
 // 0, or in a fiscal year that's named for one before it.
 pub fn Period.year_earlier(self) -> Period? fails Problem {
   claim if @first.year >= 3 { succeeds }
-
-  // Whole quarters and the like match whole ones. Any other range ends on its last day's match.
   claim if succeeds and result is some(found) { earlier.has_matching_ends(@span, found.span) }
 
   proof if @first.year >= 3 { earlier.later_years_have_matches(@span) }
