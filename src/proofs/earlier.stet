@@ -1,3 +1,5 @@
+// Shows that matches keep the order of their days, and so that a span matches as its days do.
+
 part of earlier
 
 // Only February's length differs from year to year, so the other dates keep their order.
