@@ -28,8 +28,12 @@ pub Period is Equal
 pub fn Period.year_earlier(self) -> Period? fails Problem {
   claim if @first.year >= 3 { succeeds }
   claim if succeeds and result is some(found) { earlier.has_matching_ends(@span, found.span) }
+  claim if succeeds and result is none {
+    earlier.matching_day(@span.scale.calendar, @first) is none
+  }
 
   proof if @first.year >= 3 { earlier.later_years_have_matches(@span) }
+  proof earlier.spans_match_as_their_days_do(@span, @first)
   period_of(try earlier.year_earlier(@span))
 }
 
