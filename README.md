@@ -90,15 +90,38 @@ February 29 and the extra week have no match, so `year_earlier()` is none for th
 runs across one, in either year, differs in length from its match.
 
 ## What's proved, and what's tested
-Proved, for every calendar:
-- When `in_year` lists a year, the parts hold each of its days exactly once, and the next year's
-  begin on the following day. A year of weeks has 52 or 53 of them.
-- Once a phrase has been read as "last N periods", in any unit, its range ends before today, on the
-  day before the period in progress begins.
+Proved, for every calendar, text and day:
+- **Nothing crashes.** No call panics, and each one ends. That doesn't cover running out of memory.
+- **A year is covered once.** The parts that `in_year` lists hold each of the year's days exactly
+  once, and the next year's begin on the following day. A year of weeks has 52 or 53 of them.
+- **Labels read back.** The label of any Period from `parse`, `in_year` or `year_earlier()` is
+  accepted on any day, under the same calendar, and gives an equal Period.
+- **Full periods leave out today.** Once a name has been split into words, if any is `full`,
+  `whole`, `complete` or `completed`, it never gets a range that includes today. With `last`,
+  `previous`, `prior`, `trailing`, `yesterday`, `TTM` or `LTM`, its range ends before today.
+- **A count is exact.** Once a phrase has been read as "last N" of a unit, its range is N whole ones,
+  and ends on the day before the one in progress begins. "Next N" is the N after that one, and "to
+  date" is that one through today.
+- **A day matches the same day a year earlier.** With weeks, that's the same day of the same period,
+  and only a day that last year's period lacked has no match. With months, it's the same date, and
+  only February 29 has none. A period's first day always matches its first day. Beyond that,
+  February 28 and 29 are left out of this proof if months start on the 29th or later.
+- **A range matches as its days do.** The match of any range holds the match of each of its days
+  that has one, and of no other day. Whole years, halves, quarters, periods and months match the
+  same ones. Any other match begins and ends on the matches of the range's first and last days,
+  where those have them. The days of a calendar month or a `CY` range always go by date.
+- **These aren't refused,** if the calendar has the unit: listing any year from 0002 to 9997, and
+  a phrase that's been read as relative to today, if today is at least its count plus three years
+  from the years 0000 and 9999. `year_earlier()` never fails for a range that begins in 0003 or later.
+
+The claims are in periods.stet, proved.stet and src/, and their longer proofs are in src/proofs/.
 
 Only tested:
-- That years and periods begin on the right dates, that they aren't wrongly refused, and the match a
-  year earlier. These are compared with a slow model over generated calendars, and with examples
-  from real companies' calendars.
-- Reading the words of a name, and that every label reads back as the same range.
-- That no text makes `parse` panic. Its arithmetic is checked as it runs.
+- **That years and periods begin on the right dates.** The proofs take those dates from the code.
+  They're compared with a slow model over generated calendars, and with real companies' calendars.
+- **What a name means, unless it's a label.** That's splitting it into words, whether it's accepted,
+  its unit and count, and the year that it gets. Month names, `CY`, names without a year, spans and
+  relative phrases are compared with the model. Other spellings and years of two digits have examples.
+- **The matches of February 28 and 29 that are left out above,** against the model.
+- **Exactly what's refused in the first and last years,** by comparing relative phrases and their
+  matches with those 400 years away.
