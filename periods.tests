@@ -129,6 +129,17 @@ test "a second period or week isn't taken for a year" {
   expect read(each("P07, 08", "W01 02"), retail) fails :unrecognized
 }
 
+test "days and dates aren't taken for a pair of years" {
+  expect read(each("March 14–15", "Dec 24/25", "11/2012", "P07, 08-09")) fails :unrecognized
+  expect read(each("23-24", "02-03-2024")) fails :ambiguous_years
+}
+
+test "a pair of short years is read where it can't be anything else" {
+  expect read("23/24") == read("FY24")
+  expect read(each("P07 23/24", "P07 FY23-24", "Jan FY23/24")) == read("P07 FY24")
+  expect read(each("Q3 23/24", "Q3 23-24", "23-24 Q3")) == read("Q3 FY24")
+}
+
 test "a span's year belongs to the end that it's beside" {
   expect read("Nov–Feb 2024") == "Nov 2023–Feb 2024: 2023-11-01..2024-02-29"
   expect read("Nov 2024 to Feb") == "Nov 2024–Feb 2025: 2024-11-01..2025-02-28"
