@@ -1,0 +1,66 @@
+// Checks that text isn't given a meaning that its writer didn't intend. A wrong range looks like a
+// good answer, so it's worse than a refusal.
+
+import periods { Calendar, Period }
+import time { Date }
+
+const today = Date { year: 2025, month: 2, day: 14 }
+const marks: List<Text> = ["-", "–", "/", ".", " ", ", ", " to "]
+
+fn reading(text: Str, calendar: Calendar) -> Period? {
+  periods.parse(text, calendar, today) catch _ { return none }
+}
+
+// A form that the package doesn't know may be refused, but mustn't get other days than these.
+fn expect_no_other_days(text: Str, calendar: Calendar, first: Date, last: Date) {
+  period = reading(text, calendar) else return
+  expect (text, period.first, period.last) == (text, first, last)
+}
+
+test "a date in digits is never read as other days" (calendar: Calendar, year: time.Year) {
+  for date in Date { year, month: 1, day: 1 }.through(Date { year, month: 12, day: 31 }) {
+    (d, m) = (date.day.zero_pad(2), date.month.zero_pad(2))
+    for y in [year.zero_pad(4), (year % 100).zero_pad(2)] {
+      for mark in ["-", "–", "/", "."] {
+        for order in [[d, m, y], [m, d, y], [y, m, d]] {
+          expect_no_other_days(order.join(mark), calendar, date, date)
+        }
+      }
+    }
+  }
+}
+
+test "a month in digits before its year is never read as other days" (calendar: Calendar) {
+  for year in 1995..=2030 {
+    for month in 1..=12 {
+      first = Date { year, month, day: 1 }
+      for mark in ["-", "–", "/", "."] {
+        expect_no_other_days("{month.zero_pad(2)}{mark}{year}", calendar, first, first.with_day(31))
+      }
+    }
+  }
+}
+
+test "days beside a month's name are never read as a year" (calendar: Calendar, month: time.Month) {
+  name = time.month_names[month - 1]
+  for first in 1..=31 {
+    for last in first..=31 {
+      for mark in marks {
+        days = "{first.zero_pad(2)}{mark}{last.zero_pad(2)}"
+        for text in ["{name} {days}", "{days} {name}", "{name} {days}-2024", "{days}-{name}"] {
+          expect reading(text, calendar) is none
+        }
+      }
+    }
+  }
+}
+
+test "more periods or weeks are never read as a year" (calendar: Calendar) {
+  for first in 2..=53 {
+    for last in first..=53 {
+      for lead in ["P01, ", "P01-", "W01, ", "W01-"] {
+        expect reading("{lead}{first.zero_pad(2)}-{last.zero_pad(2)}", calendar) is none
+      }
+    }
+  }
+}
