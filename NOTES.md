@@ -26,7 +26,9 @@ SPEC.md is a brief, and leaves these open. Each has the answer that the package 
 - A label keeps the unit that was asked for: `Q1–Q2 FY24` isn't relabeled `H1 FY2024`.
 - A year of two digits is from 50 years before today's to 49 after. At the end of a span, as in
   `FY2021–24`, it's near the span's first year instead. With no FY, CY or apostrophe, it's only read
-  there, after a quarter or a half, or in a pair such as `23/24`, so `Nov 24` is refused.
+  there, after a quarter or a half, or in a pair, so `Nov 24` is refused.
+- With no FY, the pair `23/24` is read anywhere but beside a month, and `23-24` only beside a
+  quarter or a half. So `March 14–15`, `02-03-2024`, `11/2012` and `P07, 08-09` are refused.
 - Where fiscal years don't start on January 1, `2023/24` and `FY2023-24` are the one year that starts
   in 2023, and two years are written `FY23–FY24`. A bare `2023-24` or `2011-12` is refused there as
   ambiguous. Where they do, `FY2023-24` is two years and `2023/24` is refused.

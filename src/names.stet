@@ -71,7 +71,7 @@ fn read_digits(tokens: [Token], context: Context) -> Name? {
 
     // In many countries, 2011-12 and 2023–24 are how one fiscal year is written. They could also
     // be December 2011 and a span of two years.
-    [:number(_, 4), :hyphen | :dash, :number(_, _)]
+    [:number(_, _), :hyphen | :dash, :number(_, _)]
       if read_split_year(tokens, context) is not none => :refused(:ambiguous_years)
 
     [:number(year, 4), :hyphen, :number(month, 2)] if 1 <= month <= 12 => :block(Block {
@@ -84,7 +84,7 @@ fn read_digits(tokens: [Token], context: Context) -> Name? {
 }
 
 fn read_block(tokens: [Token], context: Context) -> Block? {
-  if read_year(tokens, context) is some(year) { return Block { part: whole_year, year } }
+  if read_year(:year, tokens, context) is some(year) { return Block { part: whole_year, year } }
   if read_part(tokens) is some(part) { return Block { part, year: none } }
 
   // A part is one or two tokens, before or after its year.
@@ -96,7 +96,7 @@ fn read_block(tokens: [Token], context: Context) -> Block? {
 
     rest = tokens.size - size
     if read_part(tokens[rest..]) is some(part)
-        and read_year_before(tokens[..rest], context) is some(year) {
+        and read_year_before(part, tokens[..rest], context) is some(year) {
       return Block { part, year }
     }
   }
@@ -127,24 +127,34 @@ fn read_year_after(part: Part, tokens: [Token], context: Context) -> Year? {
       name: try year_number(tokens, context),
       basis: none,
     }
-    [:hyphen | :word("of"), ..] => read_year(tokens[1..], context)
-    else => read_year(tokens, context)
+    [:hyphen | :word("of"), ..] => read_year(part.noun, tokens[1..], context)
+    else => read_year(part.noun, tokens, context)
   }
 }
 
-fn read_year_before(tokens: [Token], context: Context) -> Year? {
-  read_year(if tokens is [.., :hyphen] { tokens[..tokens.size - 1] } else { tokens }, context)
+fn read_year_before(part: Part, tokens: [Token], context: Context) -> Year? {
+  year = if tokens is [.., :hyphen] { tokens[..tokens.size - 1] } else { tokens }
+  read_year(part.noun, year, context)
 }
 
-fn read_year(tokens: [Token], context: Context) -> Year? {
+// `noun` is for the part that the year is written beside.
+fn read_year(noun: Noun, tokens: [Token], context: Context) -> Year? {
   claim result is none or could_be_one_name(tokens)
 
   (basis, digits) = strip_year_mark(tokens)
+  if basis is none and needs_a_year_mark(noun, digits) { return none }
   if basis != :calendar and read_split_year(digits, context) is some(year) { return year }
-
-  // Two digits by themselves could be a day, a week or a period.
-  if basis is none and digits is [:number(_, 2), ..] { return none }
   Year { name: try year_number(digits, context), basis }
+}
+
+// Two digits could be a day, a month, a week or a period, even in a pair, as in "March 14–15",
+// "11/2012" and "P07, 08-09".
+fn needs_a_year_mark(noun: Noun, digits: [Token]) -> Bool {
+  match digits {
+    [:number(_, 2), :slash, :number(_, 2)] => noun == :month
+    [:number(_, 2), _, :number(_, _)] => noun is not (:half | :quarter)
+    else => digits is [:number(_, 2), ..]
+  }
 }
 
 fn strip_year_mark(tokens: [Token]) -> (Basis?, [Token]) {

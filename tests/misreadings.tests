@@ -3,6 +3,7 @@
 
 import periods { Calendar, Period }
 import time { Date }
+import ./model { ends_of }
 
 const today = Date { year: 2025, month: 2, day: 14 }
 const marks: List<Text> = ["-", "–", "/", ".", " ", ", ", " to "]
@@ -13,8 +14,8 @@ fn reading(text: Str, calendar: Calendar) -> Period? {
 
 // A form that the package doesn't know may be refused, but mustn't get other days than these.
 fn expect_no_other_days(text: Str, calendar: Calendar, first: Date, last: Date) {
-  period = reading(text, calendar) else return
-  expect (text, period.first, period.last) == (text, first, last)
+  found = reading(text, calendar).map(ends_of)
+  expect found is none or found == (first, last)
 }
 
 test "a date in digits is never read as other days" (calendar: Calendar, year: time.Year) {
