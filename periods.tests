@@ -109,6 +109,11 @@ test "a year may be written with both of its calendar years" {
   expect read("2011-12", january) == "Dec 2011: 2011-12-01..2011-12-31"
 }
 
+test "an apostrophe doesn't turn one fiscal year into two" {
+  expect read(each("FY'23-24", "FY2023-'24", "FY’23–’24", "FY'23/24")) == read("FY24")
+  expect read(each("'23-'24", "2023-'24")) fails :ambiguous_years
+}
+
 test "a year of two digits is near today" {
   expect read("FY74").starts_with("FY2074") and read("FY75").starts_with("FY1975")
 }
