@@ -3,7 +3,7 @@
 
 import periods { Calendar, Period }
 import time { Date }
-import ./model { ends_of }
+import ./model { blocks_of, ends_of, gregorian }
 
 const today = Date { year: 2025, month: 2, day: 14 }
 const marks: List<Text> = ["-", "–", "/", ".", " ", ", ", " to "]
@@ -63,5 +63,39 @@ test "more periods or weeks are never read as a year" (calendar: Calendar) {
         expect reading("{lead}{first.zero_pad(2)}-{last.zero_pad(2)}", calendar) is none
       }
     }
+  }
+}
+
+// The years that two digits can stand for today, apart from the last.
+type NearYear = Int where 1975 <= it < 2074
+
+fn spellings(year: Int) -> List<Text> {
+  short = (year % 100).zero_pad(2)
+  ["{year}", short, "'{short}", "’{short}"]
+}
+
+// Every way to write this year and the next with a mark between them.
+fn pairs(year: Int, mark: Str) -> List<Text> {
+  spellings(year).flat_map(first => spellings(year + 1).map(second => "{first}{mark}{second}"))
+}
+
+test "however a pair is spelled, it's one fiscal year" (calendar: Calendar, year: NearYear) {
+  if calendar.start_month == 1 and calendar.start_day == 1 { return }
+  whole = blocks_of(calendar, :year, year, year)[0]
+  third = blocks_of(calendar, :quarter, year, year)[2]
+  for mark in ["/", "-", "–"] {
+    for pair in pairs(year, mark) {
+      expect reading("FY{pair}", calendar).map(ends_of) == (whole.first, whole.last)
+      expect reading("Q3 {pair}", calendar).map(ends_of) == (third.first, third.last)
+      if mark != "/" {
+        expect periods.parse(pair, calendar, today) fails :ambiguous_years
+      }
+    }
+  }
+}
+
+test "where years start on January 1, a hyphen always joins two" (year: NearYear) {
+  for pair in pairs(year, "-") {
+    expect reading("FY{pair}", gregorian)?.label == "FY{year}–FY{year + 1}"
   }
 }
