@@ -48,7 +48,8 @@ pub spec fn Name.is_near_a_date(self) -> Bool {
 // A name has no word such as "last", "full" or "to", and has a dash only in a year such as 2023–24.
 pub spec fn could_be_one_name(tokens: [Token]) -> Bool {
   not asks_for_full_periods(tokens) and every at, token in tokens {
-    token != :word("to") and (token != :dash or tokens.get(at + 1) is some(:number(_, _)))
+    token != :word("to")
+      and (token != :dash or tokens.get(at + 1) is some(:number(_, _) | :apostrophe))
   }
 }
 
@@ -71,8 +72,8 @@ fn read_digits(tokens: [Token], context: Context) -> Name? {
 
     // In many countries, 2011-12 and 2023–24 are how one fiscal year is written. They could also
     // be December 2011 and a span of two years.
-    [:number(_, _), :hyphen | :dash, :number(_, _)]
-      if read_split_year(tokens, context) is not none => :refused(:ambiguous_years)
+    [_, ..] if read_split_year(tokens, context) is not none and not tokens.has(:slash) =>
+      :refused(:ambiguous_years)
 
     [:number(year, 4), :hyphen, :number(month, 2)] if 1 <= month <= 12 => :block(Block {
       part: Part { noun: :month, number: month },
@@ -152,8 +153,8 @@ fn read_year(noun: Noun, tokens: [Token], context: Context) -> Year? {
 fn needs_a_year_mark(noun: Noun, digits: [Token]) -> Bool {
   match digits {
     [:number(_, 2), :slash, :number(_, 2)] => noun == :month
-    [:number(_, 2), _, :number(_, _)] => noun is not (:half | :quarter)
-    else => digits is [:number(_, 2), ..]
+    [:number(_, 2), _, ..] => noun is not (:half | :quarter)
+    else => digits is [:number(_, 2)]
   }
 }
 
@@ -165,9 +166,15 @@ fn strip_year_mark(tokens: [Token]) -> (Basis?, [Token]) {
 
 // Reads 2023/24 as the fiscal year that starts in 2023, whichever year the calendar names it for.
 fn read_split_year(tokens: [Token], context: Context) -> Year? {
-  [:number(_, _), :slash | :hyphen | :dash, :number(second, digits)] = tokens else return none
-  first = try year_number(tokens[..1], context)
-  is_next = digits == 4 and second == first + 1 or digits == 2 and second == (first + 1) % 100
+  mark = if tokens is [:apostrophe, ..] { 2 } else { 1 }
+  if tokens.get(mark) is not some(:slash | :hyphen | :dash) { return none }
+  first = try year_number(tokens[..mark], context)
+  is_next = match tokens[mark + 1..] {
+    [:number(second, 4)] => second == first + 1
+    [:number(second, 2)] | [:apostrophe, :number(second, 2)] => second == (first + 1) % 100
+    else => false
+  }
+
   if not is_next or not context.calendar.straddles_new_year() { return none }
   Year { name: context.calendar.name_of(first), basis: :fiscal }
 }
