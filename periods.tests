@@ -171,6 +171,12 @@ test "a span has many spellings and one label" {
   expect read("Q3–Q3 FY24") == read("Q3 FY24")
 }
 
+test "from doesn't split one name into a span of years" {
+  expect read(each("from 2005-11", "from FY2023-24")) fails :unrecognized
+  expect read("from 2011-12") fails :ambiguous_years
+  expect read("from 2020-2024").starts_with("FY2020–FY2024")
+}
+
 test "one end's FY or CY covers both" {
   expect read("Q1–Q3 CY24") == "Q1–Q3 CY2024: 2024-01-01..2024-09-30"
   expect read("Nov–Feb FY24") == "P05–P08 FY2024: 2023-11-01..2024-02-29"
