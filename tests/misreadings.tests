@@ -3,6 +3,7 @@
 
 import periods { Calendar, Period }
 import time { Date }
+import ../src/samples
 import ./model { blocks_of, ends_of, gregorian }
 
 const today = Date { year: 2025, month: 2, day: 14 }
@@ -97,5 +98,21 @@ test "however a pair is spelled, it's one fiscal year" (calendar: Calendar, year
 test "where years start on January 1, a hyphen always joins two" (year: NearYear) {
   for pair in pairs(year, "-") {
     expect reading("FY{pair}", gregorian)?.label == "FY{year}–FY{year + 1}"
+  }
+}
+
+const pieces: List<Text> = ["", "FY", "Q3", "Nov", "2005", "2011", "2012", "11", "12", "-", "to"]
+
+test "from never changes what the rest means" {
+  calendar = each(gregorian, samples.australia)
+  var texts: List<Text> = [""]
+  for _ in 0..4 {
+    texts = texts.flat_map(text => pieces.map(piece => "{text} {piece}"))
+  }
+
+  for text in texts {
+    found = reading("from {text}", calendar)
+    expect found is none or found == reading(text, calendar)
+    if text.contains("to") { expect found == reading(text, calendar) }
   }
 }
