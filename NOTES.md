@@ -34,6 +34,7 @@ SPEC.md is a brief, and leaves these open. Each has the answer that the package 
   ambiguous. Where they do, `FY2023-24` is two years and `2023/24` is refused.
 - A span's ends are the same kind of period, or it ends on a date. If neither end has a year, its
   last end is in today's fiscal year. Before a date, a first end with no year is the latest begun.
+- `from` before a single name, as in `from 2005-11`, is refused, since it has no end.
 - A `W53` without a year gets the year that any other week would, and is refused if that has 52.
 - `FY24 to date` runs through today, even if FY24 is over.
 - A year is named by its start date, even if its first week begins in another calendar year.

@@ -16,9 +16,15 @@ pub fn read_phrase(tokens: [Token], context: Context) -> Phrase? {
   claim if result is some(:named(_, _)) { not asks_for_full_periods(tokens) }
 
   if read_relative(tokens) is some(found) { return :relative(found) }
-  if read_name(tokens, context) is some(name) { return :named(name, name) }
 
-  ends = if tokens is [:word("from"), ..] { tokens[1..] } else { tokens }
+  has_from = tokens is [:word("from"), ..]
+  ends = if has_from { tokens[1..] } else { tokens }
+  if read_name(ends, context) is some(name) {
+    // "From 2005-11" doesn't say where it ends.
+    if has_from and name is not :refused(_) { return none }
+    return :named(name, name)
+  }
+
   if strip_to_date(ends) is some(first) {
     return :named(try read_name(first, context), :date(context.today))
   }
