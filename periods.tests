@@ -153,6 +153,12 @@ test "a span's year belongs to the end that it's beside" {
   expect read("W53–W02 FY24", retail) == "W53 FY2023–W02 FY2024: 2024-01-28..2024-02-17"
 }
 
+test "months across a New Year are in the two years that follow them" {
+  expect read("Nov–Feb 2023/24") == "P05–P08 FY2024: 2023-11-01..2024-02-29"
+  expect read("Nov–Feb 2023/24", retail) == "P10 FY2023–P01 FY2024: 2023-10-29..2024-03-02"
+  expect read("Oct–Sep 2023-24") == "P04 FY2024–P03 FY2025: 2023-10-01..2024-09-30"
+}
+
 test "a span without a year ends in today's fiscal year" {
   expect read("Nov–Feb", each(australia, january)) == "Nov 2024–Feb 2025: 2024-11-01..2025-02-28"
   expect read("May–Aug") == "May–Aug 2024: 2024-05-01..2024-08-31"
