@@ -117,6 +117,31 @@ test "the end of a span that has no year is the nearest one with its name" (
   }
 }
 
+test "a span of months stays in the pair of years that follows it" (
+  reader: Reader,
+  year: MiddleYear,
+) {
+  calendar = reader.calendar
+  if calendar.start_month == 1 and calendar.start_day == 1 { return }
+  if blocks_of(calendar, :period, year, year).size != 12 { return }
+  pair = "{year.zero_pad(4)}/{(year + 1).zero_pad(4)}"
+
+  // These stand for the 24 months from January of the first year.
+  names = by_month(calendar, "", year).filter(
+    name => year <= month_for(calendar, name.block.year, name.block.number).year <= year + 1
+  )
+
+  for first, from in names {
+    for last in first..min(first + 12, names.size) {
+      // A span that doesn't cross the New Year fits twice, and ends in the pair's fiscal year.
+      to = names[last]
+      if first < 12 <= last or to.block.year == year {
+        reader.expect_days("{from.part}–{to.part} {pair}", from.block.first, to.block.last)
+      }
+    }
+  }
+}
+
 fn latest_begun(names: [Named], part: Str, day: Date) -> Block {
   name = names.last_where(name => name.part == part and name.block.first <= day)
     else panic("the year before has this part")
