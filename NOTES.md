@@ -32,6 +32,7 @@ SPEC.md is a brief, and leaves these open. Each has the answer that the package 
 - Where fiscal years don't start on January 1, `2023/24` and `FY2023-24` are the one year that starts
   in 2023, and two years are written `FY23–FY24`. A bare `2023-24` or `2011-12` is refused there as
   ambiguous. Where they do, `FY2023-24` is two years and `2023/24` is refused.
+- `Nov–Feb 2023/24` begins with November 2023's period, even if a fiscal year starts before it ends.
 - A span's ends are the same kind of period, or it ends on a date. If neither end has a year, its
   last end is in today's fiscal year. Before a date, a first end with no year is the latest begun.
 - `from` before a single name, as in `from 2005-11`, is refused, since it has no end.

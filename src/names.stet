@@ -34,8 +34,8 @@ pub data Part { noun: Noun, number: TwoDigits } where noun != :day
 
 pub type TwoDigits = Int where 0 <= it <= 99
 
-// The basis is none if the year has no mark such as FY or CY.
-pub data Year { name: YearName, basis: Basis? }
+// The basis is none if the year has no mark such as FY or CY. A pair, such as 2023/24, is fiscal.
+pub data Year { name: YearName, basis: Basis?, is_pair: Bool = false }
 
 // A year of two digits can fall outside 0000 to 9999, and is refused once it has dates.
 pub type YearName = Int where -100 <= it <= 10_100
@@ -176,7 +176,7 @@ fn read_split_year(tokens: [Token], context: Context) -> Year? {
   }
 
   if not is_next or not context.calendar.straddles_new_year() { return none }
-  Year { name: context.calendar.name_of(first), basis: :fiscal }
+  Year { name: context.calendar.name_of(first), basis: :fiscal, is_pair: true }
 }
 
 fn year_number(tokens: [Token], context: Context) -> Int? {

@@ -71,7 +71,8 @@ fn between_blocks(from: Block, to: Block, context: Context) -> Span fails Proble
   scale = scale_for(noun, basis, context)
   (first, last) = (number_of(from.part, scale), number_of(to.part, scale))
   years_apart = Int(last < first)
-  last_year = written_year(to, scale)
+  years_later = if begins_in_pair(from, to, scale) { years_apart } else { 0 }
+  last_year = written_year(to, scale).map(year => year + years_later)
     else written_year(from, scale).map(year => year + years_apart)
     else current_year(to.part, context)
 
@@ -82,6 +83,15 @@ fn between_blocks(from: Block, to: Block, context: Context) -> Span fails Proble
     first: index_of(scale, first_year, first),
     end: :block(index_of(scale, last_year, last)),
   }
+}
+
+// "Nov–Feb 2023/24" begins in November 2023. So if the fiscal year 2023/24 has that month, it's the
+// first end's year, and February may be in the next.
+fn begins_in_pair(from: Block, to: Block, scale: Scale) -> Bool {
+  from is Block { part: Part { noun: :month, number }, year: none }
+    and to.year is some(year)
+    and year.is_pair
+    and number >= scale.calendar.first_month()
 }
 
 // A block without a year is the latest one that has begun by the date.

@@ -21,6 +21,7 @@ pub spec fn is_canonical(name: Name) -> Bool {
     :block(Block { part, year: none }) => part.noun != :year and is_canonical_part(part)
     :block(Block { part, year: some(year) }) => is_canonical_part(part)
       and 0 <= year.name <= 9999
+      and not year.is_pair
       and (year.basis is none) == (part.noun == :month)
     :refused(_) => false
   }
