@@ -259,6 +259,8 @@ test "a relative phrase without one clear meaning is refused" {
   expect read("FY26 to date") fails :backwards
 }
 
+test "half a year isn't read as five" { expect read("last .5 years") fails :unrecognized }
+
 test "a count may reach the ends of the calendar, and no further" {
   expect read("last 3652424 days", today: "9999-12-31").starts_with("0000-01-01 to 9999-12-30")
   expect read(
