@@ -116,3 +116,11 @@ test "from never changes what the rest means" {
     if text.contains("to") { expect found == reading(text, calendar) }
   }
 }
+
+test "a count with a fraction or a sign is refused" (whole: u8, fraction: u8) {
+  for lead in ["last", "next", "trailing", "last full"] {
+    for count in [".", "{whole}.", "{whole},", "{whole}/", "-", "-.", "+", "−"] {
+      expect periods.parse("{lead} {count}{fraction} months", gregorian, today) fails :unrecognized
+    }
+  }
+}
