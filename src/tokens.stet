@@ -13,14 +13,17 @@ pub fn tokenize(text: Str) -> List<Token> fails Problem {
 
   claim if all_runs.all(is_plain) { succeeds and result == all_runs.flat_map(plain_tokens) }
 
+  chars = text.char_list()
+  runs = chars.chunks_by(kind_of)
   var tokens = List<Token>()
-  for done, run in text.char_list().chunks_by(kind_of) {
+  for done, run in runs {
     invariant if all_runs.all(is_plain) { tokens == all_runs[..done].flat_map(plain_tokens) }
 
     match kind_of(run[0]) {
       :letter => tokens.push(:word(text_of(run)))
       :digit => tokens.push(:number(text_of(run).to_int() else fail :out_of_range, run.size))
-      :dot => if run.size > 1 { tokens.push(:word("to")) }
+      :dot if run.size > 1 => tokens.push(:word("to"))
+      :dot => if begins_a_fraction(runs, done) { fail :unrecognized }
       :space => {}
       :hyphen => tokens.push(if run.size == 1 { :hyphen } else { :dash })
       :dash if run.size == 1 => tokens.push(:dash)
@@ -33,6 +36,13 @@ pub fn tokenize(text: Str) -> List<Token> fails Problem {
 
   tokens
 }
+
+// Tells the dot in "last .5 years" from the one in "Sept.2024".
+fn begins_a_fraction(runs: [[Char]], dot: Size) -> Bool {
+  kind_at(runs, dot - 1) == :space and kind_at(runs, dot + 1) == :digit
+}
+
+fn kind_at(runs: [[Char]], at: Int) -> Kind? { kind_of(try (try runs.get(at)).first()) }
 
 pub type Kind = letter | digit | dot | space | hyphen | dash | slash | apostrophe | other
 
