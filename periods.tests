@@ -73,6 +73,12 @@ test "a quarter has many spellings and one label" {
   expect read(text) == "Q3 FY2024: 2024-01-01..2024-03-31"
 }
 
+test "FY and CY need no space before them" {
+  expect read("3QFY24") == read("Q3 FY24")
+  expect read("1HCY25") == read("H1 CY25")
+  expect read("NovFY24") == read("Nov FY24")
+}
+
 test "a part without a year is in today's fiscal year" {
   expect read("P07") == "P07 FY2025: 2025-01-01..2025-01-31"
   expect read("P07", today: "2025-07-01") == "P07 FY2026: 2026-01-01..2026-01-31"
