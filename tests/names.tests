@@ -95,6 +95,18 @@ test "a name with a year, and a span with two, have the model's days" (
   }
 }
 
+test "a name and its year need no space between them" (reader: Reader, year: MiddleYear) {
+  for names in namings(reader.calendar, year) {
+    for name in names {
+      reader.expect_days("{name.part}{name.year}", name.block.first, name.block.last)
+      for letter in ["q", "h"] {
+        number = name.part.strip_prefix(letter) else continue
+        reader.expect_days("{number}{letter}{name.year}", name.block.first, name.block.last)
+      }
+    }
+  }
+}
+
 test "the end of a span that has no year is the nearest one with its name" (
   reader: Reader,
   year: MiddleYear,
