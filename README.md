@@ -55,7 +55,8 @@ retail = Calendar {
 - A 53rd week goes in the last period, unless you name another, as in `extra_week_in: :period(3)`.
 
 ## Names
-Case and spacing don't matter. These labels are for the July calendar above, on 2025-02-14.
+Case doesn't matter, and a space is only needed between two words or two numbers. `FY` and `CY` need
+none before them, as in `3QFY24`. These labels are for the July calendar above, on 2025-02-14.
 
 | You write | Its label |
 |-|-|

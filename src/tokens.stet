@@ -20,6 +20,10 @@ pub fn tokenize(text: Str) -> List<Token> fails Problem {
     invariant if all_runs.all(is_plain) { tokens == all_runs[..done].flat_map(plain_tokens) }
 
     match kind_of(run[0]) {
+      :letter if runs_into_year_mark(run) => {
+        tokens.push(:word(text_of(run[..run.size - 2])))
+        tokens.push(:word(text_of(run[run.size - 2..])))
+      }
       :letter => tokens.push(:word(text_of(run)))
       :digit => tokens.push(:number(text_of(run).to_int() else fail :out_of_range, run.size))
       :dot if run.size > 1 => tokens.push(:word("to"))
@@ -35,6 +39,11 @@ pub fn tokenize(text: Str) -> List<Token> fails Problem {
   }
 
   tokens
+}
+
+// Whether FY or CY follows another word with no space, as in "3QFY24".
+fn runs_into_year_mark(letters: [Char]) -> Bool {
+  letters is [_, .., 'f' | 'F' | 'c' | 'C', 'y' | 'Y']
 }
 
 // Tells the dot in "last .5 years" from the one in "Sept.2024".

@@ -95,10 +95,16 @@ test "a name with a year, and a span with two, have the model's days" (
   }
 }
 
-test "a name and its year need no space between them" (reader: Reader, year: MiddleYear) {
+test "a name only needs a space between two numbers" (reader: Reader, year: MiddleYear) {
   for names in namings(reader.calendar, year) {
     for name in names {
-      reader.expect_days("{name.part}{name.year}", name.block.first, name.block.last)
+      text = "{name.part}{name.year}"
+      if name.part[name.part.size - 1].is_digit() and name.year[0].is_digit() {
+        expect periods.parse(text, reader.calendar, reader.today) fails :unrecognized
+      } else {
+        reader.expect_days(text, name.block.first, name.block.last)
+      }
+
       for letter in ["q", "h"] {
         number = name.part.strip_prefix(letter) else continue
         reader.expect_days("{number}{letter}{name.year}", name.block.first, name.block.last)

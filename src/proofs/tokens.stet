@@ -70,6 +70,7 @@ pub spec fn piece(text: [u8], kind: Kind, tokens: [Token]) -> Spelling {
 pub spec fn is_word(text: [u8], lower: Str) -> Bool {
   0 < text.size <= longest_plain_run
     and lower.bytes == text.lower_ascii()
+    and text is not [_, .., 'f' | 'F' | 'c' | 'C', 'y' | 'Y']
     and every byte in text { byte.is_letter() }
 }
 
@@ -130,7 +131,8 @@ const longest_plain_run = 4
 // Whether a label could have this run of characters.
 spec fn is_plain(run: [Char]) -> Bool {
   0 < run.size <= longest_plain_run and match kind_of(run[0]) {
-    :letter | :digit => is_ascii(run) and plain_tokens(run).size == 1
+    :letter | :digit =>
+      is_ascii(run) and not runs_into_year_mark(run) and plain_tokens(run).size == 1
     :space | :hyphen | :dash => run.size == 1
     :dot | :slash | :apostrophe | :other => false
   }
