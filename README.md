@@ -88,7 +88,9 @@ those were. A day, such as the end of a year to date, matches the same date. In 
 it matches the same day of the same period instead, so weekdays line up, and weeks go by their days.
 
 February 29 and the extra week have no match, so `year_earlier()` is none for them. A range that
-runs across one, in either year, differs in length from its match.
+runs across one, in either year, differs in length from its match. February 29 does have a match in
+two cases. In a calendar of weeks, it's a day like any other. If months start on the 29th or later,
+February's last days match, since each begins a period, and it's a leap year's 28th that has none.
 
 ## What's proved, and what's tested
 Proved, for every calendar, text and day:
@@ -105,8 +107,8 @@ Proved, for every calendar, text and day:
   date" is that one through today.
 - **A day matches the same day a year earlier.** With weeks, that's the same day of the same period,
   and only a day that last year's period lacked has no match. With months, it's the same date, and
-  only February 29 has none. A period's first day always matches its first day. Beyond that,
-  February 28 and 29 are left out of this proof if months start on the 29th or later.
+  only February 29 has none. A period's first day always matches its first day. So if months
+  start on the 29th or later, February's last days match, and a leap year's 28th has none instead.
 - **A range matches as its days do.** The match of any range holds the match of each of its days
   that has one, and of no other day. Whole years, halves, quarters, periods and months match the
   same ones. Any other match begins and ends on the matches of the range's first and last days,
@@ -123,6 +125,5 @@ Only tested:
 - **What a name means, unless it's a label.** That's splitting it into words, whether it's accepted,
   its unit and count, and the year that it gets. Month names, `CY`, names without a year, spans and
   relative phrases are compared with the model. Other spellings and years of two digits have examples.
-- **The matches of February 28 and 29 that are left out above,** against the model.
 - **Exactly what's refused in the first and last years,** by comparing relative phrases and their
   matches with those 400 years away.

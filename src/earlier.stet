@@ -135,6 +135,12 @@ fn match_of(calendar: Calendar, date: time.Date) -> Match {
       and result.on_or_before == days.day_in_month(days.month_of(date) - 12, date.day)
   }
 
+  // If a period starts on February's last day, those days match, and a leap year's 28th has none.
+  claim if calendar.layout is :months and moves_with_february(calendar, date) {
+    result.exists() == (date.day == time.days_in_month(date.year, 2))
+      and result.on_or_after == days.day_in_month(days.month_of(date) - 12, 29)
+  }
+
   periods = Scale { calendar, unit: :period }
   period = periods.index_at(date)
   earlier = period - calendar.periods_per_year()
@@ -154,6 +160,10 @@ fn match_of(calendar: Calendar, date: time.Date) -> Match {
   proof days.a_date_is_in_its_month(date)
   proof days.twelve_months_are_a_year(days.month_of(date), date.day)
   proof dates_keep_their_period(calendar, date)
+  proof if calendar.layout is :months and moves_with_february(calendar, date) {
+    february_ends_with_a_start(calendar, date)
+  }
+
   proof scales.blocks_have_days(periods, earlier)
   if day > periods.end(earlier) { return none_after(periods.end(earlier)) }
   if is_by_date and date.month == 2 and date.day == 29 { return none_after(day) }

@@ -46,6 +46,31 @@ proof fn dates_keep_their_period(calendar: Calendar, date: time.Date) {
   }
 }
 
+// Otherwise a period starts on February's last day, and a leap year's 28th ends the one before.
+proof fn february_ends_with_a_start(calendar: Calendar, date: time.Date) {
+  require calendar.layout is :months, moves_with_february(calendar, date)
+
+  spec periods = Scale { calendar, unit: :period }
+  spec february = days.month_of(date) - calendar.start_month + 1
+  spec days_left = time.days_in_month(date.year, 2) - date.day
+
+  claim periods.start(february) == date.day_number() + days_left
+  claim periods.index_at(date) == february - days_left
+  claim periods.start(february - 12) == days.day_in_month(days.month_of(date) - 12, 29)
+  claim if days_left > 0 {
+    periods.start(february - 12) == days.day_in_month(days.month_of(date) - 12, date.day)
+      and periods.start(february - 1) < date.day_number()
+  }
+
+  days.a_date_is_in_its_month(date)
+  days.days_are_in_order(days.month_of(date) - 1, calendar.start_day, days.month_of(date), date.day)
+  scales.periods_are_months(calendar, february)
+  scales.periods_are_months(calendar, february - 1)
+  scales.periods_are_months(calendar, february - 12)
+  scales.blocks_have_days(periods, february)
+  scales.a_date_has_one_block(periods, date, february - days_left)
+}
+
 // Later days have later matches, so no day a year earlier is compared twice.
 proof fn matches_are_in_order(calendar: Calendar, date: time.Date, later_date: time.Date) {
   spec one = match_of(calendar, date)
