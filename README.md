@@ -97,6 +97,9 @@ Proved, for every calendar, text and day:
 - **Nothing crashes.** No call panics, and each one ends. That doesn't cover running out of memory.
 - **A year is covered once.** The parts that `in_year` lists hold each of the year's days exactly
   once, and the next year's begin on the following day. A year of weeks has 52 or 53 of them.
+- **A year follows its calendar.** From 0001 on, the year that `in_year` gives for a name begins on
+  the start date, or on the weekday that `rule` picks. In a calendar of weeks, each period has the
+  weeks that `pattern` gives it, and a 53rd goes where `extra_week_in` says.
 - **Labels read back.** The label of any Period from `parse`, `in_year` or `year_earlier()` is
   accepted on any day, under the same calendar, and gives an equal Period.
 - **Full periods leave out today.** Once a name has been split into words, if any is `full`,
@@ -120,8 +123,8 @@ Proved, for every calendar, text and day:
 The claims are in periods.stet, proved.stet and src/, and their longer proofs are in src/proofs/.
 
 Only tested:
-- **That years and periods begin on the right dates.** The proofs take those dates from the code.
-  They're compared with a slow model over generated calendars, and with real companies' calendars.
+- **Which periods make up each quarter and half.** The proofs take that from the code. Every part's
+  dates are compared with a slow model over generated calendars, and some with real companies'.
 - **What a name means, unless it's a label.** That's splitting it into words, whether it's accepted,
   its unit and count, and the year that it gets. Month names, `CY`, names without a year, spans and
   relative phrases are compared with the model. Other spellings and years of two digits have examples.

@@ -1,7 +1,8 @@
 // Rules that compare several calls. Nothing calls these, and they're proved for all arguments.
 
 import time
-import ./periods { Calendar, Period, Problem, Unit, Weeks, in_year, parse }
+import ./periods { Calendar, Layout, Pattern, Period, Problem, Unit, Weeks, in_year, parse }
+import ./src/days
 import ./src/earlier { spans_match_as_their_days_do, year_earlier }
 import ./src/label
 import ./src/names { Context, Noun }
@@ -25,6 +26,31 @@ pub proof fn years_leave_no_gap(calendar: Calendar, name: time.Year, unit: Unit,
   claim if in_year(calendar, name, unit) returns parts
       and in_year(calendar, name + 1, next_unit) returns next {
     next[0].first.day_number() == parts[parts.size - 1].last.day_number() + 1
+  }
+}
+
+// A year begins on its start date, or with weeks, on the weekday near it that the rule asks for.
+pub proof fn years_begin_as_described(calendar: Calendar, name: time.Year) {
+  require name > 0
+
+  spec is_named_late =
+    calendar.named_for == :last_year and (calendar.start_month, calendar.start_day) != (1, 1)
+  spec month = time.Date { year: name - Int(is_named_late), month: calendar.start_month, day: 1 }
+
+  claim if in_year(calendar, name, :year) returns parts {
+    is_first_day_for(parts[0].first, month.with_day(calendar.start_day), calendar.layout)
+  }
+
+  days.a_date_is_in_its_month(month.with_day(calendar.start_day))
+}
+
+spec fn is_first_day_for(first: time.Date, start_date: time.Date, layout: Layout) -> Bool {
+  days_late = first.day_number() - start_date.day_number()
+  :weeks(weeks) = layout else return days_late == 0
+  first.weekday() == Int(weeks.starts_on) + 1 and match weeks.rule {
+    :on_or_after => 0 <= days_late <= 6
+    :nearest => -3 <= days_late <= 3
+    :on_or_before => -6 <= days_late <= 0
   }
 }
 

@@ -129,6 +129,33 @@ pub proof fn periods_are_months(calendar: Calendar, index: Index) {
     == days.day_in_month(index + calendar.start_month - 1, calendar.start_day)
 }
 
+// A period has the weeks that its pattern gives it, and a 53rd week goes where the calendar says.
+pub proof fn periods_have_their_weeks(calendar: Calendar, year: NearYear, before: Size) {
+  require before < calendar.periods_per_year()
+
+  spec periods = Scale { calendar, unit: :period }
+  spec index = periods.first_index(year) + before
+  spec extra_days = calendar.year_start(year + 1) - calendar.year_start(year) - 364
+
+  claim if calendar.layout is :weeks(weeks) {
+    usual_days = match (weeks.pattern, before % 3) {
+      (:five_four_four, 0) | (:four_five_four, 1) | (:four_four_five, 2) => 35
+      else => 28
+    }
+
+    longer = if weeks.extra_week_in is :period(number) {
+      Int(number)
+    } else {
+      calendar.periods_per_year()
+    }
+
+    periods.start(index + 1) - periods.start(index)
+      == usual_days + if before + 1 == longer { extra_days } else { 0 }
+  }
+
+  fiscal.year_lengths(calendar, year)
+}
+
 // In a calendar of weeks, a period starts 52 or 53 weeks after the same one did last year.
 pub proof fn periods_recur_yearly(calendar: Calendar, index: Index) {
   require index >= -9_000_000
