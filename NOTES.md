@@ -13,6 +13,18 @@ SPEC.md is a brief, and leaves these open. Each has the answer that the package 
 - **Does `year to date` include today?** Yes.
 - **What matches the extra week, or February 29, a year earlier?** Nothing. Years aren't restated
   after a 53-week year: Q1 is compared with Q1, and week 1 with week 1.
+- **If months start on the 29th or later, which day of a leap year has no match?** February 28, so
+  that periods' first days match. Going by date would match it with a day of another period.
+- **Is a `W53` with no year looked for in earlier years?** No. It gets the year that any other week
+  would, and is refused if that has 52. It could be the latest W53 instead, up to six years back.
+- **Does `FY24 to date` stop at the end of FY24?** No, it runs through today. And `Q4 to date`, asked
+  in Q3, begins in last year's Q4. Either could be cut off at the period's end, or refused.
+- **Is `Nov 2023/24` a calendar month?** No, it's the fiscal period, as `Nov FY24` is.
+- **Is a bare `03/04` a fiscal year?** Yes, as `23/24` is, though its writer may mean a date. It could
+  need an FY instead.
+- **Is `2024-W07` an ISO week?** No, it's the fiscal year's seventh. It could be refused instead.
+- **Is `trailing 1 year` the last twelve months?** No, it's the last full fiscal year, though
+  `trailing year` is refused as unclear. `TTM` asks for the months.
 
 ## Rules that must always hold
 1. Every day of a fiscal year is in exactly one of its periods, the extra week included. The same
@@ -36,8 +48,6 @@ SPEC.md is a brief, and leaves these open. Each has the answer that the package 
 - A span's ends are the same kind of period, or it ends on a date. If neither end has a year, its
   last end is in today's fiscal year. Before a date, a first end with no year is the latest begun.
 - `from` before a single name, as in `from 2005-11`, is refused, since it has no end.
-- A `W53` without a year gets the year that any other week would, and is refused if that has 52.
-- `FY24 to date` runs through today, even if FY24 is over.
 - A year is named by its start date, even if its first week begins in another calendar year.
 - In a month too short for the start day, a period starts on the month's last day. A period's first
   day still matches the first day of the same period a year earlier.

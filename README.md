@@ -77,7 +77,8 @@ none before them, as in `3QFY24`. These labels are for the July calendar above, 
 | `month to date`, `MTD` | `Feb 2025 to 2025-02-14` |
 
 - Years, halves, quarters and periods are fiscal, unless the name says `CY` or `calendar`.
-- Months are the calendar's, unless it says `FY` or `fiscal`, which picks that month's period.
+- Months are the calendar's, unless it says `FY` or `fiscal`, or its year is a pair such as
+  `2023/24`. Those pick that month's period.
 - Weeks, as in `W07 FY24` and `last week`, need a layout of whole weeks.
 - A name without a year is in today's fiscal year. `last` never includes the period in progress,
   even on its last day, and `to date` includes today.
@@ -88,7 +89,7 @@ those were. A day, such as the end of a year to date, matches the same date. In 
 it matches the same day of the same period instead, so weekdays line up, and weeks go by their days.
 
 February 29 and the extra week have no match, so `year_earlier()` is none for them. A range that
-runs across one, in either year, differs in length from its match. February 29 does have a match in
+runs across one, in either year, can differ in length from its match. February 29 has a match in
 two cases. In a calendar of weeks, it's a day like any other. If months start on the 29th or later,
 February's last days match, since each begins a period, and it's a leap year's 28th that has none.
 
@@ -127,6 +128,7 @@ Only tested:
   dates are compared with a slow model over generated calendars, and some with real companies'.
 - **What a name means, unless it's a label.** That's splitting it into words, whether it's accepted,
   its unit and count, and the year that it gets. Month names, `CY`, names without a year, spans and
-  relative phrases are compared with the model. Other spellings and years of two digits have examples.
+  relative phrases are compared with the model, and so is each spelling of a pair of years. Dates in
+  other forms are tested not to be read as years. Other spellings have examples.
 - **Exactly what's refused in the first and last years,** by comparing relative phrases and their
   matches with those 400 years away.
