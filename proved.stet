@@ -1,7 +1,7 @@
 // Rules that compare several calls. Nothing calls these, and they're proved for all arguments.
 
 import time
-import ./periods { Calendar, Layout, Pattern, Period, Problem, Unit, Weeks, in_year, parse }
+import ./periods { Calendar, Layout, Period, Problem, Unit, Weeks, in_year, parse }
 import ./src/days
 import ./src/earlier { spans_match_as_their_days_do, year_earlier }
 import ./src/label
@@ -141,7 +141,7 @@ pub proof fn last_adds_one_period(counted: Counted, today: time.Date, count: Cou
   if counted.on(today, :last(count)) returns shorter
       and counted.on(today, :last(count + 1)) returns longer {
     ends_are_found_by_date(span_of(shorter))
-    its_ends_are_periods_too(longer)
+    its_ends_are_periods_too(longer)  // So its first quarter isn't refused.
 
     // The quarter before the shorter range is the longer one's first.
     prove counted.span_on(shorter.first, :last(1))

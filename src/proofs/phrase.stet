@@ -45,5 +45,4 @@ proof fn a_clear_joint_is_found(all: [Token], at: Size, first: Name, last: Name,
   claim read_phrase(all, context) == :named(first, last)
 
   prove every other in 0..all.size { other == at or read_ends(all, other, context) is none }
-  prove read_span(all, context) == :named(first, last)
 }

@@ -104,6 +104,7 @@ pub proof fn a_span_is_right(first: Name, last: Name) {
 
   claim spell_span(first, last).is_right()
 
+  // These are the pieces that a label is made of.
   a_name_is_right(first)
   a_name_is_right(last)
   marks_are_right()
@@ -171,6 +172,7 @@ proof fn three_pieces_join(a: Spelling, b: Spelling, c: Spelling) {
 
   claim a.then(b).then(c).is_right()
 
+  // The pieces are joined from the left.
   pieces_join(a, b)
   pieces_join(a.then(b), c)
 }

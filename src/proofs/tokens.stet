@@ -42,6 +42,7 @@ pub proof fn pieces_join(a: Spelling, b: Spelling) {
 
   claim a.then(b).is_right()
 
+  // The joined text is UTF-8, and has the characters of both pieces.
   utf8_join(a.text, b.text)
   utf8_chars_join(a.text, b.text)
   prove chars_of(a.text + b.text) == chars_of(a.text) + chars_of(b.text)
@@ -114,6 +115,7 @@ proof fn ascii_is_one_run(text: [u8], kind: Kind) {
   claim is_utf8(text) and chars_of(text) == text.map(byte => Char(byte))
   claim chars_of(text).chunks_by(kind_of) == [chars_of(text)]
 
+  // Each byte is a character, so they all have the one kind.
   ascii_bytes_are_characters(text)
 }
 
