@@ -40,7 +40,20 @@ test "a year's parts hold each of its days once" (scale: Scale, name: InnerYear)
   whole = in_year(scale.calendar, name, :year)[0]
   parts = in_year(scale.calendar, name, scale.unit)
   expect parts.flat_map(part => part.first.through(part.last)) == whole.first.through(whole.last)
-  expect whole.last.plus_days(1) == in_year(scale.calendar, name + 1, :year)[0].first
+
+  years = Scale { ..scale, unit: :year }
+  if years.end(years.index_at(whole.first) + 1) > date("9999-12-31").day_number() {
+    expect name == 9997
+    expect in_year(scale.calendar, name + 1, :year) fails :out_of_range
+  } else {
+    expect whole.last.plus_days(1) == in_year(scale.calendar, name + 1, :year)[0].first
+  }
+}
+
+test "FY9998 is refused if its extra week ends in the year 10000" {
+  late = Calendar { ..retail, start_month: 12, start_day: 30 }
+  expect read("W52 FY9998", late) == "W52 FY9998: 9999-12-19..9999-12-25"
+  expect in_year(late, 9998, :year) fails :out_of_range
 }
 
 test "a single period is read under the caller's calendar" {
