@@ -267,6 +267,23 @@ test "to date includes today" {
   expect read("from Nov to today") == "Nov 2024 to 2025-02-14: 2024-11-01..2025-02-14"
 }
 
+test "a period that's over can't be asked for to date" {
+  expect read("FY25 to date", today: "2025-06-30") == "FY2025 to 2025-06-30: 2024-07-01..2025-06-30"
+  expect read("FY25 to date", today: "2025-07-01") fails :not_in_progress
+  name = each("FY24", "2024", "CY24", "Q2", "Q4", "Nov FY24", "Nov 2023/24", "P11 CY24")
+  expect read(name + each(" to date", "-to-date")) fails :not_in_progress
+  expect read("Q3 to date") == "Q3 FY2025 to 2025-02-14: 2025-01-01..2025-02-14"
+  expect read("Q4 FY25 to date") fails :backwards
+}
+
+test "everything since a period can still be asked for" {
+  expect read(each("FY24 to today", "from FY24 to date", "FY2024 to 2025-02-14"))
+    == "FY2024 to 2025-02-14: 2023-07-01..2025-02-14"
+  expect read(each("Nov 2024 to date", "Nov CY24 to date", "Nov-to-date"))
+    == "Nov 2024 to 2025-02-14: 2024-11-01..2025-02-14"
+  expect read("2024-11-05 to date") == "2024-11-05 to 2025-02-14: 2024-11-05..2025-02-14"
+}
+
 test "a relative phrase without one clear meaning is refused" {
   expect read(
     each("this full quarter", "full year to date", "last quarter to date")

@@ -8,6 +8,7 @@ pub table Problem  | message: Str {
   mixed_span       | "a span's ends must be the same kind of period, unless it ends on a date"
   backwards        | "the span ends before it begins"
   out_of_range     | "the period is outside the years 0000 to 9999"
+  not_in_progress  | `the period isn't in progress: write its name alone or followed by "to today"`
 }
 
 pub Problem is Shown {
