@@ -5,7 +5,7 @@ import ./periods { Calendar, Layout, Period, Problem, Unit, Weeks, in_year, pars
 import ./src/days
 import ./src/earlier { spans_match_as_their_days_do, year_earlier }
 import ./src/label
-import ./src/names { Context, Noun }
+import ./src/names { Block, Context, Noun, Year, read_name }
 import ./src/period {
   a_period_is_made_from_its_span, has_days_of, its_ends_are_periods_too, period_for, span_of,
 }
@@ -17,7 +17,8 @@ import ./src/scale {
   a_date_has_one_block, blocks_are_in_order, blocks_near_a_date_are_inner, inner_blocks_have_dates,
 }
 import ./src/span { Basis, Span, ends_are_found_by_date }
-import ./src/tokens
+import ./src/tokens { tokenize }
+import ./src/wording { adds_to_date }
 
 // Whatever two years in a row are cut into, the second begins on the day after the first ends.
 pub proof fn years_leave_no_gap(calendar: Calendar, name: time.Year, unit: Unit, next_unit: Unit) {
@@ -180,6 +181,31 @@ pub proof fn next_and_to_date_meet_this(counted: Counted, today: time.Date, coun
       and counted.on(today, :to_date) returns so_far {
     so_far.first == current.first and so_far.last.day_number() == today.day_number()
   }
+}
+
+// "Q3 to date" is the days of "Q3" through today, so it has none outside that quarter. The same
+// goes for any other name, apart from a calendar month or a date.
+pub proof fn to_date_stays_in_its_period(
+  name: Str,
+  text: Str,
+  calendar: Calendar,
+  today: time.Date,
+) {
+  claim if tokenize(name) returns words
+      and read_name(words, Context { calendar, today }) is some(:block(block))
+      and not is_calendar_month(block)
+      and tokenize(text) returns all
+      and adds_to_date(words, all)
+      and parse(name, calendar, today) returns whole
+      and parse(text, calendar, today) returns so_far {
+    so_far.first == whole.first
+      and so_far.last.day_number() == today.day_number()
+      and whole.contains(today)
+  }
+}
+
+spec fn is_calendar_month(block: Block) -> Bool {
+  block.part.noun == :month and block.year is not some(Year { basis: some(:fiscal), .. })
 }
 
 // A period's days have their matches in its match, and no other day does. So it has no match only

@@ -1,5 +1,5 @@
-// The words that ask for full periods, for claims. The readers have their own lists, so that one
-// slip can't change both.
+// The words that ask for full periods, or for one to date, for claims. The readers have their own
+// lists, so that one slip can't change both.
 
 import ./tokens { Token }
 
@@ -9,6 +9,11 @@ pub spec fn says_last(tokens: [Token]) -> Bool {
 
 pub spec fn asks_for_full_periods(tokens: [Token]) -> Bool {
   any token in tokens { is_full_word(token) }
+}
+
+pub spec fn adds_to_date(name: [Token], all: [Token]) -> Bool {
+  all == name + [:word("to"), :word("date")]
+    or all == name + [:hyphen, :word("to"), :hyphen, :word("date")]
 }
 
 spec fn is_last_word(token: Token) -> Bool {

@@ -212,9 +212,54 @@ test "a name runs to a date in any later period" (reader: Reader, year: MiddleYe
   for (names, in_year) in bare_namings(reader.calendar, year) {
     for name in in_year.first_items(52) {
       for date in dates {
-        first = latest_begun(names, name.part, date).first
-        reader.expect_days("{name.part} to {date}", first, date)
-        Reader { ..reader, today: date }.expect_days("{name.part} to date", first, date)
+        reader.expect_days(
+          "{name.part} to {date}",
+          latest_begun(names, name.part, date).first,
+          date,
+        )
+      }
+    }
+  }
+}
+
+fn Reader.expect_to_date(self, name: Named) {
+  (text, block) = ("{name.part} {name.year}", name.block)
+  is_calendar_month = months.has(name.part) and not name.year.starts_with("FY")
+  @expect_days("{text} to today", block.first, @today)
+  for to_date in ["{text} to date", "{text}-to-date"] {
+    @expect_days("from {to_date}", block.first, @today)
+    if block.last < @today and not is_calendar_month {
+      expect periods.parse(to_date, @calendar, @today) fails :not_in_progress
+    } else {
+      @expect_days(to_date, block.first, @today)
+    }
+  }
+}
+
+test "only a calendar month to date has days outside it" (
+  calendar: Calendar,
+  other_day: Date,
+  year: MiddleYear,
+  pick: u16,
+) {
+  days = days_of(calendar, year)
+  readers = [0, Int(pick) % days.size, days.size - 1].map(at => Reader {
+    calendar,
+    today: days[at].date,
+    other_day,
+  })
+
+  for names in namings_with_years(calendar, year) {
+    for name in names {
+      for reader in readers { reader.expect_to_date(name) }
+    }
+  }
+
+  for (names, in_year) in bare_namings(calendar, year) {
+    for name in in_year.first_items(52) {
+      for reader in readers {
+        block = latest_begun(names, name.part, reader.today)
+        reader.expect_to_date(Named { part: name.part, year: "", block })
       }
     }
   }
