@@ -17,8 +17,6 @@ SPEC.md is a brief, and leaves these open. Each has the answer that the package 
   that periods' first days match. Going by date would match it with a day of another period.
 - **Is a `W53` with no year looked for in earlier years?** No. It gets the year that any other week
   would, and is refused if that has 52. It could be the latest W53 instead, up to six years back.
-- **Does `FY24 to date` stop at the end of FY24?** No, it runs through today. And `Q4 to date`, asked
-  in Q3, begins in last year's Q4. Either could be cut off at the period's end, or refused.
 - **Is `Nov 2023/24` a calendar month?** No, it's the fiscal period, as `Nov FY24` is.
 - **Is a bare `03/04` a fiscal year?** Yes, as `23/24` is, though its writer may mean a date. It could
   need an FY instead.
@@ -33,6 +31,8 @@ SPEC.md is a brief, and leaves these open. Each has the answer that the package 
 3. When I ask for full periods, I never get today or any of the period that's still in progress.
 4. The period a year earlier is the same part of the previous year.
 5. Whatever I type, I get a range or a reason, and never a crash.
+6. Without `from`, a year, half, quarter, period or week "to date" never gives me a day outside it.
+   Only a calendar month or a date there means "since".
 
 ## Other rules
 - A label keeps the unit that was asked for: `Q1–Q2 FY24` isn't relabeled `H1 FY2024`.

@@ -82,6 +82,13 @@ none before them, as in `3QFY24`. These labels are for the July calendar above, 
 - Weeks, as in `W07 FY24` and `last week`, need a layout of whole weeks.
 - A name without a year is in today's fiscal year. `last` never includes the period in progress,
   even on its last day, and `to date` includes today.
+- A calendar month or a date before `to date`, as in `Nov 2024 to date`, means everything since.
+
+These are refused, since they could give a range that the writer didn't mean:
+
+| Refused | Its `Problem` | Write instead |
+|-|-|-|
+| A year, half, quarter, period or week to date, once it has ended: `FY24 to date`, `CY24 to date`, `Q2-to-date`, `Nov FY24 to date` | `:not_in_progress` | `FY24` for that period alone, and `FY24 to today` or `from FY24 to date` for everything since |
 
 ## A year earlier
 Years, halves, quarters, periods and months match the same ones of the previous year, however long
@@ -109,6 +116,9 @@ Proved, for every calendar, text and day:
 - **A count is exact.** Once a phrase has been read as "last N" of a unit, its range is N whole ones,
   and ends on the day before the one in progress begins. "Next N" is the N after that one, and "to
   date" is that one through today.
+- **A name to date stays in its period.** If a name is read as one year, half, quarter, period, week
+  or fiscal month, and is accepted both alone and followed by `to date` or `-to-date`, then it holds
+  today, and the second range is its days through today. Which of those are refused is only tested.
 - **A day matches the same day a year earlier.** With weeks, that's the same day of the same period,
   and only a day that last year's period lacked has no match. With months, it's the same date, and
   only February 29 has none. A period's first day always matches its first day. So if months

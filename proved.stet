@@ -12,7 +12,7 @@ import ./src/period {
 import ./src/phrase
 import ./src/proofs/spelling
 import ./src/relative { Count, Reach, Relative }
-import ./src/resolve { resolve, written_ends_mean_their_span }
+import ./src/resolve { resolve, to_date_is_in_its_block, written_ends_mean_their_span }
 import ./src/scale {
   a_date_has_one_block, blocks_are_in_order, blocks_near_a_date_are_inner, inner_blocks_have_dates,
 }
@@ -201,6 +201,15 @@ pub proof fn to_date_stays_in_its_period(
     so_far.first == whole.first
       and so_far.last.day_number() == today.day_number()
       and whole.contains(today)
+  }
+
+  context = Context { calendar, today }
+  if tokenize(name) returns words
+      and read_name(words, context) is some(:block(block))
+      and tokenize(text) returns all
+      and adds_to_date(words, all) {
+    phrase.to_date_keeps_its_name(words, all, :block(block), context)
+    to_date_is_in_its_block(block, context)
   }
 }
 

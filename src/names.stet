@@ -58,6 +58,7 @@ pub const whole_year = Part { noun: :year, number: 1 }
 pub fn read_name(tokens: [Token], context: Context) -> Name? {
   claim if result is some(name) { name.is_near_a_date() }
   claim result is none or could_be_one_name(tokens)
+  claim result is none or tokens is not [.., :word("year" | "years")]
 
   read_digits(tokens, context) else read_block(tokens, context).map(block => Name.block(block))
 }
@@ -141,6 +142,7 @@ fn read_year_before(part: Part, tokens: [Token], context: Context) -> Year? {
 // `noun` is for the part that the year is written beside.
 fn read_year(noun: Noun, tokens: [Token], context: Context) -> Year? {
   claim result is none or could_be_one_name(tokens)
+  claim result is none or tokens is [.., :number(_, _)]
 
   (basis, digits) = strip_year_mark(tokens)
   if basis is none and needs_a_year_mark(noun, digits) { return none }

@@ -7,13 +7,13 @@ import ./relative { Relative, read_relative, strip_to_date }
 import ./tokens { Token }
 import ./wording { asks_for_full_periods }
 
-// A single name is both ends of its span.
-pub type Phrase = named(first: Name, last: Name) | relative(Relative)
+// A single name is both ends of its span. "FY24 to today" and "from FY24 to date" are spans too.
+pub type Phrase = named(first: Name, last: Name) | to_date(Name) | relative(Relative)
 
 pub fn read_phrase(tokens: [Token], context: Context) -> Phrase? {
   // No wording loses a word such as "last" or "full".
   claim if result is some(:relative(found)) { found.heeds(tokens) }
-  claim if result is some(:named(_, _)) { not asks_for_full_periods(tokens) }
+  claim if result is some(:named(_, _) | :to_date(_)) { not asks_for_full_periods(tokens) }
 
   if read_relative(tokens) is some(found) { return :relative(found) }
 
@@ -26,7 +26,9 @@ pub fn read_phrase(tokens: [Token], context: Context) -> Phrase? {
   }
 
   if strip_to_date(ends) is some(first) {
-    return :named(try read_name(first, context), :date(context.today))
+    name = try read_name(first, context)
+    if has_from or ends is [.., :word("today")] { return :named(name, :date(context.today)) }
+    return :to_date(name)
   }
 
   read_span(ends, context)

@@ -1,5 +1,7 @@
 // Reads a phrase that's relative to today, such as "last full quarter" or "year to date".
 
+part proofs/relative
+
 import ./names { Noun, basis_named }
 import ./span { Basis }
 import ./tokens { Token }

@@ -19,6 +19,7 @@ pub fn resolve(phrase: Phrase, context: Context) -> Span fails Problem {
 
   match phrase {
     :named(first, last) => between_names(first, last, context)
+    :to_date(name) => name_to_date(name, context)
     :relative(relative) => around_today(relative, context)
   }
 }
@@ -44,6 +45,16 @@ fn around_today(relative: Relative, context: Context) -> Span fails Problem {
     :last(count) => Span { scale, basis, first: now - count, end: :block(now - 1) }
     :next(count) => Span { scale, basis, first: now + 1, end: :block(now + count) }
   }
+}
+
+// Once FY24 is over, "FY24 to date" could mean that year alone or everything since. A calendar
+// month or a date always means since.
+fn name_to_date(name: Name, context: Context) -> Span fails Problem {
+  span = between_names(name, :date(context.today), context)
+  :block(block) = name else return span
+  if block.part.noun == :month and span.basis == :calendar { return span }
+  if span.scale.end(span.first) < context.today.day_number() { fail :not_in_progress }
+  span
 }
 
 fn between_names(first: Name, last: Name, context: Context) -> Span fails Problem {

@@ -84,7 +84,7 @@ test "a range to date matches as its days do" (calendar: Calendar, from: MiddleY
         for today in block.first.through(block.last) {
           expect earlier_ends("{noun} to date", calendar, today)
             == matches.between(block.first, today)
-          expect earlier_ends("{previous} to date", calendar, today)
+          expect earlier_ends("{previous} to today", calendar, today)
             == matches.between(blocks[at - 1].first, today)
         }
       }

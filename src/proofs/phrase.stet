@@ -1,7 +1,9 @@
-// Shows that a label's tokens are read as the names that they spell, and in no other way.
+// Shows that the tokens of a label, or of a name to date, are read as the names that they spell,
+// and in no other way.
 
 part of phrase
 
+import ../wording { adds_to_date }
 import ./spelling { is_canonical, spell, spell_span }
 
 pub proof fn a_span_reads_back(first: Name, last: Name, context: Context) {
@@ -19,6 +21,21 @@ pub proof fn a_span_reads_back(first: Name, last: Name, context: Context) {
     prove all == before + [joint] + after
     a_clear_joint_is_found(all, before.size, first, last, context)
   }
+}
+
+pub proof fn to_date_keeps_its_name(words: [Token], all: [Token], name: Name, context: Context) {
+  require read_name(words, context) == name
+  require adds_to_date(words, all)
+
+  claim read_phrase(words, context) == :named(name, name)
+  claim read_phrase(all, context) == :to_date(name)
+
+  prove words is not [:word("from" | "the" | "this" | "current" | "next"), ..]
+  prove strip_to_date(all) == words
+  prove read_relative(words) is none
+  prove all[0] == words[0]
+
+  relative.a_name_to_date_is_not_relative(words, all, context)
 }
 
 proof fn a_name_reads_back(name: Name, context: Context) {

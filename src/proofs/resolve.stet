@@ -1,9 +1,11 @@
-// Shows that the names in a span's label mean that span, whatever today is.
+// Shows that the names in a span's label mean that span, whatever today is, and that a block to
+// date has no day outside that block.
 
 part of resolve
 
 import ../days
 import ../label { a_block_has_a_number, written_block, written_ends, year_of_block }
+import ../scale { a_block_has_one_year, a_date_has_one_block }
 import ../span as spans
 
 pub proof fn written_ends_mean_their_span(span: Span, context: Context) {
@@ -33,4 +35,19 @@ proof fn a_written_block_means_its_index(span: Span, index: Index, context: Cont
   claim index_of(span.scale, year, block.part.number) == index
 
   a_block_has_a_number(span, index)
+}
+
+pub proof fn to_date_is_in_its_block(block: Block, context: Context) {
+  claim if resolve(:named(:block(block), :block(block)), context) returns whole
+      and resolve(:to_date(:block(block)), context) returns so_far
+      and (block.part.noun != :month or whole.basis == :fiscal) {
+    so_far.first_day() == whole.first_day()
+      and so_far.last_day() == context.today.day_number()
+      and so_far.last_day() <= whole.last_day()
+  }
+
+  if resolve(:to_date(:block(block)), context) returns so_far {
+    a_date_has_one_block(so_far.scale, context.today, so_far.first)
+    a_block_has_one_year(so_far.scale, context.today, so_far.scale.calendar.year_at(context.today))
+  }
 }

@@ -1,0 +1,18 @@
+// Shows that a name to date, such as "Q3 to date", is never read as "quarter to date" is.
+
+part of relative
+
+pub proof fn a_name_to_date_is_not_relative(name: [Token], all: [Token], context: names.Context) {
+  require names.read_name(name, context) is not none, strip_to_date(all) == name
+
+  claim read_relative(all) is none
+
+  prove name is not [:word("the" | "this" | "current"), ..]
+  prove name.size > 0 and all[0] == name[0]
+  prove skip_word(all, ["the"]) == all
+  prove skip_word(name, this_words) == name
+  prove if name is [:word(word)] { noun_named(word) is none and basis_named(word) is none }
+  prove if name is [:word(word), :word(_)] { word != "half" and basis_named(word) is none }
+  prove name is not [_, _, .., :word("year" | "years")]
+  prove read_noun(:to_date, name) is none
+}
