@@ -252,6 +252,14 @@ test "several periods can be counted back or forward" {
   expect read("next two quarters") == "Q4 FY2025–Q1 FY2026: 2025-04-01..2025-09-30"
 }
 
+test "trailing years are counted in months, unless they're said to be whole years" {
+  expect read(each("trailing year", "trailing 1 year"))
+    == "Feb 2024–Jan 2025: 2024-02-01..2025-01-31"
+  expect read("trailing three years") == "Feb 2022–Jan 2025: 2022-02-01..2025-01-31"
+  expect read(each("trailing 2 fiscal years", "trailing 2 full years", "last 2 years"))
+    == "FY2023–FY2024: 2022-07-01..2024-06-30"
+}
+
 test "this means the whole of the period in progress" {
   expect read("this quarter") == "Q3 FY2025: 2025-01-01..2025-03-31"
   expect read("this month", retail) == "Feb 2025: 2025-02-01..2025-02-28"
@@ -289,7 +297,7 @@ test "a relative phrase without one clear meaning is refused" {
     each("this full quarter", "full year to date", "last quarter to date")
   ) fails :unrecognized
   expect read(
-    each("last months", "last 0 days", "last -3 days", "trailing year", "last")
+    each("last months", "last 0 days", "last -3 days", "trailing years", "last")
   ) fails :unrecognized
   expect read("last week") fails :no_weeks
   expect read("FY26 to date") fails :backwards
