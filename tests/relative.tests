@@ -3,7 +3,7 @@
 import periods { Calendar, Problem, Unit }
 import time { Date }
 import ../src/samples
-import ./model { MiddleYear, blocks_of, days_of, ends_of, gregorian }
+import ./model { MiddleYear, blocks_of, days_of, ends_of, gregorian, plus }
 
 // Checks the phrases for one noun. A count reaches up to about three years from today.
 fn expect_counts(noun: Str, unit: Unit, counted_in: Calendar, calendar: Calendar, today: Date) {
@@ -74,6 +74,10 @@ const noun_wordings: List<(Text, List<Text>)> = [
   ("day", ["day", "days"]),
 ]
 
+fn is_in_months(lead: Str, full: Str, noun: Str) -> Bool {
+  lead.ends_with("trailing") and full == "" and noun is "year" | "years"
+}
+
 test "every wording of last means the same full periods" {
   (calendar, today) = (samples.retail, samples.date("2024-02-03"))
   lead = each("", "the ") + each("last", "previous", "prior", "trailing")
@@ -82,18 +86,22 @@ test "every wording of last means the same full periods" {
   for (plain_noun, nouns) in noun_wordings {
     for at, count_word in counts {
       plain = periods.parse("last {at + 1} {plain_noun}", calendar, today)
+      months = periods.parse("last {12 * (at + 1)} months", calendar, today)
       expect plain.last < today
       for noun in nouns {
+        expected = if is_in_months(lead, full, noun) { months } else { plain }
         for count in ["{at + 1}", "{count_word}"] {
-          expect periods.parse("{lead} {full} {count} {noun}", calendar, today) == plain
-          expect periods.parse("{lead} {count} {full} {noun}", calendar, today) == plain
+          expect periods.parse("{lead} {full} {count} {noun}", calendar, today) == expected
+          expect periods.parse("{lead} {count} {full} {noun}", calendar, today) == expected
         }
       }
     }
 
     for noun in nouns {
       text = "{lead} {full} {noun}"
-      if lead.ends_with("trailing") or noun.ends_with("s") {
+      if is_in_months(lead, full, noun) and noun == "year" {
+        expect periods.parse(text, calendar, today) == periods.parse("TTM", calendar, today)
+      } else if lead.ends_with("trailing") or noun.ends_with("s") {
         expect periods.parse(text, calendar, today) fails :unrecognized
       } else {
         expect periods.parse(text, calendar, today)
@@ -101,6 +109,25 @@ test "every wording of last means the same full periods" {
       }
     }
   }
+}
+
+type Years = Int where 1 <= it <= 10_000
+
+test "trailing years run up to this month, under any calendar" (
+  calendar: Calendar,
+  today: Date,
+  years: Years,
+) {
+  text = "trailing {years} years"
+  if years > today.year {
+    expect periods.parse(text, calendar, today) fails :out_of_range
+    return
+  }
+
+  found = periods.parse(text, calendar, today)
+  this_month = today.with_day(1)
+  expect ends_of(found) == (Date { ..this_month, year: today.year - years }, plus(this_month, -1))
+  expect found == periods.parse("trailing {12 * years} months", calendar, today)
 }
 
 test "a single word means the phrase that it's short for" {
