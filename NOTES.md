@@ -21,8 +21,6 @@ SPEC.md is a brief, and leaves these open. Each has the answer that the package 
 - **Is a bare `03/04` a fiscal year?** Yes, as `23/24` is, though its writer may mean a date. It could
   need an FY instead.
 - **Is `2024-W07` an ISO week?** No, it's the fiscal year's seventh. It could be refused instead.
-- **Is `trailing 1 year` the last twelve months?** No, it's the last full fiscal year, though
-  `trailing year` is refused as unclear. `TTM` asks for the months.
 
 ## Rules that must always hold
 1. Every day of a fiscal year is in exactly one of its periods, the extra week included. The same

@@ -71,7 +71,7 @@ none before them, as in `3QFY24`. These labels are for the July calendar above, 
 | `last full quarter`, `last quarter`, `previous quarter` | `Q2 FY2025` |
 | `this quarter` | `Q3 FY2025` |
 | `next two quarters` | `Q4 FY2025–Q1 FY2026` |
-| `last 12 months`, `TTM` | `Feb 2024–Jan 2025` |
+| `last 12 months`, `TTM`, `trailing year` | `Feb 2024–Jan 2025` |
 | `last 7 days`, `2025-02-07..2025-02-13` | `2025-02-07 to 2025-02-13` |
 | `year to date`, `YTD`, `FY25 to date` | `FY2025 to 2025-02-14` |
 | `month to date`, `MTD` | `Feb 2025 to 2025-02-14` |
@@ -79,6 +79,8 @@ none before them, as in `3QFY24`. These labels are for the July calendar above, 
 - Years, halves, quarters and periods are fiscal, unless the name says `CY` or `calendar`.
 - Months are the calendar's, unless it says `FY` or `fiscal`, or its year is a pair such as
   `2023/24`. Those pick that month's period.
+- `trailing N years` is the last 12 × N calendar months. With `fiscal`, `calendar`, `FY`, `CY` or
+  `full`, as in `trailing 2 fiscal years`, it counts whole years, as `last N years` does.
 - Weeks, as in `W07 FY24` and `last week`, need a layout of whole weeks.
 - A name without a year is in today's fiscal year. `last` never includes the period in progress,
   even on its last day, and `to date` includes today.

@@ -310,6 +310,7 @@ test "a count may reach the ends of the calendar, and no further" {
   expect read(
     "{each("last", "next")} {each(3_652_425, Int.max_value())} {each("days", "years")}"
   ) fails :out_of_range
+  expect read("trailing {Int.max_value() / 12 + each(0, 1)} years") fails :out_of_range
 }
 
 fn before(text: Str, calendar: Calendar = australia, today: Str = "2025-02-14") -> Text {

@@ -3,6 +3,7 @@
 part proofs/phrase
 
 import ./names { Block, Context, Name, Part, Year, read_name }
+import ./problem { Problem }
 import ./relative { Relative, read_relative, strip_to_date }
 import ./tokens { Token }
 import ./wording { asks_for_full_periods }
@@ -10,10 +11,12 @@ import ./wording { asks_for_full_periods }
 // A single name is both ends of its span. "FY24 to today" and "from FY24 to date" are spans too.
 pub type Phrase = named(first: Name, last: Name) | to_date(Name) | relative(Relative)
 
-pub fn read_phrase(tokens: [Token], context: Context) -> Phrase? {
+pub fn read_phrase(tokens: [Token], context: Context) -> Phrase? fails Problem {
   // No wording loses a word such as "last" or "full".
-  claim if result is some(:relative(found)) { found.heeds(tokens) }
-  claim if result is some(:named(_, _) | :to_date(_)) { not asks_for_full_periods(tokens) }
+  claim if succeeds and result is some(:relative(found)) { found.heeds(tokens) }
+  claim if succeeds and result is some(:named(_, _) | :to_date(_)) {
+    not asks_for_full_periods(tokens)
+  }
 
   if read_relative(tokens) is some(found) { return :relative(found) }
 

@@ -3,6 +3,7 @@
 part proofs/relative
 
 import ./names { Noun, basis_named }
+import ./problem { Problem }
 import ./span { Basis }
 import ./tokens { Token }
 import ./wording { asks_for_full_periods, says_last }
@@ -24,8 +25,9 @@ pub spec fn Relative.heeds(self, tokens: [Token]) -> Bool {
   }
 }
 
-pub fn read_relative(tokens: [Token]) -> Relative? {
-  claim if result is some(found) { found.heeds(tokens) and tokens is [.., :word(_)] }
+pub fn read_relative(tokens: [Token]) -> Relative? fails Problem {
+  claim if fails { says_last(tokens) and tokens is [.., :word(_)] }
+  claim if succeeds and result is some(found) { found.heeds(tokens) and tokens is [.., :word(_)] }
 
   words = skip_word(tokens, ["the"])
   if words is [:word(word)] { return one_word(word) }
@@ -34,12 +36,17 @@ pub fn read_relative(tokens: [Token]) -> Relative? {
   [:word(lead), ..] = words else return none
   if this_words.has(lead) { return read_noun(:current, words[1..]) }
 
-  // Only full blocks are ever counted, so "full" changes nothing, before or after the count.
+  // A trailing year is the last twelve months, and not the last fiscal year.
+  if lead == "trailing" and read_plain_years(words[1..]) is some(years) {
+    return Relative { reach: :last(years.checked_mul(12) else fail :out_of_range), noun: :month }
+  }
+
+  // Only full blocks are ever counted, so "full" is skipped, before or after the count.
   rest = skip_word(words[1..], full_words)
   count = read_count(rest)
   noun = if count is none { rest } else { skip_word(rest[1..], full_words) }
 
-  // "Last months" doesn't say how many, and a "trailing year" isn't the last fiscal year.
+  // "Last months" doesn't say how many, and a "trailing quarter" may not be the last fiscal one.
   if count is none and (lead == "trailing" or is_plural(noun)) { return none }
   match lead {
     "last" | "previous" | "prior" | "trailing" => read_noun(:last(count else 1), noun)
@@ -73,6 +80,15 @@ fn read_noun(reach: Reach, tokens: [Token]) -> Relative? {
   }
 
   Relative { reach, noun, basis }
+}
+
+// Counts the years in "year" or "2 years", with no other word, such as "fiscal" or "full".
+fn read_plain_years(tokens: [Token]) -> Count? {
+  match tokens {
+    [:word("year")] => 1
+    [_, :word("year" | "years")] => read_count(tokens)
+    else => none
+  }
 }
 
 fn read_count(tokens: [Token]) -> Count? {
