@@ -61,7 +61,7 @@ test "a single period is read under the caller's calendar" {
   expect read("Q3 FY24", uk_tax) == "Q3 FY2024: 2024-10-06..2025-01-05"
   expect read("Q3 FY24", retail) == "Q3 FY2024: 2024-08-04..2024-11-02"
   expect read("H1 2025") == "H1 FY2025: 2024-07-01..2024-12-31"
-  expect read("2024-W07", retail) == "W07 FY2024: 2024-03-17..2024-03-23"
+  expect read("FY2024-W07", retail) == "W07 FY2024: 2024-03-17..2024-03-23"
   expect read("2024-02-29") == "2024-02-29: 2024-02-29..2024-02-29"
 }
 
@@ -151,6 +151,17 @@ test "what isn't a name is refused" {
 
 test "a second period or week isn't taken for a year" {
   expect read(each("P07, 08", "W01 02"), retail) fails :unrecognized
+}
+
+test "an ISO week isn't taken for a fiscal one" {
+  text = each("2024-W07", "2024W07", "2024 week 7", "2024-W07 to 2024-W10", "W01 FY24 to 2024-W10")
+  expect read(text, retail) fails :iso_week
+  expect read(text) fails :no_weeks
+}
+
+test "a week is fiscal if its year says so, or comes after it" {
+  expect read(each("FY2024-W07", "W07 2024"), retail) == "W07 FY2024: 2024-03-17..2024-03-23"
+  expect read("W50 2023-W02", retail) == "W50 FY2023–W02 FY2024: 2024-01-07..2024-02-17"
 }
 
 test "days and dates aren't taken for a pair of years" {
