@@ -4,7 +4,7 @@
 import periods { Calendar, Period }
 import time { Date }
 import ../src/samples
-import ./model { blocks_of, ends_of, gregorian }
+import ./model { blocks_of, ends_of, gregorian, name_of }
 
 const today = Date { year: 2025, month: 2, day: 14 }
 const marks: List<Text> = ["-", "–", "/", ".", " ", ", ", " to "]
@@ -98,6 +98,53 @@ test "however a pair is spelled, it's one fiscal year" (calendar: Calendar, year
 test "where years start on January 1, a hyphen always joins two" (year: NearYear) {
   for pair in pairs(year, "-") {
     expect reading("FY{pair}", gregorian)?.label == "FY{year}–FY{year + 1}"
+  }
+}
+
+// The name alone, and as each end of a span whose other end is `other` or a day.
+fn uses_of(name: Str, other: Str) -> List<Text> {
+  var texts: List<Text> = [name, "{name} to date", "{name}-to-date", "{name} to today"]
+  for joint in ["-", "–", "..", " to ", " through "] {
+    for span in ["{name}{joint}{other}", "{other}{joint}{name}", "{name}{joint}{today}"] {
+      texts.push(span)
+      texts.push("from {span}")
+    }
+  }
+
+  texts
+}
+
+type WeekNumber = Int where 1 <= it <= 52
+
+test "a week after its year is only read if that year is plainly fiscal" (
+  start: Calendar,
+  weeks: periods.Weeks,
+  year: NearYear,
+  number: WeekNumber,
+) {
+  calendar = Calendar { ..start, layout: :weeks(weeks) }
+  (name, block) = (name_of(calendar, year), blocks_of(calendar, :week, year, year)[number - 1])
+  short = (name % 100).zero_pad(2)
+  var fiscal_years: List<Text> = [
+    "FY{short}",
+    "FY'{short}",
+    "fiscal {name}",
+    "financial year {name}",
+  ]
+  if (calendar.start_month, calendar.start_day) != (1, 1) { fiscal_years.push("{year}/{year + 1}") }
+  for week in ["W{number.zero_pad(2)}", "w{number}", "Wk. {number}", "week {number}"] {
+    for gap in ["", " ", "-", " - ", ", ", "_"] {
+      for fiscal in fiscal_years {
+        expect reading("{fiscal}{gap}{week}", calendar).map(ends_of) == (block.first, block.last)
+      }
+
+      for bare in ["{name}", "'{short}"] {
+        expect reading("{week} {gap}{bare}", calendar).map(ends_of) == (block.first, block.last)
+        for text in uses_of("{bare}{gap}{week}", "W01 FY{name}") {
+          expect periods.parse(text, calendar, today) fails :iso_week
+        }
+      }
+    }
   }
 }
 
