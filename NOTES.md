@@ -20,7 +20,6 @@ SPEC.md is a brief, and leaves these open. Each has the answer that the package 
 - **Is `Nov 2023/24` a calendar month?** No, it's the fiscal period, as `Nov FY24` is.
 - **Is a bare `03/04` a fiscal year?** Yes, as `23/24` is, though its writer may mean a date. It could
   need an FY instead.
-- **Is `2024-W07` an ISO week?** No, it's the fiscal year's seventh. It could be refused instead.
 
 ## Rules that must always hold
 1. Every day of a fiscal year is in exactly one of its periods, the extra week included. The same
@@ -43,6 +42,8 @@ SPEC.md is a brief, and leaves these open. Each has the answer that the package 
   in 2023, and two years are written `FY23–FY24`. A bare `2023-24` or `2011-12` is refused there as
   ambiguous. Where they do, `FY2023-24` is two years and `2023/24` is refused.
 - `Nov–Feb 2023/24` begins with November 2023's period, even if a fiscal year starts before it ends.
+- An apostrophe doesn't make a week's year fiscal, so `'24-W07` is refused as `2024-W07` is. In
+  `W50 2023-W02`, the year belongs to W50, and both weeks are fiscal.
 - A span's ends are the same kind of period, or it ends on a date. If neither end has a year, its
   last end is in today's fiscal year. Before a date, a first end with no year is the latest begun.
 - `from` before a single name, as in `from 2005-11`, is refused, since it has no end.

@@ -60,7 +60,7 @@ pub fn read_name(tokens: [Token], context: Context) -> Name? {
   claim result is none or could_be_one_name(tokens)
   claim result is none or tokens is not [.., :word("year" | "years")]
 
-  read_digits(tokens, context) else read_block(tokens, context).map(block => Name.block(block))
+  read_digits(tokens, context) else read_block(tokens, context)
 }
 
 // Reads the forms that are all digits and hyphens: 2024-03-15 and 2024-03.
@@ -85,25 +85,35 @@ fn read_digits(tokens: [Token], context: Context) -> Name? {
   }
 }
 
-fn read_block(tokens: [Token], context: Context) -> Block? {
-  if read_year(:year, tokens, context) is some(year) { return Block { part: whole_year, year } }
-  if read_part(tokens) is some(part) { return Block { part, year: none } }
+fn read_block(tokens: [Token], context: Context) -> Name? {
+  if read_year(:year, tokens, context) is some(year) {
+    return :block(Block { part: whole_year, year })
+  }
+
+  if read_part(tokens) is some(part) { return :block(Block { part, year: none }) }
 
   // A part is one or two tokens, before or after its year.
   for size in 1..=min(2, tokens.size) {
     if read_part(tokens[..size]) is some(part)
         and read_year_after(part, tokens[size..], context) is some(year) {
-      return Block { part, year }
+      return :block(Block { part, year })
     }
 
     rest = tokens.size - size
     if read_part(tokens[rest..]) is some(part)
         and read_year_before(part, tokens[..rest], context) is some(year) {
-      return Block { part, year }
+      if could_be_iso_week(part, year, context.calendar) { return :refused(:iso_week) }
+      return :block(Block { part, year })
     }
   }
 
   none
+}
+
+// Whether a part that follows this year has the form of 2024-W07. A calendar of months refuses
+// every week, for a reason of its own.
+fn could_be_iso_week(part: Part, year: Year, calendar: Calendar) -> Bool {
+  part.noun == :week and year.basis is none and calendar.layout is :weeks(_)
 }
 
 fn read_part(tokens: [Token]) -> Part? {
