@@ -169,8 +169,15 @@ test "days and dates aren't taken for a pair of years" {
   expect read(each("23-24", "02-03-2024")) fails :ambiguous_years
 }
 
+test "a date such as 11/12 isn't taken for a fiscal year" {
+  expect read(each("11/12", "23/24", "03/04 to 04/05", "03/04 to today")) fails :ambiguous_years
+  expect read(each("FY22/23 to 23/24", "03/04-05")) fails :ambiguous_years
+}
+
 test "a pair of short years is read where it can't be anything else" {
-  expect read("23/24") == read("FY24")
+  expect read(each("FY23/24", "fiscal 23/24", "'23/24", "2023/24")) == read("FY24")
+  expect read("H1 23/24") == read("H1 FY24")
+  expect read(each("W07 23/24", "23/24-W07"), retail) == read("W07 FY23", retail)
   expect read(each("P07 23/24", "P07 FY23-24", "Jan FY23/24")) == read("P07 FY24")
   expect read(each("Q3 23/24", "Q3 23-24", "23-24 Q3")) == read("Q3 FY24")
 }
