@@ -114,6 +114,22 @@ fn uses_of(name: Str, other: Str) -> List<Text> {
   texts
 }
 
+test "two short numbers around a slash are never a year by themselves" (
+  calendar: Calendar,
+  year: NearYear,
+) {
+  has_pairs = (calendar.start_month, calendar.start_day) != (1, 1)
+  for second in 0..=99 {
+    pair = "{(year % 100).zero_pad(2)}/{second.zero_pad(2)}"
+    could_be_years = has_pairs and second == (year + 1) % 100
+    expected: periods.Problem = if could_be_years { :ambiguous_years } else { :unrecognized }
+    spans = spellings(year + 5).flat_map(last => ["-", " to "].map(joint => "{pair}{joint}{last}"))
+    for text in uses_of(pair, "FY{year}") + spans {
+      expect periods.parse(text, calendar, today) fails expected
+    }
+  }
+}
+
 type WeekNumber = Int where 1 <= it <= 52
 
 test "a week after its year is only read if that year is plainly fiscal" (
