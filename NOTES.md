@@ -18,8 +18,6 @@ SPEC.md is a brief, and leaves these open. Each has the answer that the package 
 - **Is a `W53` with no year looked for in earlier years?** No. It gets the year that any other week
   would, and is refused if that has 52. It could be the latest W53 instead, up to six years back.
 - **Is `Nov 2023/24` a calendar month?** No, it's the fiscal period, as `Nov FY24` is.
-- **Is a bare `03/04` a fiscal year?** Yes, as `23/24` is, though its writer may mean a date. It could
-  need an FY instead.
 
 ## Rules that must always hold
 1. Every day of a fiscal year is in exactly one of its periods, the extra week included. The same
@@ -36,8 +34,10 @@ SPEC.md is a brief, and leaves these open. Each has the answer that the package 
 - A year of two digits is from 50 years before today's to 49 after. At the end of a span, as in
   `FY2021–24`, it's near the span's first year instead. With no FY, CY or apostrophe, it's only read
   there, after a quarter or a half, or in a pair, so `Nov 24` is refused.
-- With no FY, the pair `23/24` is read anywhere but beside a month, and `23-24` only beside a
-  quarter or a half. So `March 14–15`, `02-03-2024`, `11/2012` and `P07, 08-09` are refused.
+- With no FY or apostrophe of its own, the pair `23/24` is only read beside a half, quarter, period
+  or week, and `23-24` only beside a quarter or a half. So `FY22/23 to 23/24`, `March 14–15`,
+  `02-03-2024`, `11/2012` and `P07, 08-09` are refused. A pair that couldn't be a fiscal year, such
+  as `11/14`, is unrecognized and not ambiguous.
 - Where fiscal years don't start on January 1, `2023/24` and `FY2023-24` are the one year that starts
   in 2023, and two years are written `FY23–FY24`. A bare `2023-24` or `2011-12` is refused there as
   ambiguous. Where they do, `FY2023-24` is two years and `2023/24` is refused.

@@ -92,6 +92,7 @@ These are refused, since they could give a range that the writer didn't mean:
 |-|-|-|
 | A year, half, quarter, period or week to date, once it has ended: `FY24 to date`, `CY24 to date`, `Q2-to-date`, `Nov FY24 to date` | `:not_in_progress` | `FY24` for that period alone, and `FY24 to today` or `from FY24 to date` for everything since |
 | In a calendar of weeks, a week after a bare year, which may be an ISO week: `2024-W07`, `2024 week 7`, `W01 FY24 to 2024-W10` | `:iso_week` | `W07 FY2024`, `W07 2024` or `FY2024-W07` for the fiscal week. An ISO week needs its dates, as in `2024-02-12 to 2024-02-18` |
+| Two short numbers that stand alone, and may be a date: `11/12`, `23/24`, `03/04 to 04/05`, `03/04 to today` | `:ambiguous_years` | `FY23/24`, `'23/24` or `2023/24` for the fiscal year, and `2024-11-12` for a day. `Q3 23/24` and `P07 23/24` need no more |
 
 ## A year earlier
 Years, halves, quarters, periods and months match the same ones of the previous year, however long

@@ -63,7 +63,7 @@ pub fn read_name(tokens: [Token], context: Context) -> Name? {
   read_digits(tokens, context) else read_block(tokens, context)
 }
 
-// Reads the forms that are all digits and hyphens: 2024-03-15 and 2024-03.
+// Reads 2024-03-15 and 2024-03, and refuses the forms in digits that have two meanings.
 fn read_digits(tokens: [Token], context: Context) -> Name? {
   match tokens {
     [:number(year, 4), :hyphen, :number(month, 2), :hyphen, :number(day, 2)] => {
@@ -76,6 +76,10 @@ fn read_digits(tokens: [Token], context: Context) -> Name? {
     [_, ..] if read_split_year(tokens, context) is not none and not tokens.has(:slash) =>
       :refused(:ambiguous_years)
 
+    // 11/12 could be that fiscal year too, or a day or a month.
+    [_, ..] if is_short_pair(tokens) and read_split_year(tokens, context) is not none =>
+      :refused(:ambiguous_years)
+
     [:number(year, 4), :hyphen, :number(month, 2)] if 1 <= month <= 12 => :block(Block {
       part: Part { noun: :month, number: month },
       year: Year { name: try time.Year.of(year), basis: none },
@@ -84,6 +88,8 @@ fn read_digits(tokens: [Token], context: Context) -> Name? {
     else => none
   }
 }
+
+pub fn is_short_pair(tokens: [Token]) -> Bool { tokens is [:number(_, 2), :slash, :number(_, 2)] }
 
 fn read_block(tokens: [Token], context: Context) -> Name? {
   if read_year(:year, tokens, context) is some(year) {

@@ -69,8 +69,12 @@ fn read_ends(tokens: [Token], joint: Size, context: Context) -> Phrase? {
   require joint < tokens.size
 
   if not may_join(tokens[joint]) { return none }
-  first = try read_name(tokens[..joint], context)
-  :named(first, try read_last(first, tokens[joint + 1..], context))
+  (before, after) = (tokens[..joint], tokens[joint + 1..])
+  first = try read_name(before, context)
+
+  // "03/04–05" is refused for the reason that its pair is, which leaves the 05 no year to be near.
+  if names.is_short_pair(before) and after is [:number(_, 2)] { return :named(first, first) }
+  :named(first, try read_last(first, after, context))
 }
 
 fn may_join(token: Token) -> Bool { token is :hyphen | :dash | :word("to" | "through" | "thru") }
