@@ -201,10 +201,19 @@ test "a span without a year ends in today's fiscal year" {
   expect read("May–Aug") == "May–Aug 2024: 2024-05-01..2024-08-31"
 }
 
-test "a W53 without a year isn't looked for more than a year away" {
-  expect read("W52 FY23–W53", retail) == "W52–W53 FY2023: 2024-01-21..2024-02-03"
+test "before a date, a W53 without a year is the latest begun" {
   expect read("W53 to 2024-03-01", retail) == "W53 FY2023 to 2024-03-01: 2024-01-28..2024-03-01"
-  text = each("W53", "W53–W02 FY25", "W52 FY22–W53", "W53 to 2025-03-01")
+  expect read("W53 to today", retail) == "W53 FY2023 to 2025-02-14: 2024-01-28..2025-02-14"
+  expect read("W53 to 2025-03-01", retail) == "W53 FY2023 to 2025-03-01: 2024-01-28..2025-03-01"
+  expect read("W53 to 2023-06-01", retail) == "W53 FY2017 to 2023-06-01: 2018-01-28..2023-06-01"
+  expect read("W53 to date", retail) fails :not_in_progress
+  expect read("W53 to 0000-06-01", retail) fails :out_of_range
+  expect read("{each("W00", "W54", "P13", "Q5")} to today", retail) fails :no_such_period
+}
+
+test "elsewhere, a W53 without a year isn't looked for more than a year away" {
+  expect read("W52 FY23–W53", retail) == "W52–W53 FY2023: 2024-01-21..2024-02-03"
+  text = each("W53", "W53–W02 FY25", "W52 FY22–W53")
   expect read(text, retail) fails :no_such_period
 }
 
