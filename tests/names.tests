@@ -2,6 +2,7 @@
 
 import periods { Calendar, Unit }
 import time { Date }
+import ../src/samples
 import ./labels { expect_reads_back }
 import ./model { Block, MiddleYear, blocks_of, days_of, ends_of, gregorian, name_of, start_date }
 
@@ -263,4 +264,51 @@ test "only a calendar month to date has days outside it" (
       }
     }
   }
+}
+
+// Tries each day from the year's 52nd week on, and its first. Returns the most years that it had to
+// look back.
+fn expect_latest_extra_week(calendar: Calendar, year: Int, other_day: Date) -> Int {
+  extra_weeks = blocks_of(calendar, :week, year - 12, year).filter(block => block.number == 53)
+  days = days_of(calendar, year)
+  var furthest = 0
+  for day in days[..1] + days[51 * 7..] {
+    block = extra_weeks.last_where(week => week.first <= day.date)
+      else panic("twelve years have an extra week")
+    Reader { calendar, today: other_day, other_day }.expect_days(
+      "W53 to {day.date}",
+      block.first,
+      day.date,
+    )
+    Reader { calendar, today: day.date, other_day }.expect_to_date(Named {
+      part: "W53",
+      year: "",
+      block,
+    })
+
+    furthest = max(furthest, year - block.year)
+  }
+
+  furthest
+}
+
+test "a W53 before a date is the latest begun, however long ago" (
+  start: Calendar,
+  weeks: periods.Weeks,
+  year: MiddleYear,
+  other_day: Date,
+) {
+  _ = expect_latest_extra_week(Calendar { ..start, layout: :weeks(weeks) }, year, other_day)
+}
+
+test "a W53 is found seven years back, where a century has no leap day" {
+  var furthest = 0
+  for century in [2100, 2200, 2300] {
+    for year in century..century + 8 {
+      furthest =
+        max(furthest, expect_latest_extra_week(samples.retail, year, samples.date("2025-02-14")))
+    }
+  }
+
+  expect furthest == 7
 }

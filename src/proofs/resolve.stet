@@ -1,5 +1,5 @@
-// Shows that the names in a span's label mean that span, whatever today is, and that a block to
-// date has no day outside that block.
+// Shows that the names in a span's label mean that span, whatever today is, and which block a name
+// before a date or "to date" means.
 
 part of resolve
 
@@ -49,5 +49,17 @@ pub proof fn to_date_is_in_its_block(block: Block, context: Context) {
   if resolve(:to_date(:block(block)), context) returns so_far {
     a_date_has_one_block(so_far.scale, context.today, so_far.first)
     a_block_has_one_year(so_far.scale, context.today, so_far.scale.calendar.year_at(context.today))
+  }
+}
+
+// If any year's W53 has begun by a date, then "W53" before that date is found, has begun too, and is
+// no earlier. The same goes for every other part.
+pub proof fn a_first_end_is_the_latest_begun(part: Part, name: time.Year, date: time.Date, context: Context) {
+  spec with_year = Block { part, year: names.Year { name, basis: none } }
+
+  claim if resolve(:named(:block(with_year), :date(date)), context) returns given
+      and given.first_day() <= date.day_number() {
+    resolve(:named(:block(Block { part, year: none }), :date(date)), context) returns latest
+      and given.first_day() <= latest.first_day() <= date.day_number()
   }
 }
