@@ -15,8 +15,6 @@ SPEC.md is a brief, and leaves these open. Each has the answer that the package 
   after a 53-week year: Q1 is compared with Q1, and week 1 with week 1.
 - **If months start on the 29th or later, which day of a leap year has no match?** February 28, so
   that periods' first days match. Going by date would match it with a day of another period.
-- **Is a `W53` with no year looked for in earlier years?** No. It gets the year that any other week
-  would, and is refused if that has 52. It could be the latest W53 instead, up to six years back.
 - **Is `Nov 2023/24` a calendar month?** No, it's the fiscal period, as `Nov FY24` is.
 
 ## Rules that must always hold
@@ -46,6 +44,8 @@ SPEC.md is a brief, and leaves these open. Each has the answer that the package 
   `W50 2023-W02`, the year belongs to W50, and both weeks are fiscal.
 - A span's ends are the same kind of period, or it ends on a date. If neither end has a year, its
   last end is in today's fiscal year. Before a date, a first end with no year is the latest begun.
+- That goes for `W53` too, however long ago it was. Anywhere else, a `W53` with no year gets the year
+  that any other week would, and is refused if that has 52.
 - `from` before a single name, as in `from 2005-11`, is refused, since it has no end.
 - A year is named by its start date, even if its first week begins in another calendar year.
 - In a month too short for the start day, a period starts on the month's last day. A period's first

@@ -82,8 +82,9 @@ none before them, as in `3QFY24`. These labels are for the July calendar above, 
 - `trailing N years` is the last 12 × N calendar months. With `fiscal`, `calendar`, `FY`, `CY` or
   `full`, as in `trailing 2 fiscal years`, it counts whole years, as `last N years` does.
 - Weeks, as in `W07 FY24` and `last week`, need a layout of whole weeks.
-- A name without a year is in today's fiscal year. `last` never includes the period in progress,
-  even on its last day, and `to date` includes today.
+- A name without a year is in today's fiscal year. Before a date, `to today` or `to date`, it's the
+  latest one begun by then, so `W53 to today` may begin several years ago.
+- `last` never includes the period in progress, even on its last day, and `to date` includes today.
 - A calendar month or a date before `to date`, as in `Nov 2024 to date`, means everything since.
 
 These are refused, since they could give a range that the writer didn't mean:
@@ -123,6 +124,9 @@ Proved, for every calendar, text and day:
 - **A name to date stays in its period.** If a name is read as one year, half, quarter, period, week
   or fiscal month, and is accepted both alone and followed by `to date` or `-to-date`, then it holds
   today, and the second range is its days through today. Which of those are refused is only tested.
+- **No later start is missed.** Once a span has been read as a part with no year and then a date,
+  and any year's such part has begun by that date, the start that's found is no earlier than that
+  part's, and no later than the date. That holds for `W53`, however long ago it was.
 - **A day matches the same day a year earlier.** With weeks, that's the same day of the same period,
   and only a day that last year's period lacked has no match. With months, it's the same date, and
   only February 29 has none. A period's first day always matches its first day. So if months

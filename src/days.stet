@@ -51,6 +51,18 @@ pub proof fn twelve_months_are_a_year(month: Month, day: time.Day) {
   claim 365 <= day_in_month(month, day) - day_in_month(month - 12, day) <= 366
 }
 
+pub proof fn years_have_their_days(month: Month, day: time.Day, years: Size) {
+  require month - 12 * years >= -1_000_000_000
+
+  decreases years
+  claim day_in_month(month, day) - day_in_month(month - 12 * years, day) >= 365 * years
+
+  if years > 0 {
+    twelve_months_are_a_year(month, day)
+    years_have_their_days(month - 12, day, years - 1)
+  }
+}
+
 // This module's arithmetic agrees with the time module's on every date.
 pub proof fn a_date_is_in_its_month(date: time.Date) {
   claim day_in_month(month_of(date), date.day) == date.day_number()

@@ -165,6 +165,15 @@ internal proof fn year_lengths(calendar: Calendar, year: Int) {
   }
 }
 
+// Each year of 52 weeks begins the next at least a day earlier, and a year can only move by six.
+internal proof fn seven_years_have_an_extra_week(calendar: Calendar, year: Int) {
+  require -10_000_000 <= year <= 10_000_000
+
+  claim calendar.year_start(year) - calendar.year_start(year - 7) > 7 * 52 * 7
+
+  days.years_have_their_days(calendar.start_month_of(year), calendar.start_day, 7)
+}
+
 // `later` may be one past the year's last period, which stands for the next year's first.
 internal proof fn periods_are_in_order(calendar: Calendar, year: Int, earlier: Int, later: Int) {
   require -10_000_000 <= year <= 10_000_000

@@ -14,6 +14,9 @@ import ./span { Basis, Span }
 // No more blocks than this fit in the years 0 to 9999.
 const days_in_all_years = 3_652_425
 
+// Any seven years in a row have a 53rd week. Six may not, if a century leaves out its leap day.
+const most_years_back = 7
+
 pub fn resolve(phrase: Phrase, context: Context) -> Span fails Problem {
   claim if succeeds { result.is_under(context.calendar) }
 
@@ -110,10 +113,37 @@ fn from_block_to_date(from: Block, to: time.Date, context: Context) -> Span fail
   basis = written_basis(from) else usual_basis(from.part.noun)
   scale = scale_for(from.part.noun, basis, context)
   number = number_of(from.part, scale)
-  last_year = scale.calendar.year_at(to)
-  has_begun = scale.first_index(last_year) + number - 1 <= scale.index_at(to)
-  year = written_year(from, scale) else (if has_begun { last_year } else { last_year - 1 })
+  year = written_year(from, scale) else latest_year_with(scale, number, to)
   Span { scale, basis, first: index_of(scale, year, number), end: :day(to.day_number()) }
+}
+
+// Returns the latest year whose block with this number has begun by the date.
+fn latest_year_with(scale: Scale, number: TwoDigits, date: time.Date) -> Int fails Problem {
+  spec last = scale.calendar.year_at(date)
+
+  claim if succeeds {
+    last - most_years_back <= result <= last
+      and has_begun(scale, result, number, scale.index_at(date))
+  }
+
+  claim every year in last - most_years_back..=last {
+    if has_begun(scale, year, number, scale.index_at(date)) { succeeds and year <= result }
+  }
+
+  (last_year, now) = (scale.calendar.year_at(date), scale.index_at(date))
+  for year in reverse last_year - most_years_back..=last_year {
+    if has_begun(scale, year, number, now) { return year }
+  }
+
+  fail :no_such_period
+}
+
+// Whether the year has a block with this number, and it's no later than `now`.
+fn has_begun(scale: Scale, year: Int, number: TwoDigits, now: Index) -> Bool {
+  require -500 <= year <= 10_500
+
+  index = scale.first_index(year) + number - 1
+  index <= now and index < scale.first_index(year + 1)
 }
 
 fn written_year(block: Block, scale: Scale) -> Int? {
