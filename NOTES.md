@@ -1,26 +1,12 @@
 # Notes
 
 ## Open questions
-SPEC.md is a brief, and leaves these open. Each has the answer that the package gives today.
-
-- **Is the 2025 in `H1 2025` a fiscal year?** Yes. `H1 CY2025` asks for the calendar year.
-- **Is `Nov 2024` or `last month` a calendar month, in a calendar of weeks?** Yes. `Nov FY24`,
-  `last fiscal month` and `last period` ask for the fiscal period.
-- **Which end of `Nov–Feb 2024` has the year?** The one it's written beside, so this begins in
-  November 2023.
-- **Which year is a bare `P07` in?** The fiscal year that today is in, even if P07 hasn't begun.
-- **Does `last 3 months` include this one?** No. `last` always means full periods.
-- **Does `year to date` include today?** Yes.
-- **What matches the extra week, or February 29, a year earlier?** Nothing. Years aren't restated
-  after a 53-week year: Q1 is compared with Q1, and week 1 with week 1.
-- **If months start on the 29th or later, which day of a leap year has no match?** February 28, so
-  that periods' first days match. Going by date would match it with a day of another period.
-- **Is `Nov 2023/24` a calendar month?** No, it's the fiscal period, as `Nov FY24` is.
+None.
 
 ## Rules that must always hold
 1. Every day of a fiscal year is in exactly one of its periods, the extra week included. The same
    goes for its halves, quarters and weeks, and no day falls between two years.
-2. A label that I saved gives the same days when I read it back, on any later day.
+2. A label that I saved, such as `FY2024 to 2025-02-14`, reads back as the same range on any day.
 3. When I ask for full periods, I never get today or any of the period that's still in progress.
 4. The period a year earlier is the same part of the previous year.
 5. Whatever I type, I get a range or a reason, and never a crash.
@@ -28,6 +14,11 @@ SPEC.md is a brief, and leaves these open. Each has the answer that the package 
    Only a calendar month or a date there means "since".
 
 ## Other rules
+- A span's year belongs to the end that it's written beside, so `Nov–Feb 2024` begins in 2023.
+- `Nov 2024` and `last month` are calendar months even in a calendar of weeks. `Nov FY24`,
+  `Nov 2023/24`, `last fiscal month` and `last period` are fiscal periods.
+- A bare `P07` is in today's fiscal year even if it hasn't begun.
+- Years aren't restated after a 53-week year: Q1 is compared with Q1, and week 1 with week 1.
 - A label keeps the unit that was asked for: `Q1–Q2 FY24` isn't relabeled `H1 FY2024`.
 - A year of two digits is from 50 years before today's to 49 after. At the end of a span, as in
   `FY2021–24`, it's near the span's first year instead. With no FY, CY or apostrophe, it's only read
@@ -49,7 +40,8 @@ SPEC.md is a brief, and leaves these open. Each has the answer that the package 
 - `from` before a single name, as in `from 2005-11`, is refused, since it has no end.
 - A year is named by its start date, even if its first week begins in another calendar year.
 - In a month too short for the start day, a period starts on the month's last day. A period's first
-  day still matches the first day of the same period a year earlier.
+  day still matches the first day of the same period a year earlier. So where months start on the
+  29th or later, a leap year's February 28 has no match.
 - The first period stands for the start month, or for the next if the start day is after the 15th.
   A calendar of thirteen periods has no fiscal months.
 - A range's dates and its years' names have to be in the years 0000 to 9999.

@@ -147,6 +147,7 @@ Only tested:
 - **What a name means, unless it's a label.** That's splitting it into words, whether it's accepted,
   its unit and count, and the year that it gets. Month names, `CY`, names without a year, spans and
   relative phrases are compared with the model, and so is each spelling of a pair of years. Dates in
-  other forms are tested not to be read as years. Other spellings have examples.
+  other forms are tested not to be read as years, ISO weeks not to be read as fiscal ones, and
+  trailing years to be months. Other spellings have examples.
 - **Exactly what's refused in the first and last years,** by comparing relative phrases and their
   matches with those 400 years away.
