@@ -7,10 +7,13 @@ pub proof fn a_name_to_date_is_not_relative(name: [Token], all: [Token], context
 
   claim read_relative(all) is none
 
+  // No word of the name is skipped.
   prove name is not [:word("the" | "this" | "current"), ..]
   prove name.size > 0 and all[0] == name[0]
   prove skip_word(all, ["the"]) == all
   prove skip_word(name, this_words) == name
+
+  // And however long it is, it isn't a unit such as "quarter" or "fiscal half year".
   prove if name is [:word(word)] { noun_named(word) is none and basis_named(word) is none }
   prove if name is [:word(word), :word(_)] { word != "half" and basis_named(word) is none }
   prove name is not [_, _, .., :word("year" | "years")]

@@ -40,6 +40,7 @@ proof fn a_written_block_means_its_index(span: Span, index: Index, context: Cont
   a_block_has_a_number(span, index)
 }
 
+// Apart from a calendar month, a block to date begins where the block does, and ends inside it.
 pub proof fn to_date_is_in_its_block(block: Block, context: Context) {
   claim if resolve(:named(:block(block), :block(block)), context) returns whole
       and resolve(:to_date(:block(block)), context) returns so_far
@@ -100,7 +101,6 @@ proof fn the_search_goes_far_enough(scale: Scale, year: Int, number: TwoDigits, 
 
   last = scale.calendar.year_at(date)
   a_block_has_one_year(scale, date, year)
-  a_block_has_one_year(scale, date, last)
   fiscal.year_lengths(scale.calendar, year)
 
   // A recent year has as many blocks as any, and they've all begun.
@@ -115,7 +115,7 @@ proof fn the_search_goes_far_enough(scale: Scale, year: Int, number: TwoDigits, 
   prove has_begun(scale, recent, number, scale.index_at(date))
 }
 
-// Years that have more than 52 weeks each between them include one of 53.
+// Finds a year of 53 weeks among some that average more than 52.
 spec fn long_year_before(calendar: fiscal.Calendar, year: Int, count: Size) -> Int {
   require calendar.layout is :weeks(_), -500 + count <= year <= 10_500
   require calendar.year_start(year) - calendar.year_start(year - count) > count * 52 * 7

@@ -124,6 +124,7 @@ proof fn a_name_is_right(name: Name) {
   claim spell(name).first is :letter | :digit and spell(name).last is :letter | :digit
 
   if name is :block(block) {
+    // A block's name is its part and its year.
     a_part_is_right(block.part)
     if block.year is some(year) { a_year_is_right(year) }
   }
