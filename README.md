@@ -123,10 +123,12 @@ Proved, for every calendar, text and day:
   date" is that one through today.
 - **A name to date stays in its period.** If a name is read as one year, half, quarter, period, week
   or fiscal month, and is accepted both alone and followed by `to date` or `-to-date`, then it holds
-  today, and the second range is its days through today. Which of those are refused is only tested.
-- **No later start is missed.** Once a span has been read as a part with no year and then a date,
-  and any year's such part has begun by that date, the start that's found is no earlier than that
-  part's, and no later than the date. That holds for `W53`, however long ago it was.
+  today, and the second range is its days through today. That it's accepted while it's in progress
+  is only tested.
+- **The search for a first end goes far enough.** Once a span has been read as `W53` to a date, a
+  start is found if any year's W53 has begun by then, however long ago. It's no earlier than that
+  W53's, and no later than the date. The same goes for any other part with no year. That the start
+  is the named part's is only tested.
 - **A day matches the same day a year earlier.** With weeks, that's the same day of the same period,
   and only a day that last year's period lacked has no match. With months, it's the same date, and
   only February 29 has none. A period's first day always matches its first day. So if months
