@@ -330,6 +330,12 @@ test "a relative phrase without one clear meaning is refused" {
   expect read("FY26 to date") fails :backwards
 }
 
+test "a refusal says what to write instead" {
+  expect "{Problem.not_in_progress}"
+    == `the period isn't in progress: write its name alone or followed by "to today"`
+  expect "{Problem.iso_week}" == "ISO weeks aren't read: write a fiscal week as W07 FY2024"
+}
+
 test "half a year isn't read as five" { expect read("last .5 years") fails :unrecognized }
 
 test "a count may reach the ends of the calendar, and no further" {
