@@ -1,7 +1,10 @@
 # Notes
 
 ## Open questions
-None.
+- Should `YTD next full month` be read? Its total would include today, which rule 3 forbids, so it's
+  unrecognized on the days when it would. `YTD next month` is read on any day.
+- Should `prior year YTD`, `previous year to date` and `PYTD Jan` be read? Only the five wordings of
+  `YTD last year` that were asked for are, so these are unrecognized.
 
 ## Rules that must always hold
 1. Every day of a fiscal year is in exactly one of its periods, the extra week included. The same
@@ -12,6 +15,11 @@ None.
 5. Whatever I type, I get a range or a reason, and never a crash.
 6. Without `from`, a year, half, quarter, period or week "to date" never gives me a day outside it.
    Only a calendar month or a date there means "since".
+7. A total through an end begins on the first day of its year, or other unit, and never has a day
+   outside that one or after its end, whatever the calendar.
+8. A name followed by `last year` never gives me a range other than that name's own match a year
+   earlier, if it has one.
+9. A name with `ago`, `last`, `prior` or `PYTD` ends before today.
 
 ## Other rules
 - A span's year belongs to the end that it's written beside, so `Nov–Feb 2024` begins in 2023.
@@ -35,8 +43,11 @@ None.
   `W50 2023-W02`, the year belongs to W50, and both weeks are fiscal.
 - A span's ends are the same kind of period, or it ends on a date. If neither end has a year, its
   last end is in today's fiscal year. Before a date, a first end with no year is the latest begun.
-- That goes for `W53` too, however long ago it was. Anywhere else, a `W53` with no year gets the year
-  that any other week would, and is refused if that has 52.
+- That goes for `W53` too, however long ago it was, and for the end of a total. Anywhere else, a
+  `W53` with no year gets the year that any other week would, and is refused if that has 52, except
+  in `W53 last year`.
+- In a year that has a W53, `W53 last year` is that week's match. So it's last year's W52 if the
+  extra week went in an earlier period.
 - `from` before a single name, as in `from 2005-11`, is refused, since it has no end.
 - A year is named by its start date, even if its first week begins in another calendar year.
 - In a month too short for the start day, a period starts on the month's last day. A period's first
@@ -45,3 +56,14 @@ None.
 - The first period stands for the start month, or for the next if the start day is after the 15th.
   A calendar of thirteen periods has no fiscal months.
 - A range's dates and its years' names have to be in the years 0000 to 9999.
+- `ago` needs a count, and takes no `full`, so `a month ago` and `2 full months ago` are refused.
+- Any total may be spelled out, as in `quarter to date Nov` or `calendar year to date Nov`, but not
+  with `this` or `to today`. `last half year to date` is refused, since `half` could be in either the
+  end or the total.
+- A total's end may be a year earlier. `Mar last year YTD` runs through `Mar last year`, while
+  `YTD Mar last year` is the match of `YTD Mar`, which is a year before that until March begins.
+- A bare year or quarter is fiscal beside a total too, so `2025 CYTD` and `CYTD Q2` mix fiscal and
+  calendar. So does `CY25 YTD`, even where fiscal years start on January 1.
+- A total's end that's refused by itself, as in `YTD Q5` or `YTD 11/12`, keeps its reason.
+- A written year makes `last year` unrecognized even if what comes before has a reason of its own, as
+  in `Q5 FY25 last year`. A date, or a pair such as `11/12`, counts as a written year.
