@@ -69,6 +69,7 @@ none before them, as in `3QFY24`. These labels are for the July calendar above, 
 | `Nov–Feb 2024`, `Nov 2023 to Feb` | `Nov 2023–Feb 2024` |
 | `Q1-Q3 FY24` | `Q1–Q3 FY2024` |
 | `last full quarter`, `last quarter`, `previous quarter` | `Q2 FY2025` |
+| `2 quarters ago`, `two fiscal quarters ago` | `Q1 FY2025` |
 | `this quarter` | `Q3 FY2025` |
 | `next two quarters` | `Q4 FY2025–Q1 FY2026` |
 | `last 12 months`, `TTM`, `trailing year` | `Feb 2024–Jan 2025` |
@@ -85,6 +86,7 @@ none before them, as in `3QFY24`. These labels are for the July calendar above, 
 - A name without a year is in today's fiscal year. Before a date, `to today` or `to date`, it's the
   latest one begun by then, so `W53 to today` may begin several years ago.
 - `last` never includes the period in progress, even on its last day, and `to date` includes today.
+- `2 quarters ago` is the one whole quarter that `last 2 quarters` begins with, and so for any unit.
 - A calendar month or a date before `to date`, as in `Nov 2024 to date`, means everything since.
 
 These are refused, since they could give a range that the writer didn't mean:

@@ -279,6 +279,20 @@ test "several periods can be counted back or forward" {
   expect read("next two quarters") == "Q4 FY2025–Q1 FY2026: 2025-04-01..2025-09-30"
 }
 
+test "ago counts back to one whole period" {
+  expect read("2 quarters ago") == "Q1 FY2025: 2024-07-01..2024-09-30"
+  expect read("two months ago") == "Dec 2024: 2024-12-01..2024-12-31"
+  expect read("2 fiscal months ago") == "P06 FY2025: 2024-12-01..2024-12-31"
+  expect read("7 days ago") == "2025-02-07: 2025-02-07..2025-02-07"
+  expect read("2 calendar years ago") == "CY2023: 2023-01-01..2023-12-31"
+}
+
+test "ago needs a count and a unit" {
+  text = each("0 months ago", "months ago", "month ago", "2 ago", "last 2 months ago", "ago")
+  expect read(text) fails :unrecognized
+  expect read("{each(3_652_425, Int.max_value())} {each("days", "years")} ago") fails :out_of_range
+}
+
 test "trailing years are counted in months, unless they're said to be whole years" {
   expect read(each("trailing year", "trailing 1 year"))
     == "Feb 2024–Jan 2025: 2024-02-01..2025-01-31"

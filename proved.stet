@@ -87,7 +87,7 @@ fn Counted.span_on(self, today: time.Date, reach: Reach) -> Span fails Problem {
 // A phrase isn't refused if the calendar has its unit, and it can't reach the first or last years
 // even as a count of years.
 pub proof fn phrases_are_accepted(counted: Counted, today: time.Date, reach: Reach) {
-  spec count = if reach is :last(given) | :next(given) { given } else { 0 }
+  spec count = if reach is :last(given) | :ago(given) | :next(given) { given } else { 0 }
 
   require count + 3 <= today.year <= 9996 - count
   require if counted.noun == :week {

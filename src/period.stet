@@ -47,7 +47,7 @@ pub fn Period.contains(self, date: time.Date) -> Bool {
 
 pub fn period_for(phrase: Phrase, context: Context) -> Period fails Problem {
   // Full periods are over before today, or else begin after it.
-  claim if succeeds and phrase is :relative(Relative { reach: :last(_), .. }) {
+  claim if succeeds and phrase is :relative(Relative { reach: :last(_) | :ago(_), .. }) {
     result.last.day_number() < context.today.day_number()
   }
 

@@ -11,15 +11,16 @@ import ./wording { asks_for_full_periods, says_last }
 // The basis is none unless the phrase says "fiscal" or "calendar".
 pub data Relative { reach: Reach, noun: Noun, basis: Basis? = none }
 
-// Which blocks are meant, around the one that today is in. `last` and `next` leave that one out.
-pub type Reach = current | to_date | last(Count) | next(Count)
+// Which blocks are meant, around the one that today is in. `last` and `next` leave that one out,
+// and `ago` is only the first of the blocks that `last` gives.
+pub type Reach = current | to_date | last(Count) | ago(Count) | next(Count)
 
 pub type Count = Int where it >= 1
 
 // Whether a word such as "last" or "full" has had its effect.
 pub spec fn Relative.heeds(self, tokens: [Token]) -> Bool {
   match @reach {
-    :last(_) => says_last(tokens)
+    :last(_) | :ago(_) => says_last(tokens)
     :next(_) => not says_last(tokens)
     :current | :to_date => not asks_for_full_periods(tokens)
   }
@@ -32,6 +33,9 @@ pub fn read_relative(tokens: [Token]) -> Relative? fails Problem {
   words = skip_word(tokens, ["the"])
   if words is [:word(word)] { return one_word(word) }
   if strip_to_date(words) is some(rest) { return read_noun(:to_date, skip_word(rest, this_words)) }
+  if words is [_, .., :word("ago")] {
+    return read_noun(:ago(try read_count(words)), words[1..words.size - 1])
+  }
 
   [:word(lead), ..] = words else return none
   if this_words.has(lead) { return read_noun(:current, words[1..]) }

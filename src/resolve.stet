@@ -37,7 +37,7 @@ fn around_today(relative: Relative, context: Context) -> Span fails Problem {
 
   scale = scale_for(relative.noun, basis, context)
   now = scale.index_at(context.today)
-  if relative.reach is :last(count) | :next(count) and count > days_in_all_years {
+  if relative.reach is :last(count) | :ago(count) | :next(count) and count > days_in_all_years {
     fail :out_of_range
   }
 
@@ -46,6 +46,7 @@ fn around_today(relative: Relative, context: Context) -> Span fails Problem {
     :to_date if relative.noun == :day => Span { scale, basis, first: now, end: :block(now) }
     :to_date => Span { scale, basis, first: now, end: :day(context.today.day_number()) }
     :last(count) => Span { scale, basis, first: now - count, end: :block(now - 1) }
+    :ago(count) => Span { scale, basis, first: now - count, end: :block(now - count) }
     :next(count) => Span { scale, basis, first: now + 1, end: :block(now + count) }
   }
 }

@@ -48,7 +48,13 @@ fn expect_same_as_inner(text: Str, calendar: Calendar, today: Date) {
 fn expect_every_phrase(calendar: Calendar, today: Date) {
   for noun in ["year", "half", "quarter", "month", "period", "week", "day", "calendar year"] {
     if noun == "week" and calendar.layout is :months { continue }
-    for text in ["this {noun}", "{noun} to date", "last 2 {noun}", "next 2 {noun}"] {
+    for text in [
+      "this {noun}",
+      "{noun} to date",
+      "last 2 {noun}",
+      "next 2 {noun}",
+      "2 {noun} ago",
+    ] {
       expect_same_as_inner(text, calendar, today)
     }
   }

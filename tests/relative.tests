@@ -16,6 +16,8 @@ fn expect_counts(noun: Str, unit: Unit, counted_in: Calendar, calendar: Calendar
     if count <= before.size {
       expect ends_of(periods.parse("last {count} {noun}", calendar, today))
         == (before[now - count].first, before[now - 1].last)
+      expect ends_of(periods.parse("{count} {noun} ago", calendar, today))
+        == (before[now - count].first, before[now - count].last)
     }
 
     if count <= after.size {
@@ -26,7 +28,7 @@ fn expect_counts(noun: Str, unit: Unit, counted_in: Calendar, calendar: Calendar
 }
 
 fn expect_refused(noun: Str, expected: Problem, calendar: Calendar, today: Date) {
-  for text in ["this {noun}", "{noun} to date", "last 2 {noun}", "next 2 {noun}"] {
+  for text in ["this {noun}", "{noun} to date", "last 2 {noun}", "next 2 {noun}", "2 {noun} ago"] {
     expect periods.parse(text, calendar, today) fails expected
   }
 }
@@ -107,6 +109,18 @@ test "every wording of last means the same full periods" {
         expect periods.parse(text, calendar, today)
           == periods.parse("last 1 {plain_noun}", calendar, today)
       }
+    }
+  }
+}
+
+test "ago takes the counts and units that last does" {
+  (calendar, today) = (samples.retail, samples.date("2024-02-03"))
+  count = each("1", "one", "2", "thirteen")
+  for (plain_noun, nouns) in noun_wordings {
+    first_day = periods.parse("last {count} {plain_noun}", calendar, today).first
+    for noun in nouns {
+      expect periods.parse("{count} {noun} ago", calendar, today)
+        == periods.parse("this {plain_noun}", calendar, first_day)
     }
   }
 }
