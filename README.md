@@ -74,8 +74,13 @@ none before them, as in `3QFY24`. These labels are for the July calendar above, 
 | `next two quarters` | `Q4 FY2025–Q1 FY2026` |
 | `last 12 months`, `TTM`, `trailing year` | `Feb 2024–Jan 2025` |
 | `last 7 days`, `2025-02-07..2025-02-13` | `2025-02-07 to 2025-02-13` |
-| `year to date`, `YTD`, `FY25 to date` | `FY2025 to 2025-02-14` |
-| `month to date`, `MTD` | `Feb 2025 to 2025-02-14` |
+| `year to date`, `YTD`, `FY25 to date`, `FY25 YTD` | `FY2025 to 2025-02-14` |
+| `month to date`, `MTD`, `Feb MTD` | `Feb 2025 to 2025-02-14` |
+| `YTD Jan`, `Jan YTD`, `YTD through P07`, `year to date last month` | `P01–P07 FY2025` |
+| `Q2 YTD` | `Q1–Q2 FY2025` |
+| `QTD Nov` | `P04–P05 FY2025` |
+| `CYTD Nov` | `Jan–Nov 2024` |
+| `YTD yesterday` | `FY2025 to 2025-02-13` |
 
 - Years, halves, quarters and periods are fiscal, unless the name says `CY` or `calendar`.
 - Months are the calendar's, unless it says `FY` or `fiscal`, or its year is a pair such as
@@ -88,12 +93,22 @@ none before them, as in `3QFY24`. These labels are for the July calendar above, 
 - `last` never includes the period in progress, even on its last day, and `to date` includes today.
 - `2 quarters ago` is the one whole quarter that `last 2 quarters` begins with, and so for any unit.
 - A calendar month or a date before `to date`, as in `Nov 2024 to date`, means everything since.
+- A total through an end, such as `YTD Jan`, runs from the start of the year that holds the end
+  through the end's last day, even if that's after today. `CYTD`, `HTD`, `QTD`, `PTD`, `MTD` and `WTD`
+  do the same within their own units. `CYTD` and `MTD` are the calendar's, and the rest are fiscal.
+- The end is a name or a phrase for one block of a smaller unit, where months and periods count as
+  one unit. With no year it's the latest begun, so `YTD Jun` closes June in July. A name of the
+  total's own unit, as in `FY25 YTD`, runs through today instead.
 
 These are refused, since they could give a range that the writer didn't mean:
 
 | Refused | Its `Problem` | Write instead |
 |-|-|-|
 | A year, half, quarter, period or week to date, once it has ended: `FY24 to date`, `CY24 to date`, `Q2-to-date`, `Nov FY24 to date` | `:not_in_progress` | `FY24` for that period alone, and `FY24 to today` or `from FY24 to date` for everything since |
+| A total with a name of its own unit that doesn't hold today: `FY24 YTD`, `FY26 YTD`, `Nov 2024 MTD` | `:not_in_progress` | `FY24` for all of it, or `YTD Jan FY24` for a part |
+| A total with any other end that isn't one smaller block: `QTD H1`, `QTD last quarter`, `YTD last 3 months`, `YTD Q1–Q2` | `:unrecognized` | `last quarter` alone, or the last block, as in `YTD Q2` |
+| A total that mixes fiscal and calendar: `CYTD P03`, `MTD last week`, `YTD Q2 CY24`. A day can end either kind. `YTD Jan` and `YTD last month` are only read where periods are exactly the calendar's months | `:mixed_total` | `YTD P07`, `YTD last period` or `CYTD Jan` |
+| A total that says `full` and would include today: `YTD next full month` | `:unrecognized` | `YTD next month` |
 | In a calendar of weeks, a week after a bare year, which may be an ISO week: `2024-W07`, `2024 week 7`, `W01 FY24 to 2024-W10` | `:iso_week` | `W07 FY2024`, `W07 2024` or `FY2024-W07` for the fiscal week. An ISO week needs its dates, as in `2024-02-12 to 2024-02-18` |
 | Two short numbers that stand alone, and may be a date: `11/12`, `23/24`, `03/04 to 04/05`, `03/04 to today` | `:ambiguous_years` | `FY23/24`, `'23/24` or `2023/24` for the fiscal year, and `2024-11-12` for a day. `Q3 23/24` and `P07 23/24` need no more |
 

@@ -9,9 +9,9 @@ must terminate
 import time
 import ./src/fiscal
 import ./src/names { Context }
-import ./src/period { period_for, period_of }
-import ./src/phrase { read_phrase }
+import ./src/period { answer, period_of }
 import ./src/problem
+import ./src/request { read_request }
 import ./src/scale { Scale }
 import ./src/span
 import ./src/tokens { tokenize }
@@ -43,8 +43,8 @@ pub fn parse(text: Str, calendar: Calendar, today: time.Date) -> Period fails Pr
   claim if succeeds { period.span_of(result).is_under(calendar) }
 
   context = Context { calendar, today }
-  phrase = read_phrase(tokenize(text), context) else fail :unrecognized
-  period_for(phrase, context)
+  request = read_request(tokenize(text), context) else fail :unrecognized
+  answer(request, context)
 }
 
 // Lists a fiscal year's periods in order, or its halves, quarters, weeks or days. `name` is the

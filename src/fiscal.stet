@@ -73,6 +73,9 @@ pub fn week_start(starts_on: Weekday, week: DayOrWeek) -> Int { week * 7 + 4 + I
 // Whether the twelve months from the start date reach into a second calendar year.
 internal fn Calendar.straddles_new_year(self) -> Bool { @start_month != 1 or @start_day != 1 }
 
+// Whether the periods are exactly the calendar's months.
+internal fn Calendar.has_calendar_months(self) -> Bool { @layout is :months and @start_day == 1 }
+
 internal fn Calendar.name_of(self, year: Year) -> Int { year + @name_offset() }
 
 internal fn Calendar.year_named(self, name: Year) -> Int { name - @name_offset() }

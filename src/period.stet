@@ -7,8 +7,10 @@ import ./names { Context }
 import ./phrase { Phrase }
 import ./problem { Problem }
 import ./relative { Relative }
-import ./resolve { resolve }
+import ./request { Request }
+import ./resolve { resolve, resolve_end, resolve_total }
 import ./span { Span, date_of, ends_are_in_order }
+import ./total { Total }
 
 // The days from `first` to `last`, including both.
 pub type Period {
@@ -43,6 +45,21 @@ pub fn Period.contains(self, date: time.Date) -> Bool {
   claim result == (@first.day_number() <= date.day_number() <= @last.day_number())
 
   @first <= date <= @last
+}
+
+pub fn answer(request: Request, context: Context) -> Period fails Problem {
+  match request {
+    :phrase(phrase) => period_for(phrase, context)
+    :total(total) => total_for(total, context)
+  }
+}
+
+fn total_for(total: Total, context: Context) -> Period fails Problem {
+  period = period_of(resolve_total(total, resolve_end(total.end, context), context))
+
+  // Full periods never include today, as "YTD next full month" would.
+  if total.is_full and period.contains(context.today) { fail :unrecognized }
+  period
 }
 
 pub fn period_for(phrase: Phrase, context: Context) -> Period fails Problem {

@@ -1,4 +1,4 @@
-// Reads a whole request: one name, a span from one name to another, or a phrase relative to today.
+// Reads a phrase: one name, a span from one name to another, or words relative to today.
 
 part proofs/phrase
 

@@ -10,6 +10,7 @@ pub table Problem  | message: Str {
   out_of_range     | "the period is outside the years 0000 to 9999"
   not_in_progress  | `the period isn't in progress: write its name alone or followed by "to today"`
   iso_week         | "ISO weeks aren't read: write a fiscal week as W07 FY2024"
+  mixed_total      | "the total mixes fiscal and calendar: try YTD P07, YTD last period or CYTD Jan"
 }
 
 pub Problem is Shown {

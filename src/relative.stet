@@ -59,6 +59,23 @@ pub fn read_relative(tokens: [Token]) -> Relative? fails Problem {
   }
 }
 
+// Reads the "YTD" or "quarter to date" of a total through an end. That total needn't hold today, so
+// it can't say "this" or "to today".
+pub fn read_so_far(tokens: [Token]) -> Relative? {
+  words = skip_word(tokens, ["the"])
+  found = match words {
+    [:word(word)] => try one_word(word)
+    [.., :word("date")] => try read_noun(:to_date, try strip_to_date(words))
+    else => return none
+  }
+
+  if found.reach == :to_date and found.noun != :day { found } else { none }
+}
+
+pub fn says_full(tokens: [Token]) -> Bool {
+  tokens.any(token => token is :word(word) and full_words.has(word))
+}
+
 // Returns what comes before a final "to date".
 pub fn strip_to_date(tokens: [Token]) -> [Token]? {
   match tokens {
@@ -105,7 +122,7 @@ fn read_count(tokens: [Token]) -> Count? {
 
 fn is_plural(tokens: [Token]) -> Bool { tokens is [.., :word(word)] and word.ends_with("s") }
 
-fn skip_word(tokens: [Token], words: [Str]) -> [Token] {
+pub fn skip_word(tokens: [Token], words: [Str]) -> [Token] {
   if tokens is [:word(word), ..] and words.has(word) { tokens[1..] } else { tokens }
 }
 

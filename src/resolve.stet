@@ -9,7 +9,8 @@ import ./phrase { Phrase }
 import ./problem { Problem }
 import ./relative { Relative }
 import ./scale { Index, Scale }
-import ./span { Basis, Span }
+import ./span { Basis, Span, date_of }
+import ./total { Total }
 
 // No more blocks than this fit in the years 0 to 9999.
 const days_in_all_years = 3_652_425
@@ -49,6 +50,49 @@ fn around_today(relative: Relative, context: Context) -> Span fails Problem {
     :ago(count) => Span { scale, basis, first: now - count, end: :block(now - count) }
     :next(count) => Span { scale, basis, first: now + 1, end: :block(now + count) }
   }
+}
+
+// Returns the block that a total's end means. A name with no year is the latest begun.
+pub fn resolve_end(end: Phrase, context: Context) -> Span fails Problem {
+  :named(:block(block), _) = end else return resolve(end, context)
+  since = from_block_to_date(block, context.today, context)
+  Span { ..since, end: :block(since.first) }
+}
+
+// `end` is the block that the total's end means.
+pub fn resolve_total(total: Total, end: Span, context: Context) -> Span fails Problem {
+  basis = total.basis else usual_basis(total.noun)
+  scale = scale_for(total.noun, basis, context)
+  if not suits_basis(end, basis, context) { fail :mixed_total }
+
+  // A name of the total's own unit, as in "FY25 YTD", runs through today.
+  if end.scale.unit == scale.unit {
+    if end.first != end.scale.index_at(context.today) { fail :not_in_progress }
+    return through_day(scale, basis, context.today)
+  }
+
+  last = date_of(end.last_day())
+  days = through_day(scale, basis, last)
+  if end.scale.unit == :day { return days }
+
+  // The same days, in the end's unit. A calendar month becomes its period here.
+  blocks = Scale.of(scale.calendar, end.scale.unit)
+  first = blocks.index_at(date_of(days.first_day()))
+  Span { scale: blocks, basis, first, end: :block(blocks.index_at(last)) }
+}
+
+// A day can end any total, and a calendar month can end a fiscal one if it's exactly a period.
+fn suits_basis(end: Span, basis: Basis, context: Context) -> Bool {
+  end.basis == basis
+    or end.scale.unit == :day
+    or (basis == :fiscal and end.scale.unit == :period and context.calendar.has_calendar_months())
+}
+
+// Runs from the start of the date's block through the date.
+fn through_day(scale: Scale, basis: Basis, date: time.Date) -> Span {
+  require scale.unit != :day, basis == :fiscal or scale.calendar == fiscal.gregorian
+
+  Span { scale, basis, first: scale.index_at(date), end: :day(date.day_number()) }
 }
 
 // Once FY24 is over, "FY24 to date" could mean that year alone or everything since. A calendar

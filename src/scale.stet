@@ -9,7 +9,10 @@ import ./days
 import ./fiscal { Calendar }
 import ./problem { Problem }
 
+// These go from the largest to the smallest.
 pub type Unit = year | half | quarter | period | week | day
+
+internal fn Unit.is_smaller_than(self, other: Unit) -> Bool { Int(self) > Int(other) }
 
 // This is well past the years 0 to 9999 in any unit, and keeps the arithmetic from overflowing.
 pub type Index = Int where -10_000_000 <= it <= 10_000_000

@@ -1,0 +1,55 @@
+// Reads a total through an end, such as "YTD Jan" or "last month QTD".
+
+import ./names { Context, Noun, read_name }
+import ./phrase { Phrase }
+import ./relative { Relative, read_relative, read_so_far, says_full, skip_word }
+import ./span { Basis }
+import ./tokens { Token }
+
+// The noun and basis are the total's own, as in "YTD". `is_full` is for an end such as "next full
+// month".
+pub data Total { noun: Noun, basis: Basis?, end: Phrase, is_full: Bool }
+
+// "The fiscal half-year-to-date" has this many tokens.
+const longest_total = 9
+
+pub fn read_total(tokens: [Token], context: Context) -> Total? {
+  // The longest total is taken, so that "last half year to date" isn't "last half YTD".
+  for size in reverse 1..=min(longest_total, tokens.size) {
+    if read_so_far(tokens[..size]) is some(so_far) {
+      return with_end(so_far, skip_word(tokens[size..], ["to", "through", "thru"]), context)
+    }
+
+    rest = tokens.size - size
+    if read_so_far(tokens[rest..]) is some(so_far) {
+      return with_end(so_far, tokens[..rest], context)
+    }
+  }
+
+  none
+}
+
+fn with_end(so_far: Relative, tokens: [Token], context: Context) -> Total? {
+  end = try read_end(tokens, context)
+  if not may_end(so_far.noun, end) { return none }
+  Total { noun: so_far.noun, basis: so_far.basis, end, is_full: says_full(tokens) }
+}
+
+// Reads a name, or a phrase for one block.
+fn read_end(tokens: [Token], context: Context) -> Phrase? {
+  if read_name(tokens, context) is some(name) { return :named(name, name) }
+
+  // This only fails for a great many trailing years, which aren't one block either.
+  found = try (read_relative(tokens) catch _ { return none })
+  if found.reach is :current | :last(1) | :ago(_) | :next(1) { :relative(found) } else { none }
+}
+
+// An end is of a smaller unit, or is a name of the total's own. A refused name keeps its reason.
+fn may_end(total: Noun, end: Phrase) -> Bool {
+  match end {
+    :relative(found) => found.noun.unit.is_smaller_than(total.unit)
+    :named(:block(block), _) => not total.unit.is_smaller_than(block.part.noun.unit)
+    :named(:date(_) | :refused(_), _) => true
+    :to_date(_) => false
+  }
+}
