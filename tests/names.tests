@@ -11,7 +11,7 @@ const months: List<Text> = [
 ]
 
 // A block, and the two halves of one way to write it, such as "Q3" and "FY2024".
-data Named { part: Text, year: Text, block: Block }
+pub data Named { part: Text, year: Text, block: Block }
 
 // The calendar month that a fiscal year's period stands for, as its first day.
 fn month_for(calendar: Calendar, year: Int, period: Int) -> Date {
@@ -19,7 +19,7 @@ fn month_for(calendar: Calendar, year: Int, period: Int) -> Date {
 }
 
 // Names the blocks of `year` and of the years on each side, as in "Q3" and "FY2024".
-fn numbered(calendar: Calendar, unit: Unit, mark: Str, year: Int) -> List<Named> {
+pub fn numbered(calendar: Calendar, unit: Unit, mark: Str, year: Int) -> List<Named> {
   blocks_of(calendar, unit, year - 1, year + 1).map(block => Named {
     part: if unit == :year { "" } else { "{unit.name.first_bytes(1)}{block.number}" },
     year: "{mark}{name_of(calendar, block.year).zero_pad(4)}",
@@ -28,7 +28,7 @@ fn numbered(calendar: Calendar, unit: Unit, mark: Str, year: Int) -> List<Named>
 }
 
 // Names the periods of `year` and of two years on each side by their months.
-fn by_month(calendar: Calendar, mark: Str, year: Int) -> List<Named> {
+pub fn by_month(calendar: Calendar, mark: Str, year: Int) -> List<Named> {
   blocks_of(calendar, :period, year - 2, year + 2).map(block => Named {
     part: months[month_for(calendar, block.year, block.number).month - 1],
     year: "{mark}{name_of(calendar, block.year).zero_pad(4)}",
@@ -161,7 +161,7 @@ test "a span of months stays in the pair of years that follows it" (
   }
 }
 
-fn latest_begun(names: [Named], part: Str, day: Date) -> Block {
+pub fn latest_begun(names: [Named], part: Str, day: Date) -> Block {
   name = names.last_where(name => name.part == part and name.block.first <= day)
     else panic("the year before has this part")
   name.block
