@@ -81,6 +81,10 @@ none before them, as in `3QFY24`. These labels are for the July calendar above, 
 | `QTD Nov` | `P04–P05 FY2025` |
 | `CYTD Nov` | `Jan–Nov 2024` |
 | `YTD yesterday` | `FY2025 to 2025-02-13` |
+| `Q3 last year`, `Q3 of prior year` | `Q3 FY2024` |
+| `Nov last year` | `Nov 2023` |
+| `YTD Jan last year` | `P01–P07 FY2024` |
+| `YTD last year` | `FY2024 to 2024-02-14` |
 
 - Years, halves, quarters and periods are fiscal, unless the name says `CY` or `calendar`.
 - Months are the calendar's, unless it says `FY` or `fiscal`, or its year is a pair such as
@@ -99,6 +103,11 @@ none before them, as in `3QFY24`. These labels are for the July calendar above, 
 - The end is a name or a phrase for one block of a smaller unit, where months and periods count as
   one unit. With no year it's the latest begun, so `YTD Jun` closes June in July. A name of the
   total's own unit, as in `FY25 YTD`, runs through today instead.
+- Any name with no written year may be followed once by `last year`, `prior year` or `previous year`,
+  with or without `of`. That gives the match a year earlier of all that comes before, or the reason
+  why that's refused. If this year has no W53, `W53 last year` is last year's, if it had one.
+- A bare month is in today's fiscal year, so `Nov last year` may not be in the last calendar year.
+  Above it's November 2023, since `Nov` is November 2024.
 
 These are refused, since they could give a range that the writer didn't mean:
 
@@ -109,6 +118,8 @@ These are refused, since they could give a range that the writer didn't mean:
 | A total with any other end that isn't one smaller block: `QTD H1`, `QTD last quarter`, `YTD last 3 months`, `YTD Q1–Q2` | `:unrecognized` | `last quarter` alone, or the last block, as in `YTD Q2` |
 | A total that mixes fiscal and calendar: `CYTD P03`, `MTD last week`, `YTD Q2 CY24`. A day can end either kind. `YTD Jan` and `YTD last month` are only read where periods are exactly the calendar's months | `:mixed_total` | `YTD P07`, `YTD last period` or `CYTD Jan` |
 | A total that says `full` and would include today: `YTD next full month` | `:unrecognized` | `YTD next month` |
+| `last year` after a written year, or twice: `Q3 FY25 last year`, `Q3 last year last year` | `:unrecognized` | The year itself, as in `Q3 FY24` |
+| `last year` with no match, or with one that isn't over before today: `today last year` on February 29, `next 2 years last year` | `:no_such_period` | The dates or the years themselves |
 | In a calendar of weeks, a week after a bare year, which may be an ISO week: `2024-W07`, `2024 week 7`, `W01 FY24 to 2024-W10` | `:iso_week` | `W07 FY2024`, `W07 2024` or `FY2024-W07` for the fiscal week. An ISO week needs its dates, as in `2024-02-12 to 2024-02-18` |
 | Two short numbers that stand alone, and may be a date: `11/12`, `23/24`, `03/04 to 04/05`, `03/04 to today` | `:ambiguous_years` | `FY23/24`, `'23/24` or `2023/24` for the fiscal year, and `2024-11-12` for a day. `Q3 23/24` and `P07 23/24` need no more |
 

@@ -425,6 +425,46 @@ test "a total through the next full period is refused if it would include today"
   expect read("YTD next full month", today: "2025-06-30") == "P01 FY2026: 2025-07-01..2025-07-31"
 }
 
+test "last year gives the match of all that comes before it" {
+  expect read(each("Q3 last year", "Q3 of prior year", "this quarter previous year"))
+    == "Q3 FY2024: 2024-01-01..2024-03-31"
+  expect read("Nov last year") == "Nov 2023: 2023-11-01..2023-11-30"
+  expect read("last month last year") == "Jan 2024: 2024-01-01..2024-01-31"
+  expect read("YTD Jan last year") == "P01–P07 FY2024: 2023-07-01..2024-01-31"
+  expect read("YTD Jun last year", today: "2025-07-01") == "P01–P12 FY2024: 2023-07-01..2024-06-30"
+  expect read("YTD last year") == "FY2024 to 2024-02-14: 2023-07-01..2024-02-14"
+  expect read("Nov to today last year") == "Nov 2023 to 2024-02-14: 2023-11-01..2024-02-14"
+  expect read("last year last year") == "FY2023: 2022-07-01..2023-06-30"
+  expect read("the last year") == "FY2024: 2023-07-01..2024-06-30"
+}
+
+test "last year comes once, and never after a written year" {
+  name = each("Q3 FY25", "Q5 FY25", "Q1 FY25–Q3", "Nov to 2025-02-14", "YTD Jan 2025", "11/12")
+  expect read("{name} last year") fails :unrecognized
+  expect read("{each("Q3", "YTD", "YTD Jan", "last year")} last year last year") fails :unrecognized
+  expect read(each("of last year", "Q3 of of last year", "Q1 to last year")) fails :unrecognized
+}
+
+test "last year is refused if there's no match that's over" {
+  expect read("next 2 years last year") fails :no_such_period
+  expect read("next year last year", today: "2025-06-30") fails :no_such_period
+  expect read("today last year", today: "2024-02-29") fails :no_such_period
+}
+
+test "last year keeps the reason for what comes before it" {
+  expect read("Q2 to date last year") fails :not_in_progress
+  expect read("W53 last year") fails :no_weeks
+  expect read("YTD Jan last year", retail) fails :mixed_total
+  expect read("next month last year", today: "9999-12-31") fails :out_of_range
+}
+
+test "W53 last year is last year's 53rd week, unless this year's has a match" {
+  expect read("W53 last year", retail, "2024-06-01") == "W53 FY2023: 2024-01-28..2024-02-03"
+  expect read("W53 last year", retail, each("2024-01-30", "2025-02-14")) fails :no_such_period
+  expect read("W52–W53 last year", retail, "2024-06-01") fails :no_such_period
+  expect read("W53 last year", apple, "2023-06-01") == before("W53 FY23", apple)
+}
+
 test "a refusal says what to write instead" {
   expect "{Problem.not_in_progress}"
     == `the period isn't in progress: write its name alone or followed by "to today"`

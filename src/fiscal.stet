@@ -102,6 +102,12 @@ internal fn Calendar.year_start(self, year: Year) -> Int {
   }
 }
 
+internal fn Calendar.has_extra_week(self, year: Year) -> Bool {
+  require year < 50_000_000
+
+  @year_start(year + 1) - @year_start(year) == 53 * 7
+}
+
 // Returns the fiscal year that the date is in.
 internal fn Calendar.year_at(self, date: time.Date) -> Int {
   claim date.year - 2 <= result <= date.year + 1

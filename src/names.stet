@@ -40,6 +40,9 @@ pub data Year { name: YearName, basis: Basis?, is_pair: Bool = false }
 // A year of two digits can fall outside 0000 to 9999, and is refused once it has dates.
 pub type YearName = Int where -100 <= it <= 10_100
 
+// A date has a year, and so does each form that's refused.
+pub fn Name.has_written_year(self) -> Bool { self is not :block(Block { year: none, .. }) }
+
 // This leaves room for a span's last year to be written near it.
 pub spec fn Name.is_near_a_date(self) -> Bool {
   if self is :block(Block { year: some(year), .. }) { -50 <= year.name <= 10_050 } else { true }

@@ -8,7 +8,7 @@ import ./phrase { Phrase }
 import ./problem { Problem }
 import ./relative { Relative }
 import ./request { Request }
-import ./resolve { resolve, resolve_end, resolve_total }
+import ./resolve { last_years_extra_week, resolve, resolve_end, resolve_total }
 import ./span { Span, date_of, ends_are_in_order }
 import ./total { Total }
 
@@ -48,10 +48,23 @@ pub fn Period.contains(self, date: time.Date) -> Bool {
 }
 
 pub fn answer(request: Request, context: Context) -> Period fails Problem {
-  match request {
+  match request.subject {
+    :phrase(phrase) if request.is_last_year => phrase_last_year(phrase, context)
     :phrase(phrase) => period_for(phrase, context)
+    :total(total) if request.is_last_year => past_match(total_for(total, context), context.today)
     :total(total) => total_for(total, context)
   }
+}
+
+fn phrase_last_year(phrase: Phrase, context: Context) -> Period fails Problem {
+  if last_years_extra_week(phrase, context) is some(week) { return period_for(week, context) }
+  past_match(period_for(phrase, context), context.today)
+}
+
+fn past_match(period: Period, today: time.Date) -> Period fails Problem {
+  found = period.year_earlier() else fail :no_such_period
+  if found.last >= today { fail :no_such_period }
+  found
 }
 
 fn total_for(total: Total, context: Context) -> Period fails Problem {

@@ -8,13 +8,21 @@ import ./relative { Relative, read_relative, strip_to_date }
 import ./tokens { Token }
 import ./wording { asks_for_full_periods }
 
-// A single name is both ends of its span. "FY24 to today" and "from FY24 to date" are spans too.
-pub type Phrase = named(first: Name, last: Name) | to_date(Name) | relative(Relative)
+// A single name is both ends of its span. `since` is "FY24 to today" or "from FY24 to date".
+pub type Phrase = named(first: Name, last: Name) | since(Name) | to_date(Name) | relative(Relative)
+
+pub fn Phrase.has_written_year(self) -> Bool {
+  match self {
+    :named(first, last) => first.has_written_year() or last.has_written_year()
+    :since(name) | :to_date(name) => name.has_written_year()
+    :relative(_) => false
+  }
+}
 
 pub fn read_phrase(tokens: [Token], context: Context) -> Phrase? fails Problem {
   // No wording loses a word such as "last" or "full".
   claim if succeeds and result is some(:relative(found)) { found.heeds(tokens) }
-  claim if succeeds and result is some(:named(_, _) | :to_date(_)) {
+  claim if succeeds and result is some(:named(_, _) | :since(_) | :to_date(_)) {
     not asks_for_full_periods(tokens)
   }
 
@@ -30,7 +38,7 @@ pub fn read_phrase(tokens: [Token], context: Context) -> Phrase? fails Problem {
 
   if strip_to_date(ends) is some(first) {
     name = try read_name(first, context)
-    if has_from or ends is [.., :word("today")] { return :named(name, :date(context.today)) }
+    if has_from or ends is [.., :word("today")] { return :since(name) }
     return :to_date(name)
   }
 

@@ -85,6 +85,14 @@ pub fn strip_to_date(tokens: [Token]) -> [Token]? {
   }
 }
 
+// Returns what comes before a final "last year", unless that's the whole phrase.
+pub fn strip_last_year(tokens: [Token]) -> [Token]? {
+  [.., :word("last" | "prior" | "previous"), :word("year")] = tokens else return none
+  before = tokens[..tokens.size - 2]
+  if before is [] | [:word("the")] { return none }
+  if before is [.., :word("of")] { before[..before.size - 1] } else { before }
+}
+
 fn read_noun(reach: Reach, tokens: [Token]) -> Relative? {
   claim if result is some(found) { found.reach == reach and not asks_for_full_periods(tokens) }
 

@@ -1,14 +1,34 @@
-// Reads all that was typed: a phrase, or a total through an end.
+// Reads all that was typed: a phrase or a total through an end, which "last year" may follow.
 
 import ./names { Context }
 import ./phrase { Phrase, read_phrase }
 import ./problem { Problem }
+import ./relative { strip_last_year }
 import ./tokens { Token }
 import ./total { Total, read_total }
 
-pub type Request = phrase(Phrase) | total(Total)
+// With `is_last_year`, it's the subject's match a year earlier that's asked for.
+pub data Request { subject: Subject, is_last_year: Bool }
+
+pub type Subject = phrase(Phrase) | total(Total)
 
 pub fn read_request(tokens: [Token], context: Context) -> Request? fails Problem {
+  before = strip_last_year(tokens)
+    else return Request { subject: try read_subject(tokens, context), is_last_year: false }
+
+  subject = try read_subject(before, context)
+  if subject.has_written_year() { return none }
+  Request { subject, is_last_year: true }
+}
+
+fn read_subject(tokens: [Token], context: Context) -> Subject? fails Problem {
   if read_phrase(tokens, context) is some(phrase) { return :phrase(phrase) }
   :total(try read_total(tokens, context))
+}
+
+fn Subject.has_written_year(self) -> Bool {
+  match self {
+    :phrase(phrase) => phrase.has_written_year()
+    :total(total) => total.end.has_written_year()
+  }
 }

@@ -4,7 +4,7 @@ part proofs/resolve
 
 import time
 import ./fiscal
-import ./names { Block, Context, Name, Noun, Part, TwoDigits }
+import ./names { Block, Context, Name, Noun, Part, TwoDigits, Year }
 import ./phrase { Phrase }
 import ./problem { Problem }
 import ./relative { Relative }
@@ -23,6 +23,7 @@ pub fn resolve(phrase: Phrase, context: Context) -> Span fails Problem {
 
   match phrase {
     :named(first, last) => between_names(first, last, context)
+    :since(name) => between_names(name, :date(context.today), context)
     :to_date(name) => name_to_date(name, context)
     :relative(relative) => around_today(relative, context)
   }
@@ -93,6 +94,20 @@ fn through_day(scale: Scale, basis: Basis, date: time.Date) -> Span {
   require scale.unit != :day, basis == :fiscal or scale.calendar == fiscal.gregorian
 
   Span { scale, basis, first: scale.index_at(date), end: :day(date.day_number()) }
+}
+
+// "W53 last year" is last year's own 53rd week, when this year has none for it to match. Returns
+// that week's name, or none for any other phrase or year.
+pub fn last_years_extra_week(phrase: Phrase, context: Context) -> Phrase? {
+  part = Part { noun: :week, number: 53 }
+  bare: Name = :block(Block { part, year: none })
+  (calendar, year) = (context.calendar, context.calendar.year_at(context.today))
+  if phrase != :named(bare, bare) or not calendar.has_extra_week(year - 1) { return none }
+
+  // Two years in a row never both have one.
+  name: Name =
+    :block(Block { part, year: Year { name: calendar.name_of(year - 1), basis: :fiscal } })
+  :named(name, name)
 }
 
 // Once FY24 is over, "FY24 to date" could mean that year alone or everything since. A calendar

@@ -50,6 +50,6 @@ fn may_end(total: Noun, end: Phrase) -> Bool {
     :relative(found) => found.noun.unit.is_smaller_than(total.unit)
     :named(:block(block), _) => not total.unit.is_smaller_than(block.part.noun.unit)
     :named(:date(_) | :refused(_), _) => true
-    :to_date(_) => false
+    :since(_) | :to_date(_) => false
   }
 }
