@@ -81,10 +81,10 @@ none before them, as in `3QFY24`. These labels are for the July calendar above, 
 | `QTD Nov` | `P04–P05 FY2025` |
 | `CYTD Nov` | `Jan–Nov 2024` |
 | `YTD yesterday` | `FY2025 to 2025-02-13` |
-| `Q3 last year`, `Q3 of prior year` | `Q3 FY2024` |
+| `Q3 last year`, `Q3 of prior year`, `same quarter last year` | `Q3 FY2024` |
 | `Nov last year` | `Nov 2023` |
 | `YTD Jan last year` | `P01–P07 FY2024` |
-| `YTD last year` | `FY2024 to 2024-02-14` |
+| `YTD last year`, `prior YTD`, `PYTD`, `last year YTD`, `last year to date`, `prior year to date` | `FY2024 to 2024-02-14` |
 
 - Years, halves, quarters and periods are fiscal, unless the name says `CY` or `calendar`.
 - Months are the calendar's, unless it says `FY` or `fiscal`, or its year is a pair such as
@@ -119,7 +119,7 @@ These are refused, since they could give a range that the writer didn't mean:
 | A total that mixes fiscal and calendar: `CYTD P03`, `MTD last week`, `YTD Q2 CY24`. A day can end either kind. `YTD Jan` and `YTD last month` are only read where periods are exactly the calendar's months | `:mixed_total` | `YTD P07`, `YTD last period` or `CYTD Jan` |
 | A total that says `full` and would include today: `YTD next full month` | `:unrecognized` | `YTD next month` |
 | `last year` after a written year, or twice: `Q3 FY25 last year`, `Q3 last year last year` | `:unrecognized` | The year itself, as in `Q3 FY24` |
-| `last year` with no match, or with one that isn't over before today: `today last year` on February 29, `next 2 years last year` | `:no_such_period` | The dates or the years themselves |
+| `last year` with no match, or with one that isn't over before today: `same day last year` on February 29, `next 2 years last year` | `:no_such_period` | The dates or the years themselves |
 | In a calendar of weeks, a week after a bare year, which may be an ISO week: `2024-W07`, `2024 week 7`, `W01 FY24 to 2024-W10` | `:iso_week` | `W07 FY2024`, `W07 2024` or `FY2024-W07` for the fiscal week. An ISO week needs its dates, as in `2024-02-12 to 2024-02-18` |
 | Two short numbers that stand alone, and may be a date: `11/12`, `23/24`, `03/04 to 04/05`, `03/04 to today` | `:ambiguous_years` | `FY23/24`, `'23/24` or `2023/24` for the fiscal year, and `2024-11-12` for a day. `Q3 23/24` and `P07 23/24` need no more |
 

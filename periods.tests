@@ -438,6 +438,24 @@ test "last year gives the match of all that comes before it" {
   expect read("the last year") == "FY2024: 2023-07-01..2024-06-30"
 }
 
+test "the same period last year is this one's match" {
+  expect read(each("same quarter last year", "the same fiscal quarter of prior year"))
+    == "Q3 FY2024: 2024-01-01..2024-03-31"
+  expect read("YTD same month last year") == "P01–P08 FY2024: 2023-07-01..2024-02-29"
+  expect read("same day last year", retail) == "2024-02-16: 2024-02-16..2024-02-16"
+  expect read("same day last year", today: "2024-02-29") fails :no_such_period
+  expect read("same week last year", retail, "2024-01-30") fails :no_such_period
+  expect read("same week last year") fails :no_weeks
+  expect read(each("same quarter", "same last year", "same Q3 last year")) fails :unrecognized
+}
+
+test "YTD last year has other names" {
+  text = each("prior YTD", "PYTD", "last year YTD", "last year to date", "the prior year-to-date")
+  expect read(text) == "FY2024 to 2024-02-14: 2023-07-01..2024-02-14"
+  expect read(text, retail) == "FY2024 to 2024-02-16: 2024-02-04..2024-02-16"
+  expect read("{text} {each("last year", "Jan")}") fails :unrecognized
+}
+
 test "last year comes once, and never after a written year" {
   name = each("Q3 FY25", "Q5 FY25", "Q1 FY25–Q3", "Nov to 2025-02-14", "YTD Jan 2025", "11/12")
   expect read("{name} last year") fails :unrecognized

@@ -93,6 +93,21 @@ pub fn strip_last_year(tokens: [Token]) -> [Token]? {
   if before is [.., :word("of")] { before[..before.size - 1] } else { before }
 }
 
+// Before "last year", "same quarter" is "this quarter".
+pub fn same_as_this(tokens: [Token]) -> List<Token> {
+  tokens.map(token => if token is :word("same") { :word("this") } else { token })
+}
+
+// Whether this is one of the other ways to write "YTD last year".
+pub fn is_prior_ytd(tokens: [Token]) -> Bool {
+  words = skip_word(tokens, ["the"])
+  words is [:word("pytd")]
+      | [:word("prior"), :word("ytd")]
+      | [:word("last"), :word("year"), :word("ytd")]
+    or (words is [.., :word("date")]
+      and strip_to_date(words) is some([:word("last" | "prior"), :word("year")]))
+}
+
 fn read_noun(reach: Reach, tokens: [Token]) -> Relative? {
   claim if result is some(found) { found.reach == reach and not asks_for_full_periods(tokens) }
 

@@ -3,7 +3,7 @@
 import ./names { Context }
 import ./phrase { Phrase, read_phrase }
 import ./problem { Problem }
-import ./relative { strip_last_year }
+import ./relative { Relative, is_prior_ytd, same_as_this, strip_last_year }
 import ./tokens { Token }
 import ./total { Total, read_total }
 
@@ -13,10 +13,15 @@ pub data Request { subject: Subject, is_last_year: Bool }
 pub type Subject = phrase(Phrase) | total(Total)
 
 pub fn read_request(tokens: [Token], context: Context) -> Request? fails Problem {
+  if is_prior_ytd(tokens) {
+    year_to_date = Relative { reach: :to_date, noun: :year }
+    return Request { subject: :phrase(:relative(year_to_date)), is_last_year: true }
+  }
+
   before = strip_last_year(tokens)
     else return Request { subject: try read_subject(tokens, context), is_last_year: false }
 
-  subject = try read_subject(before, context)
+  subject = read_subject(before, context) else try read_subject(same_as_this(before), context)
   if subject.has_written_year() { return none }
   Request { subject, is_last_year: true }
 }

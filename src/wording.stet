@@ -18,6 +18,7 @@ pub spec fn adds_to_date(name: [Token], all: [Token]) -> Bool {
 
 spec fn is_last_word(token: Token) -> Bool {
   token is :word("last" | "previous" | "prior" | "trailing" | "ago" | "yesterday" | "ttm" | "ltm")
+    or token is :word("pytd")
 }
 
 spec fn is_full_word(token: Token) -> Bool {
