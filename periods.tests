@@ -456,6 +456,16 @@ test "YTD last year has other names" {
   expect read("{text} {each("last year", "Jan")}") fails :unrecognized
 }
 
+test "a total may end with a block of last year" {
+  expect read("Mar last year YTD") == "P01–P09 FY2024: 2023-07-01..2024-03-31"
+  expect read("YTD Mar last year") == "P01–P09 FY2023: 2022-07-01..2023-03-31"
+  expect read("same month last year QTD") == "P07–P08 FY2024: 2024-01-01..2024-02-29"
+  expect read("W53 last year QTD", retail, "2024-06-01") == "W40–W53 FY2023: 2023-10-29..2024-02-03"
+  expect read(
+    each("Jan FY25 last year YTD", "Feb last year MTD", "last year QTD", "prior year YTD")
+  ) fails :unrecognized
+}
+
 test "last year comes once, and never after a written year" {
   name = each("Q3 FY25", "Q5 FY25", "Q1 FY25–Q3", "Nov to 2025-02-14", "YTD Jan 2025", "11/12")
   expect read("{name} last year") fails :unrecognized

@@ -68,7 +68,13 @@ fn past_match(period: Period, today: time.Date) -> Period fails Problem {
 }
 
 fn total_for(total: Total, context: Context) -> Period fails Problem {
-  period = period_of(resolve_total(total, resolve_end(total.end, context), context))
+  end = if total.is_end_last_year {
+    phrase_last_year(total.end, context).span
+  } else {
+    resolve_end(total.end, context)
+  }
+
+  period = period_of(resolve_total(total, end, context))
 
   // Full periods never include today, as "YTD next full month" would.
   if total.is_full and period.contains(context.today) { fail :unrecognized }

@@ -2,13 +2,21 @@
 
 import ./names { Context, Noun, read_name }
 import ./phrase { Phrase }
-import ./relative { Relative, read_relative, read_so_far, says_full, skip_word }
+import ./relative {
+  Relative, read_relative, read_so_far, same_as_this, says_full, skip_word, strip_last_year,
+}
 import ./span { Basis }
 import ./tokens { Token }
 
 // The noun and basis are the total's own, as in "YTD". `is_full` is for an end such as "next full
-// month".
-pub data Total { noun: Noun, basis: Basis?, end: Phrase, is_full: Bool }
+// month", and `is_end_last_year` for "Jan last year YTD".
+pub data Total {
+  noun: Noun,
+  basis: Basis?,
+  end: Phrase,
+  is_full: Bool,
+  is_end_last_year: Bool = false,
+}
 
 // "The fiscal half-year-to-date" has this many tokens.
 const longest_total = 9
@@ -22,7 +30,8 @@ pub fn read_total(tokens: [Token], context: Context) -> Total? {
 
     rest = tokens.size - size
     if read_so_far(tokens[rest..]) is some(so_far) {
-      return with_end(so_far, tokens[..rest], context)
+      end = strip_last_year(tokens[..rest]) else return with_end(so_far, tokens[..rest], context)
+      return with_end_last_year(so_far, end, context)
     }
   }
 
@@ -33,6 +42,15 @@ fn with_end(so_far: Relative, tokens: [Token], context: Context) -> Total? {
   end = try read_end(tokens, context)
   if not may_end(so_far.noun, end) { return none }
   Total { noun: so_far.noun, basis: so_far.basis, end, is_full: says_full(tokens) }
+}
+
+// `tokens` is what comes before "last year". Together they're a phrase, so the unit must be
+// smaller.
+fn with_end_last_year(so_far: Relative, tokens: [Token], context: Context) -> Total? {
+  total = try with_end(so_far, same_as_this(tokens), context)
+  is_own_unit = total.end is :named(:block(block), _) and block.part.noun.unit == total.noun.unit
+  if is_own_unit or total.end.has_written_year() { return none }
+  Total { ..total, is_end_last_year: true }
 }
 
 // Reads a name, or a phrase for one block.
