@@ -58,6 +58,10 @@ fn expect_every_phrase(calendar: Calendar, today: Date) {
       expect_same_as_inner(text, calendar, today)
     }
   }
+
+  for text in ["YTD last period", "QTD tomorrow", "CYTD Jan"] {
+    expect_same_as_inner(text, calendar, today)
+  }
 }
 
 type Offset = Int where 0 <= it < 20

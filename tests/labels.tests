@@ -87,6 +87,31 @@ test "any jumble is refused, or has a label that reads back" (
   }
 }
 
+const close_pieces: List<Text> = [
+  "YTD", "QTD", "MTD", "PYTD", "year to date", "to", "of", "last year", "last", "prior", "next",
+  "same", "next full month", "2 days ago", "month", "week", "ago", "Jan", "Q2", "W53", "FY24",
+  "today",
+]
+
+test "any jumble of totals and last years keeps to its words" (
+  calendar: Calendar,
+  today: Date,
+  picks: [u8; 24],
+) {
+  words = picks.map(pick => close_pieces[Int(pick) % close_pieces.size])
+  for start in 0..words.size {
+    for end in start..=min(start + 6, words.size) {
+      text = words[start..end].join(" ")
+      period = periods.parse(text, calendar, today) catch _ { continue }
+      expect_reads_back(period, calendar, today)
+      if text.contains("full") { expect not period.contains(today) }
+      if ["ago", "last", "prior", "PYTD"].any(word => text.contains(word)) {
+        expect period.last < today
+      }
+    }
+  }
+}
+
 test "a very long name is refused without delay" {
   calendar = Calendar { start_month: 1, named_for: :first_year }
   expect periods.parse("Q1-".repeat(100_000), calendar, Date {
