@@ -7,14 +7,15 @@ must not panic
 must terminate
 
 import time
+import ./src/answer { span_for }
 import ./src/fiscal
 import ./src/names { Context }
-import ./src/period { answer, period_of }
+import ./src/period { period_of }
 import ./src/problem
 import ./src/request { read_request }
 import ./src/scale { Scale }
 import ./src/span
-import ./src/tokens { tokenize }
+import ./src/tokens { Token, tokenize }
 import ./src/wording { asks_for_full_periods, says_last }
 
 pub type Calendar = fiscal.Calendar
@@ -42,9 +43,22 @@ pub fn parse(text: Str, calendar: Calendar, today: time.Date) -> Period fails Pr
   // proved.stet shows from this that the label reads back.
   claim if succeeds { period.span_of(result).is_under(calendar) }
 
-  context = Context { calendar, today }
-  request = read_request(tokenize(text), context) else fail :unrecognized
-  answer(request, context)
+  parse_tokens(tokenize(text), Context { calendar, today })
+}
+
+fn parse_tokens(tokens: [Token], context: Context) -> Period fails Problem {
+  // This is too long for a proof to look inside, so every rule about `parse` starts from here.
+  claim if read_request(tokens, context) returns some(request)
+      and span_for(request, context) returns found
+      and found.has_dates()
+      and found.has_names() {
+    succeeds and period.span_of(result) == found
+  } else {
+    fails
+  }
+
+  request = read_request(tokens, context) else fail :unrecognized
+  period_of(span_for(request, context))
 }
 
 // Lists a fiscal year's periods in order, or its halves, quarters, weeks or days. `name` is the

@@ -2,23 +2,32 @@
 
 import time
 import ./periods { Calendar, Layout, Period, Problem, Unit, Weeks, in_year, parse }
+import ./src/answer { end_of, span_for }
 import ./src/days
 import ./src/earlier { spans_match_as_their_days_do, year_earlier }
 import ./src/label
 import ./src/names { Block, Context, Noun, Year, read_name }
 import ./src/period {
-  a_period_is_made_from_its_span, has_days_of, its_ends_are_periods_too, period_for, span_of,
+  a_period_is_made_from_its_span, has_days_of, its_ends_are_periods_too, one_span_has_one_period,
+  period_of, span_of,
 }
-import ./src/phrase
+import ./src/phrase { Phrase }
 import ./src/proofs/spelling
 import ./src/relative { Count, Reach, Relative }
-import ./src/resolve { resolve, to_date_is_in_its_block, written_ends_mean_their_span }
+import ./src/request {
+  Request, last_year_keeps_its_subject, names_are_read_as_phrases, read_request,
+}
+import ./src/resolve {
+  a_total_is_in_its_block, resolve, resolve_total, to_date_is_in_its_block,
+  written_ends_mean_their_span,
+}
 import ./src/scale {
   a_date_has_one_block, blocks_are_in_order, blocks_near_a_date_are_inner, inner_blocks_have_dates,
 }
-import ./src/span { Basis, Span, ends_are_found_by_date }
+import ./src/span { Basis, Span, date_of, ends_are_found_by_date }
 import ./src/tokens { tokenize }
-import ./src/wording { adds_to_date }
+import ./src/total { Total }
+import ./src/wording { adds_last_year, adds_to_date }
 
 // Whatever two years in a row are cut into, the second begins on the day after the first ends.
 pub proof fn years_leave_no_gap(calendar: Calendar, name: time.Year, unit: Unit, next_unit: Unit) {
@@ -53,6 +62,11 @@ spec fn is_first_day_for(first: time.Date, start_date: time.Date, layout: Layout
     :nearest => -3 <= days_late <= 3
     :on_or_before => -6 <= days_late <= 0
   }
+}
+
+// This is what `parse` gives for a phrase by itself, as `span_for` claims.
+fn period_for(phrase: Phrase, context: Context) -> Period fails Problem {
+  period_of(resolve(phrase, context))
 }
 
 // "Last N quarters" ends on the day before "this quarter" begins, and today is in this quarter. The
@@ -170,6 +184,21 @@ pub proof fn next_adds_one_period(counted: Counted, today: time.Date, count: Cou
   }
 }
 
+// "N quarters ago" is the whole quarter that "last N quarters" begins with.
+pub proof fn ago_is_the_first_of_last(counted: Counted, today: time.Date, count: Count) {
+  claim if counted.on(today, :last(count)) returns all {
+    counted.on(today, :ago(count)) == counted.on(all.first, :current)
+  }
+
+  if counted.on(today, :last(count)) returns all {
+    ends_are_found_by_date(span_of(all))
+    its_ends_are_periods_too(all)
+    prove counted.span_on(today, :ago(count))
+      == Span { ..span_of(all), end: :block(span_of(all).first) }
+    prove counted.span_on(all.first, :current) == counted.span_on(today, :ago(count))
+  }
+}
+
 // "Next N quarters" begins on the day after this one, and "quarter to date" is this one so far.
 pub proof fn next_and_to_date_meet_this(counted: Counted, today: time.Date, count: Count) {
   claim if counted.on(today, :current) returns current
@@ -209,7 +238,51 @@ pub proof fn to_date_stays_in_its_period(
       and tokenize(text) returns all
       and adds_to_date(words, all) {
     phrase.to_date_keeps_its_name(words, all, :block(block), context)
+    names_are_read_as_phrases(words, :named(:block(block), :block(block)), context)
+    names_are_read_as_phrases(all, :to_date(:block(block)), context)
     to_date_is_in_its_block(block, context)
+  }
+}
+
+// "QTD Nov" begins on the first day of the quarter that its last day is in. That day is November's
+// last, or for a name of the total's own unit it's today, and is never after the end.
+pub proof fn totals_stay_in_their_unit(total: Total, context: Context) {
+  spec counted = Counted { calendar: context.calendar, noun: total.noun, basis: total.basis }
+
+  claim if span_for(
+    Request { subject: :total(total), is_last_year: false },
+    context,
+  ) returns found {
+    end = end_of(total, context)
+    whole = counted.span_on(date_of(found.last_day()), :current)
+    is_own_unit = end.scale.unit == total.noun.unit
+    found.first_day() == whole.first_day()
+      and found.last_day() <= min(whole.last_day(), end.last_day())
+      and found.last_day() == if is_own_unit { context.today.day_number() } else { end.last_day() }
+  }
+
+  if end_of(total, context) returns end { a_total_is_in_its_block(total, end, context) }
+}
+
+// "Q3 last year" is the match of "Q3", and so for any other name that's accepted by itself.
+pub proof fn last_year_is_the_match(name: Str, text: Str, calendar: Calendar, today: time.Date) {
+  claim if tokenize(name) returns words
+      and tokenize(text) returns all
+      and adds_last_year(words, all)
+      and parse(name, calendar, today) returns period
+      and parse(text, calendar, today) returns found {
+    period.year_earlier() == found
+  }
+
+  context = Context { calendar, today }
+  if tokenize(name) returns words
+      and tokenize(text) returns all
+      and adds_last_year(words, all)
+      and parse(name, calendar, today) returns period
+      and parse(text, calendar, today) returns found {
+    last_year_keeps_its_subject(words, all, context)
+    prove year_earlier(span_of(period)) == span_of(found)
+    a_period_is_made_from_its_span(found)
   }
 }
 
@@ -305,6 +378,12 @@ proof fn labels_read_back(period: Period, calendar: Calendar, today: time.Date) 
   spelling.a_span_is_right(first, last)
   tokens.a_spelling_gives_its_tokens(spelling.spell_span(first, last), period.label)
   phrase.a_span_reads_back(first, last, context)
+  names_are_read_as_phrases(spelling.spell_span(first, last).tokens, :named(first, last), context)
   written_ends_mean_their_span(span_of(period), context)
-  a_period_is_made_from_its_span(period)
+  request = Request { subject: :phrase(:named(first, last)), is_last_year: false }
+  prove span_for(request, context) == span_of(period)
+  prove span_of(period).has_dates() and span_of(period).has_names()
+  prove read_request(tokenize(period.label), context) == request
+  prove parse(period.label, calendar, today) succeeds
+  one_span_has_one_period(parse(period.label, calendar, today), period)
 }

@@ -183,6 +183,16 @@ internal proof fn seven_years_have_an_extra_week(calendar: Calendar, year: Int) 
   days.years_have_their_days(calendar.start_month_of(year), calendar.start_day, 7)
 }
 
+// Two years in a row never both have 53 weeks.
+internal proof fn extra_weeks_are_apart(calendar: Calendar, year: Int) {
+  require -1_000_000 <= year <= 1_000_000
+
+  claim calendar.year_start(year + 1) - calendar.year_start(year - 1) < 2 * 53 * 7
+
+  days.twelve_months_are_a_year(calendar.start_month_of(year), calendar.start_day)
+  days.twelve_months_are_a_year(calendar.start_month_of(year + 1), calendar.start_day)
+}
+
 // `later` may be one past the year's last period, which stands for the next year's first.
 internal proof fn periods_are_in_order(calendar: Calendar, year: Int, earlier: Int, later: Int) {
   require -10_000_000 <= year <= 10_000_000

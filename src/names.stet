@@ -6,7 +6,7 @@ import ./problem { Problem }
 import ./scale { Unit }
 import ./span { Basis }
 import ./tokens { Token }
-import ./wording { asks_for_full_periods }
+import ./wording { asks_for_full_periods, is_finished }
 
 // What a name's meaning depends on.
 pub data Context { calendar: Calendar, today: time.Date }
@@ -62,6 +62,7 @@ pub fn read_name(tokens: [Token], context: Context) -> Name? {
   claim if result is some(name) { name.is_near_a_date() }
   claim result is none or could_be_one_name(tokens)
   claim result is none or tokens is not [.., :word("year" | "years")]
+  claim result is none or is_finished(tokens)
 
   read_digits(tokens, context) else read_block(tokens, context)
 }

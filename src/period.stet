@@ -3,14 +3,8 @@
 import time
 import ./earlier
 import ./label { is_label_of, label_of }
-import ./names { Context }
-import ./phrase { Phrase }
 import ./problem { Problem }
-import ./relative { Relative }
-import ./request { Request }
-import ./resolve { last_years_extra_week, resolve, resolve_end, resolve_total }
 import ./span { Span, date_of, ends_are_in_order }
-import ./total { Total }
 
 // The days from `first` to `last`, including both.
 pub type Period {
@@ -47,53 +41,6 @@ pub fn Period.contains(self, date: time.Date) -> Bool {
   @first <= date <= @last
 }
 
-pub fn answer(request: Request, context: Context) -> Period fails Problem {
-  match request.subject {
-    :phrase(phrase) if request.is_last_year => phrase_last_year(phrase, context)
-    :phrase(phrase) => period_for(phrase, context)
-    :total(total) if request.is_last_year => past_match(total_for(total, context), context.today)
-    :total(total) => total_for(total, context)
-  }
-}
-
-fn phrase_last_year(phrase: Phrase, context: Context) -> Period fails Problem {
-  if last_years_extra_week(phrase, context) is some(week) { return period_for(week, context) }
-  past_match(period_for(phrase, context), context.today)
-}
-
-fn past_match(period: Period, today: time.Date) -> Period fails Problem {
-  found = period.year_earlier() else fail :no_such_period
-  if found.last >= today { fail :no_such_period }
-  found
-}
-
-fn total_for(total: Total, context: Context) -> Period fails Problem {
-  end = if total.is_end_last_year {
-    phrase_last_year(total.end, context).span
-  } else {
-    resolve_end(total.end, context)
-  }
-
-  period = period_of(resolve_total(total, end, context))
-
-  // Full periods never include today, as "YTD next full month" would.
-  if total.is_full and period.contains(context.today) { fail :unrecognized }
-  period
-}
-
-pub fn period_for(phrase: Phrase, context: Context) -> Period fails Problem {
-  // Full periods are over before today, or else begin after it.
-  claim if succeeds and phrase is :relative(Relative { reach: :last(_) | :ago(_), .. }) {
-    result.last.day_number() < context.today.day_number()
-  }
-
-  claim if succeeds and phrase is :relative(Relative { reach: :next(_), .. }) {
-    context.today.day_number() < result.first.day_number()
-  }
-
-  period_of(resolve(phrase, context))
-}
-
 pub fn period_of(span: Span) -> Period fails Problem {
   claim succeeds == (span.has_dates() and span.has_names())
   claim if succeeds { has_days_of(result, span) and result.span == span }
@@ -124,4 +71,8 @@ pub proof fn its_ends_are_periods_too(period: Period) {
 
 pub proof fn a_period_is_made_from_its_span(period: Period) {
   claim period_of(period.span) == period
+}
+
+pub proof fn one_span_has_one_period(period: Period, other: Period) {
+  claim if period.span == other.span { period == other }
 }

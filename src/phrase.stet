@@ -6,7 +6,7 @@ import ./names { Block, Context, Name, Part, Year, read_name }
 import ./problem { Problem }
 import ./relative { Relative, read_relative, strip_to_date }
 import ./tokens { Token }
-import ./wording { asks_for_full_periods }
+import ./wording { asks_for_full_periods, is_finished }
 
 // A single name is both ends of its span. `since` is "FY24 to today" or "from FY24 to date".
 pub type Phrase = named(first: Name, last: Name) | since(Name) | to_date(Name) | relative(Relative)
@@ -19,12 +19,20 @@ pub fn Phrase.has_written_year(self) -> Bool {
   }
 }
 
+pub spec fn Phrase.is_past(self) -> Bool {
+  self is :relative(Relative { reach: :last(_) | :ago(_), .. })
+}
+
+pub spec fn Phrase.is_future(self) -> Bool { self is :relative(Relative { reach: :next(_), .. }) }
+
 pub fn read_phrase(tokens: [Token], context: Context) -> Phrase? fails Problem {
   // No wording loses a word such as "last" or "full".
   claim if succeeds and result is some(:relative(found)) { found.heeds(tokens) }
   claim if succeeds and result is some(:named(_, _) | :since(_) | :to_date(_)) {
     not asks_for_full_periods(tokens)
   }
+
+  claim if succeeds and result is not none { is_finished(tokens) }
 
   if read_relative(tokens) is some(found) { return :relative(found) }
 
@@ -48,6 +56,7 @@ pub fn read_phrase(tokens: [Token], context: Context) -> Phrase? fails Problem {
 // A hyphen may join a span's ends or be inside one, as in "2024-Q1-2024-Q3", so each is tried.
 fn read_span(tokens: [Token], context: Context) -> Phrase? {
   claim if result is some(phrase) { phrase is :named(_, _) and not asks_for_full_periods(tokens) }
+  claim result is none or is_finished(tokens)
 
   // If only one joint gives a reading, that's the answer.
   claim every joint in 0..tokens.size {

@@ -6,7 +6,7 @@ import ./names { Noun, basis_named }
 import ./problem { Problem }
 import ./span { Basis }
 import ./tokens { Token }
-import ./wording { asks_for_full_periods, says_last }
+import ./wording { asks_for_full_periods, is_finished, says_last }
 
 // The basis is none unless the phrase says "fiscal" or "calendar".
 pub data Relative { reach: Reach, noun: Noun, basis: Basis? = none }
@@ -29,6 +29,7 @@ pub spec fn Relative.heeds(self, tokens: [Token]) -> Bool {
 pub fn read_relative(tokens: [Token]) -> Relative? fails Problem {
   claim if fails { says_last(tokens) and tokens is [.., :word(_)] }
   claim if succeeds and result is some(found) { found.heeds(tokens) and tokens is [.., :word(_)] }
+  claim if succeeds and result is not none { is_finished(tokens) }
 
   words = skip_word(tokens, ["the"])
   if words is [:word(word)] { return one_word(word) }
@@ -62,6 +63,9 @@ pub fn read_relative(tokens: [Token]) -> Relative? fails Problem {
 // Reads the "YTD" or "quarter to date" of a total through an end. That total needn't hold today, so
 // it can't say "this" or "to today".
 pub fn read_so_far(tokens: [Token]) -> Relative? {
+  claim if result is some(found) { found.noun != :day and not asks_for_full_periods(tokens) }
+  claim result is none or is_finished(tokens)
+
   words = skip_word(tokens, ["the"])
   found = match words {
     [:word(word)] => try one_word(word)
@@ -73,6 +77,8 @@ pub fn read_so_far(tokens: [Token]) -> Relative? {
 }
 
 pub fn says_full(tokens: [Token]) -> Bool {
+  claim if asks_for_full_periods(tokens) { result or says_last(tokens) }
+
   tokens.any(token => token is :word(word) and full_words.has(word))
 }
 

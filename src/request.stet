@@ -1,18 +1,41 @@
 // Reads all that was typed: a phrase or a total through an end, which "last year" may follow.
 
+part proofs/request
+
 import ./names { Context }
 import ./phrase { Phrase, read_phrase }
 import ./problem { Problem }
 import ./relative { Relative, is_prior_ytd, same_as_this, strip_last_year }
 import ./tokens { Token }
 import ./total { Total, read_total }
+import ./wording { asks_for_full_periods, is_finished, says_last }
 
 // With `is_last_year`, it's the subject's match a year earlier that's asked for.
 pub data Request { subject: Subject, is_last_year: Bool }
 
 pub type Subject = phrase(Phrase) | total(Total)
 
+pub spec fn Request.is_past(self) -> Bool {
+  @is_last_year or match @subject {
+    :phrase(phrase) => phrase.is_past()
+    :total(total) => total.is_past()
+  }
+}
+
+pub spec fn Request.leaves_out_today(self) -> Bool {
+  @is_past() or match @subject {
+    :phrase(phrase) => phrase.is_future()
+    :total(total) => total.is_full
+  }
+}
+
 pub fn read_request(tokens: [Token], context: Context) -> Request? fails Problem {
+  // No wording loses a word such as "last" or "full".
+  claim if succeeds and result is some(found) and says_last(tokens) { found.is_past() }
+  claim if succeeds and result is some(found) and asks_for_full_periods(tokens) {
+    found.leaves_out_today()
+  }
+
   if is_prior_ytd(tokens) {
     year_to_date = Relative { reach: :to_date, noun: :year }
     return Request { subject: :phrase(:relative(year_to_date)), is_last_year: true }
@@ -21,12 +44,16 @@ pub fn read_request(tokens: [Token], context: Context) -> Request? fails Problem
   before = strip_last_year(tokens)
     else return Request { subject: try read_subject(tokens, context), is_last_year: false }
 
+  // It's only said once.
+  if is_prior_ytd(before) or strip_last_year(before) is not none { return none }
   subject = read_subject(before, context) else try read_subject(same_as_this(before), context)
   if subject.has_written_year() { return none }
   Request { subject, is_last_year: true }
 }
 
 fn read_subject(tokens: [Token], context: Context) -> Subject? fails Problem {
+  claim if succeeds and result is not none { is_finished(tokens) }
+
   if read_phrase(tokens, context) is some(phrase) { return :phrase(phrase) }
   :total(try read_total(tokens, context))
 }

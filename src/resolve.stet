@@ -21,6 +21,10 @@ const most_years_back = 7
 pub fn resolve(phrase: Phrase, context: Context) -> Span fails Problem {
   claim if succeeds { result.is_under(context.calendar) }
 
+  // Full periods are over before today, or else begin after it.
+  claim if succeeds and phrase.is_past() { result.last_day() < context.today.day_number() }
+  claim if succeeds and phrase.is_future() { context.today.day_number() < result.first_day() }
+
   match phrase {
     :named(first, last) => between_names(first, last, context)
     :since(name) => between_names(name, :date(context.today), context)
@@ -43,6 +47,7 @@ fn around_today(relative: Relative, context: Context) -> Span fails Problem {
     fail :out_of_range
   }
 
+  proof if relative.reach is :ago(count) { a_date_has_one_block(scale, context.today, now - count) }
   match relative.reach {
     :current => Span { scale, basis, first: now, end: :block(now) }
     :to_date if relative.noun == :day => Span { scale, basis, first: now, end: :block(now) }
@@ -62,13 +67,16 @@ pub fn resolve_end(end: Phrase, context: Context) -> Span fails Problem {
 
 // `end` is the block that the total's end means.
 pub fn resolve_total(total: Total, end: Span, context: Context) -> Span fails Problem {
+  claim if succeeds { result.is_under(context.calendar) }
+
   basis = total.basis else usual_basis(total.noun)
   scale = scale_for(total.noun, basis, context)
   if not suits_basis(end, basis, context) { fail :mixed_total }
 
   // A name of the total's own unit, as in "FY25 YTD", runs through today.
   if end.scale.unit == scale.unit {
-    if end.first != end.scale.index_at(context.today) { fail :not_in_progress }
+    if not end.contains(context.today) { fail :not_in_progress }
+
     return through_day(scale, basis, context.today)
   }
 

@@ -65,6 +65,23 @@ pub fn Span.last_day(self) -> Int {
   }
 }
 
+pub fn Span.contains(self, date: time.Date) -> Bool {
+  @first_day() <= date.day_number() <= @last_day()
+}
+
+// Fails if the span couldn't be a Period, and for the same reason.
+pub fn Span.check(self) fails Problem {
+  claim succeeds == (@has_dates() and @has_names())
+
+  if @last_day() < @first_day() { fail :backwards }
+  _ = (date_of(@first_day()), date_of(@last_day()))
+  if @scale.unit == :day { return }
+  start = @scale.first_index(@scale.calendar.year_named(0))
+  end = @scale.first_index(@scale.calendar.year_named(10_000))
+  last = if @end is :block(index) { index } else { @first }
+  if min(@first, last) < start or max(@first, last) >= end { fail :out_of_range }
+}
+
 pub spec fn Span.has(self, day: Int) -> Bool { @first_day() <= day <= @last_day() }
 
 // Whether a name could mean this span to an organization with this calendar.

@@ -7,6 +7,7 @@ import ./relative {
 }
 import ./span { Basis }
 import ./tokens { Token }
+import ./wording { asks_for_full_periods, is_finished, says_last }
 
 // The noun and basis are the total's own, as in "YTD". `is_full` is for an end such as "next full
 // month", and `is_end_last_year` for "Jan last year YTD".
@@ -16,12 +17,21 @@ pub data Total {
   end: Phrase,
   is_full: Bool,
   is_end_last_year: Bool = false,
+} where noun != :day, may_end(noun, end)
+
+pub spec fn Total.is_past(self) -> Bool { @is_end_last_year or @end.is_past() }
+
+// Whether a word such as "last" or "full" has had its effect.
+pub spec fn Total.heeds(self, tokens: [Token]) -> Bool {
+  @is_past() or (not says_last(tokens) and (@is_full or not asks_for_full_periods(tokens)))
 }
 
 // "The fiscal half-year-to-date" has this many tokens.
 const longest_total = 9
 
 pub fn read_total(tokens: [Token], context: Context) -> Total? {
+  claim if result is some(total) { total.heeds(tokens) and is_finished(tokens) }
+
   // The longest total is taken, so that "last half year to date" isn't "last half YTD".
   for size in reverse 1..=min(longest_total, tokens.size) {
     if read_so_far(tokens[..size]) is some(so_far) {
@@ -39,6 +49,9 @@ pub fn read_total(tokens: [Token], context: Context) -> Total? {
 }
 
 fn with_end(so_far: Relative, tokens: [Token], context: Context) -> Total? {
+  proved require so_far.noun != :day
+  claim if result is some(total) { total.heeds(tokens) and is_finished(tokens) }
+
   end = try read_end(tokens, context)
   if not may_end(so_far.noun, end) { return none }
   Total { noun: so_far.noun, basis: so_far.basis, end, is_full: says_full(tokens) }
@@ -47,25 +60,29 @@ fn with_end(so_far: Relative, tokens: [Token], context: Context) -> Total? {
 // `tokens` is what comes before "last year". Together they're a phrase, so the unit must be
 // smaller.
 fn with_end_last_year(so_far: Relative, tokens: [Token], context: Context) -> Total? {
+  proved require so_far.noun != :day
+  claim if result is some(total) { total.is_end_last_year }
+
   total = try with_end(so_far, same_as_this(tokens), context)
   is_own_unit = total.end is :named(:block(block), _) and block.part.noun.unit == total.noun.unit
   if is_own_unit or total.end.has_written_year() { return none }
   Total { ..total, is_end_last_year: true }
 }
 
-// Reads a name, or a phrase for one block.
 fn read_end(tokens: [Token], context: Context) -> Phrase? {
   if read_name(tokens, context) is some(name) { return :named(name, name) }
 
-  // This only fails for a great many trailing years, which aren't one block either.
-  found = try (read_relative(tokens) catch _ { return none })
-  if found.reach is :current | :last(1) | :ago(_) | :next(1) { :relative(found) } else { none }
+  // This only fails for a great many trailing years, which couldn't be an end anyway.
+  :relative(try (read_relative(tokens) catch _ { return none }))
 }
 
-// An end is of a smaller unit, or is a name of the total's own. A refused name keeps its reason.
+// An end is one block of a smaller unit, or a name of the total's own. A refused name keeps its
+// reason.
 fn may_end(total: Noun, end: Phrase) -> Bool {
   match end {
-    :relative(found) => found.noun.unit.is_smaller_than(total.unit)
+    :relative(found) => found.reach is :current | :last(1) | :ago(_) | :next(1)
+      and found.noun.unit.is_smaller_than(total.unit)
+    :named(first, last) if first != last => false
     :named(:block(block), _) => not total.unit.is_smaller_than(block.part.noun.unit)
     :named(:date(_) | :refused(_), _) => true
     :since(_) | :to_date(_) => false

@@ -1,5 +1,5 @@
-// The words that ask for full periods, or for one to date, for claims. The readers have their own
-// lists, so that one slip can't change both.
+// The words that ask for full periods, one to date or last year's, for claims. The readers have
+// their own lists, so that one slip can't change both.
 
 import ./tokens { Token }
 
@@ -14,6 +14,19 @@ pub spec fn asks_for_full_periods(tokens: [Token]) -> Bool {
 pub spec fn adds_to_date(name: [Token], all: [Token]) -> Bool {
   all == name + [:word("to"), :word("date")]
     or all == name + [:hyphen, :word("to"), :hyphen, :word("date")]
+}
+
+pub spec fn adds_last_year(name: [Token], all: [Token]) -> Bool {
+  all.size > name.size
+    and all[..name.size] == name
+    and all[name.size..] is [:word("last" | "prior" | "previous"), :word("year")]
+      | [:word("of"), :word("last" | "prior" | "previous"), :word("year")]
+}
+
+// No name is empty, or ends in a word that could be taken for the start of "of last year" or "the
+// last year".
+pub spec fn is_finished(tokens: [Token]) -> Bool {
+  tokens is [.., last] and last is not :word("of" | "the")
 }
 
 spec fn is_last_word(token: Token) -> Bool {

@@ -2,6 +2,8 @@
 
 part of earlier
 
+import ../scale { blocks_start_with_a_period, first_period, periods_start_a_week, starts_a_week }
+
 // Only February's length differs from year to year, so the other dates keep their order.
 proof fn dates_keep_their_order(month: days.Month, day: time.Day, date: time.Date) {
   require -999_999_000 <= month
@@ -131,26 +133,6 @@ proof fn first_days_match(scale: Scale, index: Index, start: time.Date) {
   }
 }
 
-// The index of the first period of a year, a half, a quarter or a period.
-spec fn first_period(scale: Scale, index: Int) -> Int {
-  quarter = match scale.unit {
-    :year => index * 4
-    :half => index * 2
-    :quarter => index
-    :period | :week | :day => return index
-  }
-
-  quarter.floor_div(4) * scale.calendar.periods_per_year()
-    + scale.calendar.periods_in_quarters(quarter.floor_mod(4))
-}
-
-proof fn blocks_start_with_a_period(scale: Scale, index: Index) {
-  require -300_000 <= index <= 300_000, scale.blocks_per_year() is not none
-
-  claim -4_000_000 <= first_period(scale, index) <= 4_000_000
-  claim scale.start(index) == Scale { ..scale, unit: :period }.start(first_period(scale, index))
-}
-
 // The match of a week's first or last day is at that end of a week too.
 proof fn weeks_match_whole_weeks(calendar: Calendar, date: time.Date) {
   spec found = match_of(calendar, date)
@@ -163,15 +145,6 @@ proof fn weeks_match_whole_weeks(calendar: Calendar, date: time.Date) {
 
   period = Scale { calendar, unit: :period }.index_at(date)
   periods_start_a_week(calendar, period + 1 - calendar.periods_per_year())
-}
-
-spec fn starts_a_week(calendar: Calendar, day: Int) -> Bool {
-  calendar.layout is :weeks(weeks) and (day - 4 - Int(weeks.starts_on)).floor_mod(7) == 0
-}
-
-proof fn periods_start_a_week(calendar: Calendar, index: Index) {
-  claim calendar.layout is :months
-    or starts_a_week(calendar, Scale { calendar, unit: :period }.start(index))
 }
 
 // The span's days have their matches in its match, and no other day does.

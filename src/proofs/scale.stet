@@ -173,6 +173,82 @@ pub proof fn periods_recur_yearly(calendar: Calendar, index: Index) {
   }
 }
 
+// The index of the first period of a year, a half, a quarter or a period.
+pub spec fn first_period(scale: Scale, index: Int) -> Int {
+  quarter = match scale.unit {
+    :year => index * 4
+    :half => index * 2
+    :quarter => index
+    :period | :week | :day => return index
+  }
+
+  quarter.floor_div(4) * scale.calendar.periods_per_year()
+    + scale.calendar.periods_in_quarters(quarter.floor_mod(4))
+}
+
+pub proof fn blocks_start_with_a_period(scale: Scale, index: Index) {
+  require -300_000 <= index <= 300_000, scale.blocks_per_year() is not none
+
+  claim -4_000_000 <= first_period(scale, index) <= 4_000_000
+  claim scale.start(index) == Scale { ..scale, unit: :period }.start(first_period(scale, index))
+}
+
+pub spec fn starts_a_week(calendar: Calendar, day: Int) -> Bool {
+  calendar.layout is :weeks(weeks) and (day - 4 - Int(weeks.starts_on)).floor_mod(7) == 0
+}
+
+pub proof fn periods_start_a_week(calendar: Calendar, index: Index) {
+  claim calendar.layout is :months
+    or starts_a_week(calendar, Scale { calendar, unit: :period }.start(index))
+}
+
+// A block's first day is the first day of a block of each smaller unit too.
+pub proof fn blocks_start_with_smaller_ones(
+  scale: Scale,
+  smaller: Scale,
+  index: Index,
+  start: time.Date,
+) {
+  require smaller.calendar == scale.calendar, smaller.unit.is_smaller_than(scale.unit)
+  require smaller.unit != :day,
+    -300_000 <= index <= 300_000,
+    start.day_number() == scale.start(index)
+
+  claim smaller.start(smaller.index_at(start)) == start.day_number()
+
+  blocks_start_with_a_period(scale, index)
+  period = first_period(scale, index)
+  if smaller.unit == :week {
+    periods_start_a_week(scale.calendar, period)
+  } else {
+    inner = match (scale.unit, smaller.unit) {
+      (_, :period) => period
+      (:year, :quarter) => index * 4
+      else => index * 2
+    }
+
+    prove smaller.start(inner) == start.day_number()
+    blocks_have_days(smaller, inner)
+    a_date_has_one_block(smaller, start, inner)
+  }
+}
+
+// Where periods are the calendar's months, a month's last day ends a period.
+pub proof fn months_end_with_a_period(calendar: Calendar, month: Index, last: time.Date) {
+  require calendar.has_calendar_months(), -9_000_000 <= month <= 9_000_000
+  require last.day_number() == Scale { calendar: fiscal.gregorian, unit: :period }.end(month)
+
+  spec periods = Scale { calendar, unit: :period }
+
+  claim periods.end(periods.index_at(last)) == last.day_number()
+
+  period = month - calendar.start_month + 1
+  periods_are_months(fiscal.gregorian, month + 1)
+  periods_are_months(calendar, period + 1)
+  blocks_have_days(periods, period)
+  a_date_has_one_block(periods, last, period)
+}
+
 proof fn quarters_have_days(scale: Scale, quarter: Int) {
   require -30_000_000 <= quarter <= 30_000_000
 
