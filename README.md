@@ -145,10 +145,19 @@ Proved, for every calendar, text and day:
   accepted on any day, under the same calendar, and gives an equal Period.
 - **Full periods leave out today.** Once a name has been split into words, if any is `full`,
   `whole`, `complete` or `completed`, it never gets a range that includes today. With `last`,
-  `previous`, `prior`, `trailing`, `yesterday`, `TTM` or `LTM`, its range ends before today.
+  `previous`, `prior`, `trailing`, `ago`, `yesterday`, `PYTD`, `TTM` or `LTM`, its range ends before
+  today.
 - **A count is exact.** Once a phrase has been read as "last N" of a unit, its range is N whole ones,
   and ends on the day before the one in progress begins. "Next N" is the N after that one, and "to
-  date" is that one through today.
+  date" is that one through today. "N ago" is the first of the "last N".
+- **A total stays in its unit.** Once a name has been read as a total through an end, and that end's
+  block has been found, its range begins on the first day of the year, or other unit, that holds its
+  last day. That day is the end's last. For a name of the total's own unit it's today, and is no
+  later than the end's last. Which block the end means, and which totals are refused, is only tested.
+- **Last year is the name's own match.** If a name is accepted both alone and followed by `last year`,
+  `prior year` or `previous year`, with or without `of`, the second is the first's `year_earlier()`.
+  When it's accepted, `same`, the other names of `YTD last year`, and `W53 last year` in a year that
+  has no W53 are only tested.
 - **A name to date stays in its period.** If a name is read as one year, half, quarter, period, week
   or fiscal month, and is accepted both alone and followed by `to date` or `-to-date`, then it holds
   today, and the second range is its days through today. That it's accepted while it's in progress
@@ -175,9 +184,9 @@ Only tested:
 - **Which periods make up each quarter and half.** The proofs take that from the code. Every part's
   dates are compared with a slow model over generated calendars, and some with real companies'.
 - **What a name means, unless it's a label.** That's splitting it into words, whether it's accepted,
-  its unit and count, and the year that it gets. Month names, `CY`, names without a year, spans and
-  relative phrases are compared with the model, and so is each spelling of a pair of years. Dates in
-  other forms are tested not to be read as years, ISO weeks not to be read as fiscal ones, and
-  trailing years to be months. Other spellings have examples.
+  its unit and count, and the year that it gets. Month names, `CY`, names without a year, spans,
+  relative phrases and totals are compared with the model, and so is each spelling of a pair of
+  years. Dates in other forms are tested not to be read as years, ISO weeks not to be read as fiscal
+  ones, and trailing years to be months. Other spellings have examples.
 - **Exactly what's refused in the first and last years,** by comparing relative phrases and their
   matches with those 400 years away.

@@ -18,8 +18,7 @@ import ./src/request {
   Request, last_year_keeps_its_subject, names_are_read_as_phrases, read_request,
 }
 import ./src/resolve {
-  a_total_is_in_its_block, resolve, resolve_total, to_date_is_in_its_block,
-  written_ends_mean_their_span,
+  a_total_is_in_its_block, resolve, to_date_is_in_its_block, written_ends_mean_their_span,
 }
 import ./src/scale {
   a_date_has_one_block, blocks_are_in_order, blocks_near_a_date_are_inner, inner_blocks_have_dates,

@@ -76,7 +76,6 @@ pub fn resolve_total(total: Total, end: Span, context: Context) -> Span fails Pr
   // A name of the total's own unit, as in "FY25 YTD", runs through today.
   if end.scale.unit == scale.unit {
     if not end.contains(context.today) { fail :not_in_progress }
-
     return through_day(scale, basis, context.today)
   }
 
