@@ -191,7 +191,6 @@ pub proof fn ago_is_the_first_of_last(counted: Counted, today: time.Date, count:
 
   if counted.on(today, :last(count)) returns all {
     ends_are_found_by_date(span_of(all))
-    its_ends_are_periods_too(all)
     prove counted.span_on(today, :ago(count))
       == Span { ..span_of(all), end: :block(span_of(all).first) }
     prove counted.span_on(all.first, :current) == counted.span_on(today, :ago(count))
@@ -381,7 +380,6 @@ proof fn labels_read_back(period: Period, calendar: Calendar, today: time.Date) 
   written_ends_mean_their_span(span_of(period), context)
   request = Request { subject: :phrase(:named(first, last)), is_last_year: false }
   prove span_for(request, context) == span_of(period)
-  prove span_of(period).has_dates() and span_of(period).has_names()
   prove read_request(tokenize(period.label), context) == request
   prove parse(period.label, calendar, today) succeeds
   one_span_has_one_period(parse(period.label, calendar, today), period)

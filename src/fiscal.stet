@@ -190,6 +190,8 @@ internal proof fn extra_weeks_are_apart(calendar: Calendar, year: Int) {
   claim calendar.year_start(year + 1) - calendar.year_start(year - 1) < 2 * 53 * 7
 
   days.twelve_months_are_a_year(calendar.start_month_of(year), calendar.start_day)
+
+  // With the next year's, that's at most 732 days, and a start only moves by six.
   days.twelve_months_are_a_year(calendar.start_month_of(year + 1), calendar.start_day)
 }
 

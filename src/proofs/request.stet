@@ -10,10 +10,6 @@ pub proof fn names_are_read_as_phrases(tokens: [Token], phrase: Phrase, context:
   require phrase is not :relative(_)
 
   claim read_request(tokens, context) == Request { subject: :phrase(phrase), is_last_year: false }
-
-  prove not says_last(tokens)
-  prove not is_prior_ytd(tokens)
-  prove strip_last_year(tokens) is none
 }
 
 // If a name is read both alone and followed by "last year", the two have the same subject.
@@ -25,9 +21,6 @@ pub proof fn last_year_keeps_its_subject(name: [Token], all: [Token], context: C
     not alone.is_last_year and both == Request { ..alone, is_last_year: true }
   }
 
-  if read_request(name, context) returns some(_) {
-    prove is_finished(name)
-    prove not is_prior_ytd(all)
-    prove strip_last_year(all) == name
-  }
+  // The name doesn't end in "of", so none of it is taken for the ending.
+  prove if read_request(name, context) returns some(_) { strip_last_year(all) == name }
 }

@@ -17,7 +17,6 @@ pub proof fn written_ends_mean_their_span(span: Span, context: Context) {
   claim resolve(:named(written_ends(span).0, written_ends(span).1), context) == span
 
   spans.ends_are_in_order(span)
-  time.date_round_trip_from_day(span.last_day())
   if span.scale.unit != :day {
     a_written_block_means_its_index(span, span.first, context)
     if span.end is :block(last) { a_written_block_means_its_index(span, last, context) }
@@ -182,7 +181,6 @@ pub proof fn a_total_is_in_its_block(total: Total, end: Span, context: Context) 
     blocks_have_days(end.scale, index)
     a_date_has_one_block(end.scale, last, index)
     if end.basis != basis { months_end_with_a_period(context.calendar, index, last) }
-    prove found.last_day() == end.last_day()
   }
 }
 

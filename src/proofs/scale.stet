@@ -227,6 +227,7 @@ pub proof fn blocks_start_with_smaller_ones(
       else => index * 2
     }
 
+    // That block starts on the same day.
     prove smaller.start(inner) == start.day_number()
     blocks_have_days(smaller, inner)
     a_date_has_one_block(smaller, start, inner)
@@ -243,8 +244,6 @@ pub proof fn months_end_with_a_period(calendar: Calendar, month: Index, last: ti
   claim periods.end(periods.index_at(last)) == last.day_number()
 
   period = month - calendar.start_month + 1
-  periods_are_months(fiscal.gregorian, month + 1)
-  periods_are_months(calendar, period + 1)
   blocks_have_days(periods, period)
   a_date_has_one_block(periods, last, period)
 }

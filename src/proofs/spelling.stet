@@ -107,7 +107,7 @@ pub proof fn a_span_is_right(first: Name, last: Name) {
   // These are the pieces that a label is made of.
   a_name_is_right(first)
   a_name_is_right(last)
-  marks_are_right()
+  marks_are_right()  // A dash or spaces join the names.
   a_word_is_right("to", "to")
 
   // The spaces keep "to" from running into the names.
@@ -126,7 +126,7 @@ proof fn a_name_is_right(name: Name) {
   if name is :block(block) {
     // A block's name is its part and its year.
     a_part_is_right(block.part)
-    if block.year is some(year) { a_year_is_right(year) }
+    if block.year is some(year) { a_year_is_right(year) }  // A first end may have none.
   }
 }
 

@@ -44,7 +44,7 @@ pub proof fn pieces_join(a: Spelling, b: Spelling) {
 
   // The joined text is UTF-8, and has the characters of both pieces.
   utf8_join(a.text, b.text)
-  utf8_chars_join(a.text, b.text)
+  utf8_chars_join(a.text, b.text)  // No character is split at the joint.
   prove chars_of(a.text + b.text) == chars_of(a.text) + chars_of(b.text)
   runs_join(chars_of(a.text), chars_of(b.text))
 }
