@@ -156,8 +156,8 @@ Proved, for every calendar, text and day:
   later than the end's last. Which block the end means, and which totals are refused, is only tested.
 - **Last year is the name's own match.** If a name is accepted both alone and followed by `last year`,
   `prior year` or `previous year`, with or without `of`, the second is the first's `year_earlier()`.
-  When it's accepted, `same`, the other names of `YTD last year`, and `W53 last year` in a year that
-  has no W53 are only tested.
+  Whether the second is accepted is only tested. So are `same quarter last year`, the other names of
+  `YTD last year`, and `W53 last year` in a year that has no W53.
 - **A name to date stays in its period.** If a name is read as one year, half, quarter, period, week
   or fiscal month, and is accepted both alone and followed by `to date` or `-to-date`, then it holds
   today, and the second range is its days through today. That it's accepted while it's in progress

@@ -120,3 +120,10 @@ test "a very long name is refused without delay" {
     day: 14,
   }) fails :unrecognized
 }
+
+test "a very long total or name for last year is refused without delay" {
+  calendar = Calendar { start_month: 1, named_for: :first_year }
+  today = Date { year: 2025, month: 2, day: 14 }
+  text = each("YTD ", "same ", "Q3 last year ").repeat(50_000) + each("last year", "last year YTD")
+  expect periods.parse(text, calendar, today) fails :unrecognized
+}
