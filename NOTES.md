@@ -1,10 +1,12 @@
 # Notes
 
 ## Open questions
-- Should `YTD next full month` be read? Its total would include today, which rule 3 forbids, so it's
-  unrecognized on the days when it would. `YTD next month` is read on any day.
-- Should `prior year YTD`, `previous year to date` and `PYTD Jan` be read? Only the five wordings of
-  `YTD last year` that were asked for are, so these are unrecognized.
+- Should a trailing count take an end that isn't over, such as `LTM Feb` in February or
+  `last 4 quarters to Q4 FY26`? Rules 3 and 9 forbid it, so it's unrecognized in every wording until
+  the day after the end. `LTM Feb last year` is refused along with `LTM Feb`.
+- Should `last 4 weeks to W02 last year` be refused when an extra week leaves its match with three
+  weeks, or five? It gives the match, as `last 4 weeks last year` does, so I took rule 10 to be about
+  the name before `last year`.
 
 ## Rules that must always hold
 1. Every day of a fiscal year is in exactly one of its periods, the extra week included. The same
@@ -20,6 +22,8 @@
 8. A name followed by `last year` never gives me a range other than that name's own match a year
    earlier, if it has one.
 9. A name with `ago`, `last`, `prior` or `PYTD` ends before today.
+10. Any range that I get for a trailing count with an end, such as `LTM Dec 2024`, has exactly the
+    count of blocks that I asked for, and ends on the end's last day.
 
 ## Other rules
 - A span's year belongs to the end that it's written beside, so `Nov–Feb 2024` begins in 2023.
@@ -43,9 +47,9 @@
   `W50 2023-W02`, the year belongs to W50, and both weeks are fiscal.
 - A span's ends are the same kind of period, or it ends on a date. If neither end has a year, its
   last end is in today's fiscal year. Before a date, a first end with no year is the latest begun.
-- That goes for `W53` too, however long ago it was, and for the end of a total. Anywhere else, a
-  `W53` with no year gets the year that any other week would, and is refused if that has 52, except
-  in `W53 last year`.
+- That goes for `W53` too, however long ago it was, and for the end of a total or a trailing count.
+  Anywhere else, a `W53` with no year gets the year that any other week would, and is refused if that
+  has 52, except in `W53 last year`.
 - In a year that has a W53, `W53 last year` is that week's match. So it's last year's W52 if the
   extra week went in an earlier period.
 - `from` before a single name, as in `from 2005-11`, is refused, since it has no end.
@@ -67,3 +71,12 @@
 - A total's end that's refused by itself, as in `YTD Q5` or `YTD 11/12`, keeps its reason.
 - A written year makes `last year` unrecognized even if what comes before has a reason of its own, as
   in `Q5 FY25 last year`. A date, or a pair such as `11/12`, counts as a written year.
+- `prior year YTD`, `previous year YTD` and `previous year to date` are `YTD last year` too. None of
+  its other names takes an end, so `PYTD Jan` is unrecognized.
+- Only `to`, `through`, `ending` or `ended` comes between a trailing count and its end, so
+  `LTM thru Dec` is unrecognized. A count of one has to be written, as in `last 1 quarter to Q1`.
+- A trailing count's end is of the kind that it is by itself. `P12` and `Jan FY24` each end periods or
+  fiscal months. A bare `Jan` ends neither, and a bare `Q3` doesn't end calendar quarters, even where
+  the days would be the same.
+- A name that's refused by itself keeps its reason as a trailing count's end, even if it's of the wrong
+  kind, as in `TTM Q5`. A span or a relative phrase there is always unrecognized.
