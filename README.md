@@ -84,7 +84,7 @@ none before them, as in `3QFY24`. These labels are for the July calendar above, 
 | `Q3 last year`, `Q3 of prior year`, `same quarter last year` | `Q3 FY2024` |
 | `Nov last year` | `Nov 2023` |
 | `YTD Jan last year` | `P01–P07 FY2024` |
-| `YTD last year`, `prior YTD`, `PYTD`, `last year YTD`, `last year to date`, `prior year to date` | `FY2024 to 2024-02-14` |
+| `YTD last year`, `prior YTD`, `PYTD`, `last year YTD`, `prior year YTD`, `previous year YTD`, `last year to date`, `prior year to date`, `previous year to date` | `FY2024 to 2024-02-14` |
 
 - Years, halves, quarters and periods are fiscal, unless the name says `CY` or `calendar`.
 - Months are the calendar's, unless it says `FY` or `fiscal`, or its year is a pair such as

@@ -450,7 +450,16 @@ test "the same period last year is this one's match" {
 }
 
 test "YTD last year has other names" {
-  text = each("prior YTD", "PYTD", "last year YTD", "last year to date", "the prior year-to-date")
+  text = each(
+    "prior YTD",
+    "PYTD",
+    "last year YTD",
+    "last year to date",
+    "the prior year-to-date",
+    "prior year YTD",
+    "previous year YTD",
+    "previous year to date",
+  )
   expect read(text) == "FY2024 to 2024-02-14: 2023-07-01..2024-02-14"
   expect read(text, retail) == "FY2024 to 2024-02-16: 2024-02-04..2024-02-16"
   expect read("{text} {each("last year", "Jan")}") fails :unrecognized
@@ -462,7 +471,7 @@ test "a total may end with a block of last year" {
   expect read("same month last year QTD") == "P07–P08 FY2024: 2024-01-01..2024-02-29"
   expect read("W53 last year QTD", retail, "2024-06-01") == "W40–W53 FY2023: 2023-10-29..2024-02-03"
   expect read(
-    each("Jan FY25 last year YTD", "Feb last year MTD", "last year QTD", "prior year YTD")
+    each("Jan FY25 last year YTD", "Feb last year MTD", "last year QTD", "prior year QTD")
   ) fails :unrecognized
 }
 

@@ -109,9 +109,9 @@ pub fn is_prior_ytd(tokens: [Token]) -> Bool {
   words = skip_word(tokens, ["the"])
   words is [:word("pytd")]
       | [:word("prior"), :word("ytd")]
-      | [:word("last"), :word("year"), :word("ytd")]
+      | [:word("last" | "prior" | "previous"), :word("year"), :word("ytd")]
     or (words is [.., :word("date")]
-      and strip_to_date(words) is some([:word("last" | "prior"), :word("year")]))
+      and strip_to_date(words) is some([:word("last" | "prior" | "previous"), :word("year")]))
 }
 
 fn read_noun(reach: Reach, tokens: [Token]) -> Relative? {
