@@ -74,6 +74,9 @@ none before them, as in `3QFY24`. These labels are for the July calendar above, 
 | `next two quarters` | `Q4 FY2025–Q1 FY2026` |
 | `last 12 months`, `TTM`, `trailing year` | `Feb 2024–Jan 2025` |
 | `last 7 days`, `2025-02-07..2025-02-13` | `2025-02-07 to 2025-02-13` |
+| `LTM Dec 2024`, `TTM Dec`, `last 12 months to December 2024`, `trailing year ended 2024-12` | `Jan–Dec 2024` |
+| `last 4 quarters to Q2`, `previous four quarters ending Q2 FY25` | `Q3 FY2024–Q2 FY2025` |
+| `last 7 days through 2025-01-31` | `2025-01-25 to 2025-01-31` |
 | `year to date`, `YTD`, `FY25 to date`, `FY25 YTD` | `FY2025 to 2025-02-14` |
 | `month to date`, `MTD`, `Feb MTD` | `Feb 2025 to 2025-02-14` |
 | `YTD Jan`, `Jan YTD`, `YTD through P07`, `year to date last month` | `P01–P07 FY2025` |
@@ -83,6 +86,7 @@ none before them, as in `3QFY24`. These labels are for the July calendar above, 
 | `YTD yesterday` | `FY2025 to 2025-02-13` |
 | `Q3 last year`, `Q3 of prior year`, `same quarter last year` | `Q3 FY2024` |
 | `Nov last year` | `Nov 2023` |
+| `LTM Dec last year` | `Jan–Dec 2023` |
 | `YTD Jan last year` | `P01–P07 FY2024` |
 | `YTD last year`, `prior YTD`, `PYTD`, `last year YTD`, `prior year YTD`, `previous year YTD`, `last year to date`, `prior year to date`, `previous year to date` | `FY2024 to 2024-02-14` |
 
@@ -96,12 +100,16 @@ none before them, as in `3QFY24`. These labels are for the July calendar above, 
   latest one begun by then, so `W53 to today` may begin several years ago.
 - `last` never includes the period in progress, even on its last day, and `to date` includes today.
 - `2 quarters ago` is the one whole quarter that `last 2 quarters` begins with, and so for any unit.
+- An end may follow `TTM`, `LTM`, `trailing year` or any wording of `last N`, with `to`, `through`,
+  `ending`, `ended` or nothing between. The range has the same count of blocks, and the end is its
+  final one. That's the name of one block of the kind that's counted, and it has to be over. With no
+  year it's the latest begun, so `TTM Mar` above is `Apr 2023–Mar 2024`.
 - A calendar month or a date before `to date`, as in `Nov 2024 to date`, means everything since.
 - A total through an end, such as `YTD Jan`, runs from the start of the year that holds the end
   through the end's last day, even if that's after today. `CYTD`, `HTD`, `QTD`, `PTD`, `MTD` and `WTD`
   do the same within their own units. `CYTD` and `MTD` are the calendar's, and the rest are fiscal.
-- The end is a name or a phrase for one block of a smaller unit, where months and periods count as
-  one unit. With no year it's the latest begun, so `YTD Jun` closes June in July. A name of the
+- A total's end is a name or a phrase for one block of a smaller unit, where months and periods count
+  as one unit. With no year it's the latest begun, so `YTD Jun` closes June in July. A name of the
   total's own unit, as in `FY25 YTD`, runs through today instead.
 - Any name with no written year may be followed once by `last year`, `prior year` or `previous year`,
   with or without `of`. That gives the match a year earlier of all that comes before, or the reason
@@ -118,6 +126,9 @@ These are refused, since they could give a range that the writer didn't mean:
 | A total with any other end that isn't one smaller block: `QTD H1`, `QTD last quarter`, `YTD last 3 months`, `YTD Q1–Q2` | `:unrecognized` | `last quarter` alone, or the last block, as in `YTD Q2` |
 | A total that mixes fiscal and calendar: `CYTD P03`, `MTD last week`, `YTD Q2 CY24`. A day can end either kind. `YTD Jan` and `YTD last month` are only read where periods are exactly the calendar's months | `:mixed_total` | `YTD P07`, `YTD last period` or `CYTD Jan` |
 | A total that says `full` and would include today: `YTD next full month` | `:unrecognized` | `YTD next month` |
+| A trailing count whose end isn't the name of one block of its kind: `TTM Q2`, `TTM P06`, `last 4 quarters to Dec`, `last 3 months to Oct–Dec`, `LTM last month` | `:unrecognized`, or the end's own reason, as for `last 4 quarters to Q5` | `TTM Dec`, `last 12 periods to P06` or `last 4 quarters to Q2` |
+| An end after a phrase that has no count, or counts forward: `last quarter to Q1`, `next 3 months to Jun` | `:unrecognized` | `Q1`, or a span such as `Apr–Jun` |
+| A trailing count whose end isn't over before today: `LTM Feb`, `last 4 quarters to Q4 FY26` | `:unrecognized` | `LTM Jan`, or a span such as `Mar 2024–Feb 2025` |
 | `last year` after a written year, or twice: `Q3 FY25 last year`, `Q3 last year last year` | `:unrecognized` | The year itself, as in `Q3 FY24` |
 | `last year` with no match, or with one that isn't over before today: `same day last year` on February 29, `next 2 years last year` | `:no_such_period` | The dates or the years themselves |
 | In a calendar of weeks, a week after a bare year, which may be an ISO week: `2024-W07`, `2024 week 7`, `W01 FY24 to 2024-W10` | `:iso_week` | `W07 FY2024`, `W07 2024` or `FY2024-W07` for the fiscal week. An ISO week needs its dates, as in `2024-02-12 to 2024-02-18` |

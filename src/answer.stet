@@ -8,7 +8,7 @@ import ./problem { Problem }
 import ./request { Request }
 import ./resolve {
   a_total_is_in_its_block, an_end_is_whole_blocks, could_end, extra_weeks_are_past_and_alone,
-  last_years_extra_week, resolve, resolve_end, resolve_total,
+  last_years_extra_week, resolve, resolve_end, resolve_total, resolve_trailing,
 }
 import ./span { Span }
 import ./total { Total }
@@ -20,7 +20,7 @@ pub fn span_for(request: Request, context: Context) -> Span fails Problem {
   claim if succeeds and request.is_past() { result.last_day() < today }
   claim if succeeds and request.leaves_out_today() { not result.has(today) }
 
-  // A phrase by itself means just what `resolve` says, and a total what `total_span` does.
+  // A subject by itself means just what `resolve`, `total_span` or `resolve_trailing` says.
   claim if request is Request { subject: :phrase(phrase), is_last_year: false } {
     if resolve(phrase, context) returns span { succeeds and result == span } else { fails }
   }
@@ -29,11 +29,16 @@ pub fn span_for(request: Request, context: Context) -> Span fails Problem {
     total_span(total, context) == result
   }
 
+  claim if succeeds and request is Request { subject: :trailing(trailing), is_last_year: false } {
+    resolve_trailing(trailing, context) == result
+  }
+
   // With "last year", it's the match of whatever that is.
   claim if succeeds and request.is_last_year {
     match request.subject {
       :phrase(phrase) => if resolve(phrase, context) returns span { year_earlier(span) == result }
       :total(total) => year_earlier(total_span(total, context)) == result
+      :trailing(trailing) => year_earlier(resolve_trailing(trailing, context)) == result
     }
   }
 
@@ -42,6 +47,9 @@ pub fn span_for(request: Request, context: Context) -> Span fails Problem {
     :phrase(phrase) => resolve(phrase, context)
     :total(total) if request.is_last_year => past_match(total_span(total, context), context.today)
     :total(total) => total_span(total, context)
+    :trailing(trailing) if request.is_last_year =>
+      past_match(resolve_trailing(trailing, context), context.today)
+    :trailing(trailing) => resolve_trailing(trailing, context)
   }
 }
 

@@ -1,4 +1,5 @@
-// Reads all that was typed: a phrase or a total through an end, which "last year" may follow.
+// Reads all that was typed: a phrase, or a total or a trailing count with its end. "Last year" may
+// follow.
 
 part proofs/request
 
@@ -8,17 +9,19 @@ import ./problem { Problem }
 import ./relative { Relative, is_prior_ytd, same_as_this, strip_last_year }
 import ./tokens { Token }
 import ./total { Total, read_total }
+import ./trailing { Trailing, read_trailing }
 import ./wording { asks_for_full_periods, is_finished, says_last }
 
 // With `is_last_year`, it's the subject's match a year earlier that's asked for.
 pub data Request { subject: Subject, is_last_year: Bool }
 
-pub type Subject = phrase(Phrase) | total(Total)
+pub type Subject = phrase(Phrase) | total(Total) | trailing(Trailing)
 
 pub spec fn Request.is_past(self) -> Bool {
   @is_last_year or match @subject {
     :phrase(phrase) => phrase.is_past()
     :total(total) => total.is_past()
+    :trailing(_) => true
   }
 }
 
@@ -26,6 +29,7 @@ pub spec fn Request.leaves_out_today(self) -> Bool {
   @is_past() or match @subject {
     :phrase(phrase) => phrase.is_future()
     :total(total) => total.is_full
+    :trailing(_) => true
   }
 }
 
@@ -55,12 +59,14 @@ fn read_subject(tokens: [Token], context: Context) -> Subject? fails Problem {
   claim if succeeds and result is not none { is_finished(tokens) }
 
   if read_phrase(tokens, context) is some(phrase) { return :phrase(phrase) }
-  :total(try read_total(tokens, context))
+  if read_total(tokens, context) is some(total) { return :total(total) }
+  :trailing(try read_trailing(tokens, context))
 }
 
 fn Subject.has_written_year(self) -> Bool {
   match self {
     :phrase(phrase) => phrase.has_written_year()
     :total(total) => total.end.has_written_year()
+    :trailing(trailing) => trailing.end.has_written_year()
   }
 }

@@ -11,6 +11,7 @@ import ./relative { Relative }
 import ./scale { Index, Scale }
 import ./span { Basis, Span, date_of }
 import ./total { Total }
+import ./trailing { Trailing }
 
 // No more blocks than this fit in the years 0 to 9999.
 const days_in_all_years = 3_652_425
@@ -34,13 +35,7 @@ pub fn resolve(phrase: Phrase, context: Context) -> Span fails Problem {
 }
 
 fn around_today(relative: Relative, context: Context) -> Span fails Problem {
-  // A day is the same on either basis, and its label can't say which it had.
-  basis = if relative.noun == :day {
-    Basis.fiscal
-  } else {
-    relative.basis else usual_basis(relative.noun)
-  }
-
+  basis = counted_basis(relative.noun, relative.basis)
   scale = scale_for(relative.noun, basis, context)
   now = scale.index_at(context.today)
   if relative.reach is :last(count) | :ago(count) | :next(count) and count > days_in_all_years {
@@ -58,7 +53,30 @@ fn around_today(relative: Relative, context: Context) -> Span fails Problem {
   }
 }
 
-// Returns the block that a total's end means. A name with no year is the latest begun.
+// A day is the same on either basis, and its label can't say which it had.
+fn counted_basis(noun: Noun, written: Basis?) -> Basis {
+  if noun == :day { :fiscal } else { written else usual_basis(noun) }
+}
+
+pub fn resolve_trailing(trailing: Trailing, context: Context) -> Span fails Problem {
+  claim if succeeds { result.is_under(context.calendar) }
+  claim if succeeds { result.last_day() < context.today.day_number() }
+
+  // An end that's refused by itself keeps its reason, whatever its kind.
+  end = resolve_end(:named(trailing.end, trailing.end), context)
+  end.check()
+
+  basis = counted_basis(trailing.noun, trailing.basis)
+  if end.basis != basis or end.scale.unit != trailing.noun.unit { fail :unrecognized }
+  scale = scale_for(trailing.noun, basis, context)
+
+  // Only full blocks are counted, so "LTM Feb" has to wait until February is over.
+  if end.last_day() >= context.today.day_number() { fail :unrecognized }
+  if trailing.count > days_in_all_years { fail :out_of_range }
+  Span { scale, basis, first: end.first - trailing.count + 1, end: end.end }
+}
+
+// Returns the block that ends a total or a trailing count. A name with no year is the latest begun.
 pub fn resolve_end(end: Phrase, context: Context) -> Span fails Problem {
   :named(:block(block), _) = end else return resolve(end, context)
   since = from_block_to_date(block, context.today, context)

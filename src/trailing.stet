@@ -1,0 +1,35 @@
+// Reads a trailing count with an end, such as "LTM Dec 2024" or "last 4 quarters to Q2".
+
+import ./names { Context, Name, Noun, read_name }
+import ./problem { Problem }
+import ./relative { Count, read_relative, skip_word }
+import ./span { Basis }
+import ./tokens { Token }
+import ./wording { is_finished }
+
+// The count, noun and basis are those of the phrase before the end, as in "last 4 quarters".
+pub data Trailing { count: Count, noun: Noun, basis: Basis?, end: Name }
+
+// "The last full 2 full fiscal half-years" has this many tokens.
+const longest_phrase = 9
+
+const joints: [Str; 4] = ["to", "through", "ending", "ended"]
+
+pub fn read_trailing(tokens: [Token], context: Context) -> Trailing? fails Problem {
+  claim if succeeds and result is not none { is_finished(tokens) }
+
+  for size in reverse 1..=min(longest_phrase, tokens.size) {
+    end = read_name(skip_word(tokens[size..], joints), context) else continue
+    phrase = read_relative(tokens[..size]) else continue
+    :last(count) = phrase.reach else continue
+
+    // "Last quarter" is read as "last 1 quarter" is, but has no count.
+    if count == 1 and not tokens[..size].any(token => token is :number(_, _) | :word("one")) {
+      return none
+    }
+
+    return Trailing { count, noun: phrase.noun, basis: phrase.basis, end }
+  }
+
+  none
+}
