@@ -112,6 +112,29 @@ test "any jumble of totals and last years keeps to its words" (
   }
 }
 
+const trailing_pieces: List<Text> = [
+  "LTM", "last 2 quarters", "prior 3 full weeks", "last 7 days", "trailing year", "to", "ended",
+  "Dec", "Q2", "W53", "FY24", "0000", "2024-02-29", "last year",
+]
+
+test "any jumble of trailing counts and ends is over before today" (
+  calendar: Calendar,
+  today: Date,
+  picks: [u8; 24],
+) {
+  words = picks.map(pick => trailing_pieces[Int(pick) % trailing_pieces.size])
+  for lead in trailing_pieces[..5] {
+    for start in 0..words.size {
+      for end in start..=min(start + 3, words.size) {
+        text = "{lead} {words[start..end].join(" ")}"
+        period = periods.parse(text, calendar, today) catch _ { continue }
+        expect_reads_back(period, calendar, today)
+        expect period.last < today
+      }
+    }
+  }
+}
+
 test "a very long name is refused without delay" {
   calendar = Calendar { start_month: 1, named_for: :first_year }
   expect periods.parse("Q1-".repeat(100_000), calendar, Date {
@@ -125,5 +148,12 @@ test "a very long total or name for last year is refused without delay" {
   calendar = Calendar { start_month: 1, named_for: :first_year }
   today = Date { year: 2025, month: 2, day: 14 }
   text = each("YTD ", "same ", "Q3 last year ").repeat(50_000) + each("last year", "last year YTD")
+  expect periods.parse(text, calendar, today) fails :unrecognized
+}
+
+test "a very long trailing count is refused without delay" {
+  calendar = Calendar { start_month: 1, named_for: :first_year }
+  today = Date { year: 2025, month: 2, day: 14 }
+  text = "LTM " + each("LTM ", "to ", "Dec ").repeat(50_000) + each("Dec", "Dec last year")
   expect periods.parse(text, calendar, today) fails :unrecognized
 }

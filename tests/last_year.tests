@@ -27,6 +27,10 @@ const names: List<Text> = [
   "last year",
   "last 3 months",
   "TTM",
+  "LTM Dec",
+  "last 4 quarters to Q2",
+  "last 4 weeks to W02",
+  "last 2 weeks to W53",
   "next year",
   "next 2 years",
   "next 52 weeks",

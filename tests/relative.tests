@@ -113,6 +113,34 @@ test "every wording of last means the same full periods" {
   }
 }
 
+// Checks that the phrase, with its own last block as an end, gives the same range years later.
+fn expect_same_with_end(phrase: Str, last_block: Str) {
+  (calendar, today) = (samples.retail, samples.date("2024-02-04"))
+  end = periods.parse(last_block, calendar, today).label
+  for joint in ["", "to", "through", "ending", "ended"] {
+    expect periods.parse("{phrase} {joint} {end}", calendar, samples.date("2031-06-01"))
+      == periods.parse(phrase, calendar, today)
+  }
+}
+
+test "every wording of last N takes an end" {
+  lead = each("", "the ") + each("last", "previous", "prior", "trailing")
+  full = each("", "full", "whole", "complete", "completed")
+  for (plain_noun, nouns) in noun_wordings {
+    for noun in nouns {
+      last_block = if is_in_months(lead, full, noun) { "last month" } else { "last {plain_noun}" }
+      for count in ["1", "one", "2", "thirteen"] {
+        expect_same_with_end("{lead} {full} {count} {noun}", last_block)
+        expect_same_with_end("{lead} {count} {full} {noun}", last_block)
+      }
+    }
+  }
+}
+
+test "every wording of twelve months takes an end" {
+  expect_same_with_end(each("", "the ") + each("TTM", "LTM", "trailing year"), "last month")
+}
+
 test "ago takes the counts and units that last does" {
   (calendar, today) = (samples.retail, samples.date("2024-02-03"))
   count = each("1", "one", "2", "thirteen")

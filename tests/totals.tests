@@ -8,9 +8,9 @@ import ./names { Named, by_month, latest_begun, numbered }
 
 // The blocks of one unit around a year. `noun` is the unit as it's written in "last fiscal
 // quarter".
-data Cut { noun: Text, is_fiscal: Bool, unit: Unit, names: List<Named> }
+pub data Cut { noun: Text, is_fiscal: Bool, unit: Unit, names: List<Named> }
 
-fn cuts_of(calendar: Calendar, year: Int) -> List<Cut> {
+pub fn cuts_of(calendar: Calendar, year: Int) -> List<Cut> {
   var cuts = List<Cut>()
   for unit in Unit.all {
     if unit == :day or (unit == :week and calendar.layout is :months) { continue }
@@ -26,16 +26,16 @@ fn cuts_of(calendar: Calendar, year: Int) -> List<Cut> {
   cuts + [Cut { noun: "month", is_fiscal: false, unit: :period, names: months }]
 }
 
-fn Cut.at(self, date: Date) -> Named {
+pub fn Cut.at(self, date: Date) -> Named {
   @names.first_where(name => holds(name.block, date)) else panic("the date is near the year")
 }
 
 fn holds(block: Block, date: Date) -> Bool { block.first <= date <= block.last }
 
-fn written(name: Named) -> Text { "{name.part} {name.year}" }
+pub fn written(name: Named) -> Text { "{name.part} {name.year}" }
 
 // A day of the fiscal year that every cut has a block for.
-fn day_in(calendar: Calendar, year: Int, pick: u16) -> Date {
+pub fn day_in(calendar: Calendar, year: Int, pick: u16) -> Date {
   days = days_of(calendar, year).filter(day => year <= day.date.year <= year + 1)
   days[Int(pick) % days.size].date
 }
