@@ -13,10 +13,15 @@ pub data Trailing { count: Count, noun: Noun, basis: Basis?, end: Name }
 // "The last full 2 full fiscal half-years" has this many tokens.
 const longest_phrase = 9
 
+const leads: [Str; 6] = ["last", "previous", "prior", "trailing", "ttm", "ltm"]
 const joints: [Str; 4] = ["to", "through", "ending", "ended"]
 
 pub fn read_trailing(tokens: [Token], context: Context) -> Trailing? fails Problem {
   claim if succeeds and result is not none { is_finished(tokens) }
+
+  // This spares other names the search for an end.
+  [:word(lead), ..] = skip_word(tokens, ["the"]) else return none
+  if not leads.has(lead) { return none }
 
   for size in reverse 1..=min(longest_phrase, tokens.size) {
     end = read_name(skip_word(tokens[size..], joints), context) else continue
