@@ -108,9 +108,9 @@ none before them, as in `3QFY24`. These labels are for the July calendar above, 
 - A total through an end, such as `YTD Jan`, runs from the start of the year that holds the end
   through the end's last day, even if that's after today. `CYTD`, `HTD`, `QTD`, `PTD`, `MTD` and `WTD`
   do the same within their own units. `CYTD` and `MTD` are the calendar's, and the rest are fiscal.
-- A total's end is a name or a phrase for one block of a smaller unit, where months and periods count
-  as one unit. With no year it's the latest begun, so `YTD Jun` closes June in July. A name of the
-  total's own unit, as in `FY25 YTD`, runs through today instead.
+- A total's end is a name or a phrase for one block of a smaller unit, where months and periods
+  count as one unit. With no year it's the latest begun, so `YTD Jun` closes June in July. A name of
+  the total's own unit, as in `FY25 YTD`, runs through today instead.
 - Any name with no written year may be followed once by `last year`, `prior year` or `previous year`,
   with or without `of`. That gives the match a year earlier of all that comes before, or the reason
   why that's refused. If this year has no W53, `W53 last year` is last year's, if it had one.
@@ -161,6 +161,11 @@ Proved, for every calendar, text and day:
 - **A count is exact.** Once a phrase has been read as "last N" of a unit, its range is N whole ones,
   and ends on the day before the one in progress begins. "Next N" is the N after that one, and "to
   date" is that one through today. "N ago" is the first of the "last N".
+- **A trailing count ends where it's told to.** Once a name has been read as a count with an end, and
+  that end's block has been found, its range ends on that block's last day. It's what "last N" is on
+  the next day, so it's exactly N whole ones. An end with a written year is the block that it names
+  alone. Which block an end with no year means, and which names are accepted, is only tested. With
+  `last year` it's a match like any other, so a count of weeks can differ across an extra week.
 - **A total stays in its unit.** Once a name has been read as a total through an end, and that end's
   block has been found, its range begins on the first day of the year, or other unit, that holds its
   last day. That day is the end's last. For a name of the total's own unit it's today, and is no
@@ -196,8 +201,8 @@ Only tested:
   dates are compared with a slow model over generated calendars, and some with real companies'.
 - **What a name means, unless it's a label.** That's splitting it into words, whether it's accepted,
   its unit and count, and the year that it gets. Month names, `CY`, names without a year, spans,
-  relative phrases and totals are compared with the model, and so is each spelling of a pair of
-  years. Dates in other forms are tested not to be read as years, ISO weeks not to be read as fiscal
-  ones, and trailing years to be months. Other spellings have examples.
+  relative phrases, trailing counts and totals are compared with the model, and so is each spelling
+  of a pair of years. Dates in other forms are tested not to be read as years, ISO weeks not to be
+  read as fiscal ones, and trailing years to be months. Other spellings have examples.
 - **Exactly what's refused in the first and last years,** by comparing relative phrases and their
   matches with those 400 years away.

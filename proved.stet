@@ -18,14 +18,17 @@ import ./src/request {
   Request, last_year_keeps_its_subject, names_are_read_as_phrases, read_request,
 }
 import ./src/resolve {
-  a_total_is_in_its_block, resolve, to_date_is_in_its_block, written_ends_mean_their_span,
+  a_total_is_in_its_block, resolve, resolve_end, resolve_trailing, to_date_is_in_its_block,
+  written_ends_mean_their_span,
 }
 import ./src/scale {
-  a_date_has_one_block, blocks_are_in_order, blocks_near_a_date_are_inner, inner_blocks_have_dates,
+  a_date_has_one_block, blocks_are_in_order, blocks_have_days, blocks_near_a_date_are_inner,
+  inner_blocks_have_dates,
 }
 import ./src/span { Basis, Span, date_of, ends_are_found_by_date }
 import ./src/tokens { tokenize }
 import ./src/total { Total }
+import ./src/trailing { Trailing }
 import ./src/wording { adds_last_year, adds_to_date }
 
 // Whatever two years in a row are cut into, the second begins on the day after the first ends.
@@ -239,6 +242,13 @@ pub proof fn to_date_stays_in_its_period(
     names_are_read_as_phrases(words, :named(:block(block), :block(block)), context)
     names_are_read_as_phrases(all, :to_date(:block(block)), context)
     to_date_is_in_its_block(block, context)
+    prove if parse(name, calendar, today) returns whole {
+      resolve(:named(:block(block), :block(block)), context) == span_of(whole)
+    }
+
+    prove if parse(text, calendar, today) returns so_far {
+      resolve(:to_date(:block(block)), context) == span_of(so_far)
+    }
   }
 }
 
@@ -260,6 +270,32 @@ pub proof fn totals_stay_in_their_unit(total: Total, context: Context) {
   }
 
   if end_of(total, context) returns end { a_total_is_in_its_block(total, end, context) }
+}
+
+// "Last 4 quarters to Q2" ends on Q2's last day, and is what "last 4 quarters" is on the next day.
+// So it has exactly as many as it says, as `last_adds_one_period` shows of that phrase.
+pub proof fn trailing_counts_are_exact(trailing: Trailing, context: Context) {
+  spec counted = Counted { calendar: context.calendar, noun: trailing.noun, basis: trailing.basis }
+  spec request = Request { subject: :trailing(trailing), is_last_year: false }
+  spec end = Phrase.named(trailing.end, trailing.end)
+
+  claim if span_for(request, context) returns found {
+    found.last_day() == resolve_end(end, context).last_day()
+      and found == counted.span_on(date_of(found.last_day() + 1), :last(trailing.count))
+  }
+
+  // An end with a year means what it does by itself.
+  claim if span_for(request, context) returns found and trailing.end.has_written_year() {
+    found.last_day() == resolve(end, context).last_day()
+  }
+
+  if resolve_trailing(trailing, context) returns found and found.end is :block(last) {
+    blocks_have_days(found.scale, last + 1)
+    next_day = date_of(found.last_day() + 1)
+    a_date_has_one_block(found.scale, next_day, last + 1)
+    prove found.scale.index_at(next_day) == last + 1
+    prove counted.span_on(next_day, :last(trailing.count)) == found
+  }
 }
 
 // "Q3 last year" is the match of "Q3", and so for any other name that's accepted by itself.

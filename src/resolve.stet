@@ -62,6 +62,22 @@ pub fn resolve_trailing(trailing: Trailing, context: Context) -> Span fails Prob
   claim if succeeds { result.is_under(context.calendar) }
   claim if succeeds { result.last_day() < context.today.day_number() }
 
+  // It's the count of blocks that ends with the end's own.
+  claim if succeeds {
+    resolve_end(:named(trailing.end, trailing.end), context) returns end
+      and end.has_dates()
+      and end.end == :block(end.first)
+      and result == Span { ..end, first: result.first }
+      and result.first == end.first - trailing.count + 1
+  }
+
+  // Those blocks are of the kind that's counted.
+  claim if succeeds {
+    result.basis == counted_basis(trailing.noun, trailing.basis)
+      and scale_for(trailing.noun, result.basis, context) == result.scale
+      and trailing.count <= days_in_all_years
+  }
+
   // An end that's refused by itself keeps its reason, whatever its kind.
   end = resolve_end(:named(trailing.end, trailing.end), context)
   end.check()
