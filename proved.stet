@@ -293,7 +293,6 @@ pub proof fn trailing_counts_are_exact(trailing: Trailing, context: Context) {
     blocks_have_days(found.scale, last + 1)
     next_day = date_of(found.last_day() + 1)
     a_date_has_one_block(found.scale, next_day, last + 1)
-    prove found.scale.index_at(next_day) == last + 1
     prove counted.span_on(next_day, :last(trailing.count)) == found
   }
 }
