@@ -5,8 +5,8 @@
   `last 4 quarters to Q4 FY26`? Rules 3 and 9 forbid it, so it's unrecognized in every wording until
   the day after the end. `LTM Feb last year` is refused along with `LTM Feb`.
 - Should `last 4 weeks to W02 last year` be refused when an extra week leaves its match with three
-  weeks, or five? It gives the match, as `last 4 weeks last year` does, so I took rule 10 to be about
-  the name before `last year`.
+  weeks, or five? It gives the match, as `last 4 weeks last year` does, so I took rule 10 to be
+  about the name before `last year`.
 
 ## Rules that must always hold
 1. Every day of a fiscal year is in exactly one of its periods, the extra week included. The same
@@ -39,17 +39,17 @@
   or week, and `23-24` only beside a quarter or a half. So `FY22/23 to 23/24`, `March 14–15`,
   `02-03-2024`, `11/2012` and `P07, 08-09` are refused. A pair that couldn't be a fiscal year, such
   as `11/14`, is unrecognized and not ambiguous.
-- Where fiscal years don't start on January 1, `2023/24` and `FY2023-24` are the one year that starts
-  in 2023, and two years are written `FY23–FY24`. A bare `2023-24` or `2011-12` is refused there as
-  ambiguous. Where they do, `FY2023-24` is two years and `2023/24` is refused.
+- Where fiscal years don't start on January 1, `2023/24` and `FY2023-24` are the one year that
+  starts in 2023, and two years are written `FY23–FY24`. A bare `2023-24` or `2011-12` is refused
+  there as ambiguous. Where they do, `FY2023-24` is two years and `2023/24` is refused.
 - `Nov–Feb 2023/24` begins with November 2023's period, even if a fiscal year starts before it ends.
 - An apostrophe doesn't make a week's year fiscal, so `'24-W07` is refused as `2024-W07` is. In
   `W50 2023-W02`, the year belongs to W50, and both weeks are fiscal.
 - A span's ends are the same kind of period, or it ends on a date. If neither end has a year, its
   last end is in today's fiscal year. Before a date, a first end with no year is the latest begun.
 - That goes for `W53` too, however long ago it was, and for the end of a total or a trailing count.
-  Anywhere else, a `W53` with no year gets the year that any other week would, and is refused if that
-  has 52, except in `W53 last year`.
+  Anywhere else, a `W53` with no year gets the year that any other week would, and is refused if
+  that has 52, except in `W53 last year`.
 - In a year that has a W53, `W53 last year` is that week's match. So it's last year's W52 if the
   extra week went in an earlier period.
 - `from` before a single name, as in `from 2005-11`, is refused, since it has no end.
@@ -62,21 +62,21 @@
 - A range's dates and its years' names have to be in the years 0000 to 9999.
 - `ago` needs a count, and takes no `full`, so `a month ago` and `2 full months ago` are refused.
 - Any total may be spelled out, as in `quarter to date Nov` or `calendar year to date Nov`, but not
-  with `this` or `to today`. `last half year to date` is refused, since `half` could be in either the
-  end or the total.
+  with `this` or `to today`. `last half year to date` is refused, since `half` could be in either
+  the end or the total.
 - A total's end may be a year earlier. `Mar last year YTD` runs through `Mar last year`, while
   `YTD Mar last year` is the match of `YTD Mar`, which is a year before that until March begins.
 - A bare year or quarter is fiscal beside a total too, so `2025 CYTD` and `CYTD Q2` mix fiscal and
   calendar. So does `CY25 YTD`, even where fiscal years start on January 1.
 - A total's end that's refused by itself, as in `YTD Q5` or `YTD 11/12`, keeps its reason.
-- A written year makes `last year` unrecognized even if what comes before has a reason of its own, as
-  in `Q5 FY25 last year`. A date, or a pair such as `11/12`, counts as a written year.
+- A written year makes `last year` unrecognized even if what comes before has a reason of its own,
+  as in `Q5 FY25 last year`. A date, or a pair such as `11/12`, counts as a written year.
 - `prior year YTD`, `previous year YTD` and `previous year to date` are `YTD last year` too. None of
   its other names takes an end, so `PYTD Jan` is unrecognized.
 - Only `to`, `through`, `ending` or `ended` comes between a trailing count and its end, so
   `LTM thru Dec` is unrecognized. A count of one has to be written, as in `last 1 quarter to Q1`.
-- A trailing count's end is of the kind that it is by itself. `P12` and `Jan FY24` each end periods or
-  fiscal months. A bare `Jan` ends neither, and a bare `Q3` doesn't end calendar quarters, even where
-  the days would be the same.
-- A name that's refused by itself keeps its reason as a trailing count's end, even if it's of the wrong
-  kind, as in `TTM Q5`. A span or a relative phrase there is always unrecognized.
+- A trailing count's end is of the kind that it is by itself. `P12` and `Jan FY24` each end periods
+  or fiscal months. A bare `Jan` ends neither, and a bare `Q3` doesn't end calendar quarters, even
+  where the days would be the same.
+- A name that's refused by itself keeps its reason as a trailing count's end, even if it's of the
+  wrong kind, as in `TTM Q5`. A span or a relative phrase there is always unrecognized.
