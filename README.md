@@ -145,64 +145,63 @@ two cases. In a calendar of weeks, it's a day like any other. If months start on
 February's last days match, since each begins a period, and it's a leap year's 28th that has none.
 
 ## What's proved, and what's tested
+The proofs cover the step from a name's meaning to its dates. Unless the name is a label, whether
+it's understood as its writer meant is only tested. The last list below says what that includes.
+
 Proved, for every calendar, text and day:
 - **Nothing crashes.** No call panics, and each one ends. That doesn't cover running out of memory.
 - **A year is covered once.** The parts that `in_year` lists hold each of the year's days exactly
   once, and the next year's begin on the following day. A year of weeks has 52 or 53 of them.
-- **A year follows its calendar.** From 0001 on, the year that `in_year` gives for a name begins on
-  the start date, or on the weekday that `rule` picks. In a calendar of weeks, each period has the
-  weeks that `pattern` gives it, and a 53rd goes where `extra_week_in` says.
-- **Labels read back.** The label of any Period from `parse`, `in_year` or `year_earlier()` is
-  accepted on any day, under the same calendar, and gives an equal Period.
-- **Full periods leave out today.** Once a name has been split into words, if any is `full`,
-  `whole`, `complete` or `completed`, it never gets a range that includes today. With `last`,
-  `previous`, `prior`, `trailing`, `ago`, `yesterday`, `PYTD`, `TTM` or `LTM`, its range ends before
-  today.
-- **A count is exact.** Once a phrase has been read as "last N" of a unit, its range is N whole ones,
-  and ends on the day before the one in progress begins. "Next N" is the N after that one, and "to
-  date" is that one through today. "N ago" is the first of the "last N".
-- **A trailing count ends where it's told to.** Once a name has been read as a count with an end, and
-  that end's block has been found, its range ends on that block's last day. It's what "last N" is on
-  the next day, so it's exactly N whole ones. An end with a written year is the block that it names
-  alone. Which block an end with no year means, and which names are accepted, is only tested. With
-  `last year` it's a match like any other, so a count of weeks can differ across an extra week.
-- **A total stays in its unit.** Once a name has been read as a total through an end, and that end's
-  block has been found, its range begins on the first day of the year, or other unit, that holds its
-  last day. That day is the end's last. For a name of the total's own unit it's today, and is no
-  later than the end's last. Which block the end means, and which totals are refused, is only tested.
-- **Last year is the name's own match.** If a name is accepted both alone and followed by `last year`,
-  `prior year` or `previous year`, with or without `of`, the second is the first's `year_earlier()`.
-  Whether the second is accepted is only tested. So are `same quarter last year`, the other names of
-  `YTD last year`, and `W53 last year` in a year that has no W53.
-- **A name to date stays in its period.** If a name is read as one year, half, quarter, period, week
-  or fiscal month, and is accepted both alone and followed by `to date` or `-to-date`, then it holds
-  today, and the second range is its days through today. That it's accepted while it's in progress
-  is only tested.
-- **The search for a first end goes far enough.** Once a span has been read as `W53` to a date, a
-  start is found if any year's W53 has begun by then, however long ago. It's no earlier than that
-  W53's, and no later than the date. The same goes for any other part with no year. That the start
-  is the named part's is only tested.
-- **A day matches the same day a year earlier.** With weeks, that's the same day of the same period,
-  and only a day that last year's period lacked has no match. With months, it's the same date, and
-  only February 29 has none. A period's first day always matches its first day. So if months
-  start on the 29th or later, February's last days match, and a leap year's 28th has none instead.
-- **A range matches as its days do.** The match of any range holds the match of each of its days
-  that has one, and of no other day. Whole years, halves, quarters, periods and months match the
-  same ones. Any other match begins and ends on the matches of the range's first and last days,
-  where those have them. The days of a calendar month or a `CY` range always go by date.
-- **These aren't refused,** if the calendar has the unit: listing any year from 0002 to 9997, and
-  a phrase that's been read as relative to today, if today is at least its count plus three years
-  from the years 0000 and 9999. `year_earlier()` never fails for a range that begins in 0003 or later.
+- **A year follows its calendar.** From 0001 on, the year that `in_year` lists begins on the start
+  date, or on the weekday that `rule` picks. In a calendar of weeks, each period has the weeks that
+  `pattern` gives it, and a 53rd goes where `extra_week_in` says.
+- **Labels read back.** Under the same calendar, the label of any Period from `parse`, `in_year` or
+  `year_earlier()` gives an equal Period on any day.
+- **Full periods leave out today.** A name with the word `full`, `whole`, `complete` or `completed`
+  never includes today. One with `last`, `previous`, `prior`, `trailing`, `ago`, `yesterday`, `PYTD`,
+  `TTM` or `LTM` ends before today.
+- **Last year is the name's own match.** `Q3 last year` is the `year_earlier()` of `Q3`, and so for
+  any name, whenever both are accepted. That goes for `prior year` and `previous year` too, with or
+  without `of`.
+- **A day matches the same day a year earlier,** exactly as "A year earlier" above says, and only
+  the days that it names have no match. A period's first day always matches its first day.
+- **A range matches as its days do.** Its match holds the matches of its own days, and of no others.
+  Whole years, halves, quarters, periods and months match the same ones. Any other match begins and
+  ends on the matches of the range's first and last days, where those have them. Calendar months and
+  `CY` ranges go by date, even in a calendar of weeks.
+- **Ordinary years aren't refused.** `in_year` lists any year from 0002 to 9997, in any unit that
+  the calendar has. `year_earlier()` never fails for a range that begins in 0003 or later.
+
+The next six are proved too, but not once `last year` follows the name. That gives a match, whose
+length can differ: `last 4 weeks last year` has three weeks or five across an extra week.
+- **A count is exact.** `last 3 quarters` is three whole ones, and ends on the day before this
+  quarter begins. `3 quarters ago` is the first of them, `next 3 quarters` is the three after this
+  one, and `quarter to date` is this one through today. So it is for any count and unit.
+- **Those phrases aren't refused,** if the calendar has the unit and today is far enough from the
+  years 0000 and 9999, which is the count plus three years. That doesn't cover one with an end.
+- **A trailing count ends where it's told to.** `last 4 quarters to Q2 FY25` is exactly four whole
+  ones, and ends on the last day of `Q2 FY25`. So it is for any count, unit and end.
+- **A total stays in its unit.** `QTD Nov` ends on November's last day, and begins on the first day
+  of the quarter that holds that day. So it is for any total and end, except that one with a name
+  of its own unit, as in `FY25 YTD`, ends today, and never after that name does.
+- **A name to date stays in its period.** Whenever `Q3` and `Q3 to date` are both accepted, `Q3`
+  holds today, and `Q3 to date` is its days through today. So it is for any year, half, quarter,
+  period, week or fiscal month.
+- **A start with no year is found, however long ago.** In a span such as `W53 to 2025-02-14`, a
+  start is found if any W53 has begun by that date. It's no earlier than the latest one's first day,
+  and no later than the date. So it is for any other part of a year.
 
 The claims are in periods.stet, proved.stet and src/, and their longer proofs are in src/proofs/.
 
-Only tested:
+Only tested, by examples or against a slow model over generated calendars:
+- **What a name means, unless it's a label.** That's how it's split into words, its unit and count,
+  whether it's fiscal, and the year that it gets. So it includes which century a short year is in,
+  and which block a start or an end with no year means, as in `W53 to today`, `YTD Jan` or `TTM Mar`.
+  It also includes `same quarter last year`, the other names of `YTD last year`, and `W53 last year`
+  in a year that has no W53.
+- **Which names are accepted, and the reason for a refusal,** beyond what's said above. Dates in
+  other forms are tested not to be read as years, and ISO weeks not to be read as fiscal ones. In
+  the first and last years, relative phrases and their matches are compared with those 400 years
+  away.
 - **Which periods make up each quarter and half.** The proofs take that from the code. Every part's
-  dates are compared with a slow model over generated calendars, and some with real companies'.
-- **What a name means, unless it's a label.** That's splitting it into words, whether it's accepted,
-  its unit and count, and the year that it gets. Month names, `CY`, names without a year, spans,
-  relative phrases, trailing counts and totals are compared with the model, and so is each spelling
-  of a pair of years. Dates in other forms are tested not to be read as years, ISO weeks not to be
-  read as fiscal ones, and trailing years to be months. Other spellings have examples.
-- **Exactly what's refused in the first and last years,** by comparing relative phrases and their
-  matches with those 400 years away.
+  dates are compared with the model, and some with real companies'.
