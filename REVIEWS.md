@@ -54,3 +54,61 @@ These follow README.md or NOTES.md, but could hurt a user. The first four give n
    `last 7 days to 2025-02-14` are refused, though the ticket doesn't ask for that. The message says
    that it isn't a period name, so nobody is told that it will be read once the end is over. This is
    open in NOTES.md.
+
+## 2027-01-08, a second review, at 470cc12
+The calendars and today are as above. The code hasn't changed, so both bugs above are still there.
+
+### What I tried
+- `in_year` in every unit, and `year_earlier()` of each part, of ranges of dates and of `YTD`, `QTD`
+  and the like, against a model of my own. That was 962,000 ranges under 1,500 random calendars, with
+  many late start days, early extra weeks and years around 1900 and 2100. All agreed.
+- The last two tickets' rule that every accepted name keeps its answer. I ran every string of up to
+  four of 52 words and marks, and 1.5 million longer jumbles, through this commit and the one before
+  each ticket. No accepted name changed its label, dates or match.
+- Reading several hundred of the forms that those runs accepted, and about 120 names by hand, for
+  ones that mean something else to their writer.
+- README.md's advice for a year that's known by its end, and `in_year` in the first and last years.
+- Changing a count or a span from one day to thousands of years. Each call took 1 to 3 µs.
+
+### Bugs
+Both are small, and neither gives a warning.
+
+1. **README.md's "add a day" gives wrong years for one that ends nearest February 28.** Take a year
+   that ends on the Saturday nearest February 28, with `named_for: :last_year`. By that advice it
+   starts on the Sunday nearest February 29 or March 1. Either one ends some years a week off:
+
+   | Start date | Name | It should end on | It ends on | Also wrong, from 2000 to 2050 |
+   |-|-|-|-|-|
+   | February 29 | `FY2029` | 2029-03-03 | 2029-02-24 | 2001, 2007, 2018, 2035, 2046 |
+   | March 1 | `FY2012` | 2012-02-25 | 2012-03-03 | 2040 |
+
+   The package does follow the calendar that it's given. The Sunday on or after February 26 is right
+   in all of those years, but nothing leads a reader to it.
+2. **More fractions are read as whole numbers** than bug 2 above lists. Under July, `last.5 years`
+   gives the five years `FY2020–FY2024`. It should be refused, as `last .5 years` is, since README.md
+   says that a space is only needed between two words or two numbers. So should `next.5 years`, and
+   the decimal commas in `last ,5 years` and `,5 years ago`, which are all read as five.
+
+### For the owner to decide
+These follow README.md, NOTES.md or a ticket, or nothing rules them out. None gives a warning.
+
+1. **Should a range of days be compared with one of another length?** Under retail, the match of
+   `last 30 days` is `2024-01-10 to 2024-02-15`, which is 37 days. The match of `last 7 days` has
+   14 days on 2025-02-05, and one day on 2024-02-05. README.md says that lengths can differ across an
+   extra week, but a daily report would show sales halved. Question 3 above is the same for a name
+   that says `last year`, while this reaches every caller of `year_earlier()`.
+2. **Should `same period last year` be refused?** In a report it usually means whatever range is being
+   shown, a year earlier, which the package can't know. Under July it gives February alone, as
+   `P08 FY2024`, since the ticket reads `same … last year` alike for every unit.
+3. **Should `Dec to Dec 2024` be one month?** Under July it's `Dec 2024`, `June to June` is
+   `Jun 2025`, and `Q4 2023 to Q4` is `Q4 FY2023`. Someone who writes both ends likely means a year
+   or so. No page says what a span from a part to the same part means.
+4. **Should a week in digits be read as a span of years?** Under retail, `2024-45` and `FY2024-45`
+   are the 22 years `FY2024–FY2045`, while `2024-W45` is refused as an ISO week. In a column of such
+   weeks, `2024-07` is July, `2024-13` is refused as backwards and `2024-24` is all of FY2024.
+5. **Should a hyphen with spaces around it join a date's parts?** Under July, `2024-01 - 06` is the
+   one day 2024-01-06, though `2024-01–06` is refused. `2010 - 12` is `Dec 2010`, though `2010–12`
+   and `2010 to 12` are `FY2010–FY2012`.
+6. **Should a year be taken for a count, or a pair for a year?** Under July, `next 2026 fiscal year`
+   is `FY2026–FY4051`, and `the previous 2023 financial year` is `FY0002–FY2024`, though the nouns are
+   singular. `FY2324`, a short way to write FY23/24, begins in the year 2323.
