@@ -475,6 +475,28 @@ test "a total may end with a block of last year" {
   ) fails :unrecognized
 }
 
+test "the last quarter of last year isn't taken for last quarter a year earlier" {
+  text = each(
+    "last quarter of last year",
+    "last 3 months of last year",
+    "last day of last year",
+    "the last full month of prior year",
+    "last month of last year YTD",
+    "YTD last month of last year",
+  )
+  expect read(text, each(australia, january)) fails _
+  expect read("last week of last year", retail) fails _
+}
+
+test "last year is still read without of, or after anything but last and a unit" {
+  expect read("last quarter last year").starts_with("Q2 FY2024:")
+  expect read("first quarter of last year").starts_with("Q1 FY2024:")
+  expect read("same quarter of last year").starts_with("Q3 FY2024:")
+  expect read("last 3 months to Dec of last year").starts_with("Oct–Dec 2023:")
+  expect read("{each("previous", "prior")} quarter of last year").starts_with("Q2 FY2024:")
+  expect read("{each("TTM", "trailing 12 months")} of last year").starts_with("Feb 2023–Jan 2024:")
+}
+
 test "last year comes once, and never after a written year" {
   name = each("Q3 FY25", "Q5 FY25", "Q1 FY25–Q3", "Nov to 2025-02-14", "YTD Jan 2025", "11/12")
   expect read("{name} last year") fails :unrecognized
