@@ -5,6 +5,7 @@ import periods { Calendar, Period }
 import time { Date }
 import ../src/samples
 import ./model { blocks_of, ends_of, gregorian, name_of }
+import ./relative { noun_wordings }
 
 const today = Date { year: 2025, month: 2, day: 14 }
 const marks: List<Text> = ["-", "–", "/", ".", " ", ", ", " to "]
@@ -185,5 +186,28 @@ test "a count with a fraction or a sign is refused" (whole: u8, fraction: u8) {
     for count in [".", "{whole}.", "{whole},", "{whole}/", "-", "-.", "+", "−"] {
       expect periods.parse("{lead} {count}{fraction} months", gregorian, today) fails :unrecognized
     }
+  }
+}
+
+// Every way to ask for the final blocks of last year, alone and as the end of a total.
+fn last_of_last_year(noun: Str) -> List<Text> {
+  var texts = List<Text>()
+  for count in ["", "full", "1", "one", "3", "whole 12", "two completed", "full 2 full"] {
+    for year in ["last year", "prior year", "previous year"] {
+      for (before, after) in [("", ""), ("the", ""), ("YTD", ""), ("QTD to the", ""), ("", "YTD")] {
+        texts.push("{before} last {count} {noun} of {year} {after}")
+      }
+    }
+  }
+
+  texts
+}
+
+test "the last of last year never ends on any day but its last" (calendar: Calendar, pick: u8) {
+  year_ends = ["last year", "last CY"].map(year => periods.parse(year, calendar, today).last)
+  nouns = noun_wordings.flat_map(((_, wordings)) => wordings)
+  for text in last_of_last_year(nouns[Int(pick) % nouns.size]) {
+    found = reading(text, calendar)
+    expect found is none or (found is some(period) and year_ends.has(period.last))
   }
 }

@@ -65,7 +65,7 @@ test "counts back and forward have the model's days" (
   }
 }
 
-const noun_wordings: List<(Text, List<Text>)> = [
+pub const noun_wordings: List<(Text, List<Text>)> = [
   ("year", ["year", "years", "FY", "fiscal years", "financial year"]),
   ("calendar year", ["CY", "calendar years"]),
   ("half", ["half", "halves", "half year", "half-years"]),
