@@ -71,6 +71,9 @@
 - A total's end that's refused by itself, as in `YTD Q5` or `YTD 11/12`, keeps its reason.
 - A written year makes `last year` unrecognized even if what comes before has a reason of its own,
   as in `Q5 FY25 last year`. A date, or a pair such as `11/12`, counts as a written year.
+- Only the word `last` is refused before a unit and `of last year`, so
+  `previous quarter of last year` is the match of `previous quarter`. That reason comes before the
+  calendar's, such as having no weeks. `last months of last year` is unrecognized, as `last months` is.
 - `prior year YTD`, `previous year YTD` and `previous year to date` are `YTD last year` too. None of
   its other names takes an end, so `PYTD Jan` is unrecognized.
 - Only `to`, `through`, `ending` or `ended` comes between a trailing count and its end, so

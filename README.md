@@ -113,7 +113,8 @@ none before them, as in `3QFY24`. These labels are for the July calendar above, 
   the total's own unit, as in `FY25 YTD`, runs through today instead.
 - Any name with no written year may be followed once by `last year`, `prior year` or `previous year`,
   with or without `of`. That gives the match a year earlier of all that comes before, or the reason
-  why that's refused. If this year has no W53, `W53 last year` is last year's, if it had one.
+  why that's refused. If this year has no W53, `W53 last year` is last year's, if it had one. After
+  `last` and a unit, as in `last quarter last year`, leave out the `of`.
 - A bare month is in today's fiscal year, so `Nov last year` may not be in the last calendar year.
   Above it's November 2023, since `Nov` is November 2024.
 
@@ -130,6 +131,7 @@ These are refused, since they could give a range that the writer didn't mean:
 | An end after a phrase that has no count, or counts forward: `last quarter to Q1`, `next 3 months to Jun` | `:unrecognized` | `Q1`, or a span such as `Apr–Jun` |
 | A trailing count whose end isn't over before today: `LTM Feb`, `last 4 quarters to Q4 FY26` | `:unrecognized` | `LTM Jan`, or a span such as `Mar 2024–Feb 2025` |
 | `last year` after a written year, or twice: `Q3 FY25 last year`, `Q3 last year last year` | `:unrecognized` | The year itself, as in `Q3 FY24` |
+| `last` and a unit straight before `of last year`, `of prior year` or `of previous year`, anywhere in a name: `last quarter of last year`, `YTD last month of prior year` | `:ambiguous_last` | `Q4 last year` for that year's final quarter, and `last quarter last year` for last quarter's match |
 | `last year` with no match, or with one that isn't over before today: `same day last year` on February 29, `next 2 years last year` | `:no_such_period` | The dates or the years themselves |
 | In a calendar of weeks, a week after a bare year, which may be an ISO week: `2024-W07`, `2024 week 7`, `W01 FY24 to 2024-W10` | `:iso_week` | `W07 FY2024`, `W07 2024` or `FY2024-W07` for the fiscal week. An ISO week needs its dates, as in `2024-02-12 to 2024-02-18` |
 | Two short numbers that stand alone, and may be a date: `11/12`, `23/24`, `03/04 to 04/05`, `03/04 to today` | `:ambiguous_years` | `FY23/24`, `'23/24` or `2023/24` for the fiscal year, and `2024-11-12` for a day. `Q3 23/24` and `P07 23/24` need no more |

@@ -484,8 +484,20 @@ test "the last quarter of last year isn't taken for last quarter a year earlier"
     "last month of last year YTD",
     "YTD last month of last year",
   )
-  expect read(text, each(australia, january)) fails _
-  expect read("last week of last year", retail) fails _
+  expect read(text, each(australia, january)) fails :ambiguous_last
+  expect read("last week of last year", retail) fails :ambiguous_last
+}
+
+test "the last of last year has its own reason, whatever else is in the name" {
+  text = each(
+    "last week of last year",
+    "last full 2 full fiscal half-years of previous year",
+    "last month of last year YTD last year",
+    "last quarter of last year to date",
+    "Q1 to last quarter of last year",
+  )
+  expect read(text) fails :ambiguous_last
+  expect read("{each("last", "last months", "last 0 days")} of last year") fails :unrecognized
 }
 
 test "last year is still read without of, or after anything but last and a unit" {
@@ -643,6 +655,8 @@ test "a refusal says what to write instead" {
   expect "{Problem.iso_week}" == "ISO weeks aren't read: write a fiscal week as W07 FY2024"
   expect "{Problem.mixed_total}"
     == "the total mixes fiscal and calendar: try YTD P07, YTD last period or CYTD Jan"
+  expect "{Problem.ambiguous_last}"
+    == "write Q4 last year for the final one, or last quarter last year for the match"
 }
 
 test "half a year isn't read as five" { expect read("last .5 years") fails :unrecognized }

@@ -11,6 +11,7 @@ pub table Problem  | message: Str {
   not_in_progress  | `the period isn't in progress: write its name alone or followed by "to today"`
   iso_week         | "ISO weeks aren't read: write a fiscal week as W07 FY2024"
   mixed_total      | "the total mixes fiscal and calendar: try YTD P07, YTD last period or CYTD Jan"
+  ambiguous_last   | "write Q4 last year for the final one, or last quarter last year for the match"
 }
 
 pub Problem is Shown {

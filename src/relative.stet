@@ -17,6 +17,9 @@ pub type Reach = current | to_date | last(Count) | ago(Count) | next(Count)
 
 pub type Count = Int where it >= 1
 
+// "The last full 2 full fiscal half-years" has this many tokens.
+pub const longest_phrase = 9
+
 // Whether a word such as "last" or "full" has had its effect.
 pub spec fn Relative.heeds(self, tokens: [Token]) -> Bool {
   match @reach {
@@ -97,6 +100,23 @@ pub fn strip_last_year(tokens: [Token]) -> [Token]? {
   before = tokens[..tokens.size - 2]
   if before is [] | [:word("the")] { return none }
   if before is [.., :word("of")] { before[..before.size - 1] } else { before }
+}
+
+// Whether a phrase such as "last quarter" or "last 3 months" comes just before "of last year".
+pub fn has_last_of_last_year(tokens: [Token]) -> Bool fails Problem {
+  claim says_last(tokens) or (succeeds and not result)
+
+  for at in 0..tokens.size {
+    if tokens[at..] is [:word("of"), :word("last" | "prior" | "previous"), :word("year"), ..] {
+      for start in max(0, at - longest_phrase)..at {
+        if tokens[start] is :word("last") and read_relative(tokens[start..at]) is not none {
+          return true
+        }
+      }
+    }
+  }
+
+  false
 }
 
 // Before "last year", "same quarter" is "this quarter".

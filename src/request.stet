@@ -6,7 +6,7 @@ part proofs/request
 import ./names { Context }
 import ./phrase { Phrase, read_phrase }
 import ./problem { Problem }
-import ./relative { Relative, is_prior_ytd, same_as_this, strip_last_year }
+import ./relative { Relative, has_last_of_last_year, is_prior_ytd, same_as_this, strip_last_year }
 import ./tokens { Token }
 import ./total { Total, read_total }
 import ./trailing { Trailing, read_trailing }
@@ -39,6 +39,9 @@ pub fn read_request(tokens: [Token], context: Context) -> Request? fails Problem
   claim if succeeds and result is some(found) and asks_for_full_periods(tokens) {
     found.leaves_out_today()
   }
+
+  // "Last quarter of last year" may be that year's final quarter, and not last quarter's match.
+  if has_last_of_last_year(tokens) { fail :ambiguous_last }
 
   if is_prior_ytd(tokens) {
     year_to_date = Relative { reach: :to_date, noun: :year }

@@ -2,16 +2,13 @@
 
 import ./names { Context, Name, Noun, read_name }
 import ./problem { Problem }
-import ./relative { Count, read_relative, skip_word }
+import ./relative { Count, longest_phrase, read_relative, skip_word }
 import ./span { Basis }
 import ./tokens { Token }
 import ./wording { is_finished }
 
 // The count, noun and basis are those of the phrase before the end, as in "last 4 quarters".
 pub data Trailing { count: Count, noun: Noun, basis: Basis?, end: Name }
-
-// "The last full 2 full fiscal half-years" has this many tokens.
-const longest_phrase = 9
 
 const leads: [Str; 6] = ["last", "previous", "prior", "trailing", "ttm", "ltm"]
 const joints: [Str; 4] = ["to", "through", "ending", "ended"]

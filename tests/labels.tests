@@ -151,6 +151,13 @@ test "a very long total or name for last year is refused without delay" {
   expect periods.parse(text, calendar, today) fails :unrecognized
 }
 
+test "a very long name of last years is refused without delay" {
+  calendar = Calendar { start_month: 1, named_for: :first_year }
+  today = Date { year: 2025, month: 2, day: 14 }
+  text = "last Q3 " + "of prior year ".repeat(50_000)
+  expect periods.parse(text, calendar, today) fails :unrecognized
+}
+
 test "a very long trailing count is refused without delay" {
   calendar = Calendar { start_month: 1, named_for: :first_year }
   today = Date { year: 2025, month: 2, day: 14 }

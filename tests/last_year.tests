@@ -72,7 +72,11 @@ test "last year gives a name's match if that's over, and otherwise a reason" (
   for today in [days[0].date, days[Int(pick) % days.size].date, days[days.size - 1].date] {
     for name in names {
       for ending in ["last year", "of prior year", "previous year"] {
-        expect_match(name, "{name} {ending}", calendar, today, other_day)
+        if ending.starts_with("of") and name is "last year" | "last 3 months" | "YTD last week" {
+          expect periods.parse("{name} {ending}", calendar, today) fails :ambiguous_last
+        } else {
+          expect_match(name, "{name} {ending}", calendar, today, other_day)
+        }
       }
     }
 

@@ -189,25 +189,18 @@ test "a count with a fraction or a sign is refused" (whole: u8, fraction: u8) {
   }
 }
 
-// Every way to ask for the final blocks of last year, alone and as the end of a total.
-fn last_of_last_year(noun: Str) -> List<Text> {
-  var texts = List<Text>()
+test "the last of last year is never read, alone or in a total" (calendar: Calendar, pick: u8) {
+  nouns = noun_wordings.flat_map(((_, wordings)) => wordings)
+  noun = nouns[Int(pick) % nouns.size]
   for count in ["", "full", "1", "one", "3", "whole 12", "two completed", "full 2 full"] {
+    // "Last months" isn't a phrase anywhere, since it doesn't say how many.
+    lacks_a_count = noun.ends_with("s") and count is "" | "full"
+    expected: periods.Problem = if lacks_a_count { :unrecognized } else { :ambiguous_last }
     for year in ["last year", "prior year", "previous year"] {
       for (before, after) in [("", ""), ("the", ""), ("YTD", ""), ("QTD to the", ""), ("", "YTD")] {
-        texts.push("{before} last {count} {noun} of {year} {after}")
+        text = "{before} last {count} {noun} of {year} {after}"
+        expect periods.parse(text, calendar, today) fails expected
       }
     }
-  }
-
-  texts
-}
-
-test "the last of last year never ends on any day but its last" (calendar: Calendar, pick: u8) {
-  year_ends = ["last year", "last CY"].map(year => periods.parse(year, calendar, today).last)
-  nouns = noun_wordings.flat_map(((_, wordings)) => wordings)
-  for text in last_of_last_year(nouns[Int(pick) % nouns.size]) {
-    found = reading(text, calendar)
-    expect found is none or (found is some(period) and year_ends.has(period.last))
   }
 }
