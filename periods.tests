@@ -174,6 +174,20 @@ test "a date such as 11/12 isn't taken for a fiscal year" {
   expect read(each("FY22/23 to 23/24", "03/04-05")) fails :ambiguous_years
 }
 
+test "a week in digits isn't taken for a span of years" {
+  text = each("2024-45", "2024 - 45", "2024-24", "2024-13", "2024-00", "2021-24")
+  expect read(text, retail) fails :ambiguous_years
+  expect read("2012-13", january) fails :ambiguous_years
+}
+
+test "a month in digits, and years that are plainly a span, are still read" {
+  expect read("2024-07", retail).starts_with("Jul 2024:")
+  text = each("FY2021-24", "2021–24", "2021 to 24", "2021-2024", "2021-'24", "from 2021-24")
+  expect read(text, retail).starts_with("FY2021–FY2024:")
+  expect read("CY2021-24", retail).starts_with("CY2021–CY2024:")
+  expect read(each("YTD 2024-45", "2024-45 to 2024-50"), retail) fails :unrecognized
+}
+
 test "a pair of short years is read where it can't be anything else" {
   expect read(each("FY23/24", "fiscal 23/24", "'23/24", "2023/24")) == read("FY24")
   expect read("H1 23/24") == read("H1 FY24")
