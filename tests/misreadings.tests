@@ -44,6 +44,25 @@ test "a month in digits before its year is never read as other days" (calendar: 
   }
 }
 
+test "a year, a hyphen and two digits are a month, or else are ambiguous" (
+  calendar: Calendar,
+  year: time.Year,
+) {
+  has_pairs = (calendar.start_month, calendar.start_day) != (1, 1)
+  for number in 0..=99 {
+    is_month = 1 <= number <= 12 and not (has_pairs and number == (year + 1) % 100)
+    for hyphen in ["-", " - ", " -", "- ", "\u{2010}", "\u{2011}"] {
+      text = "{year.zero_pad(4)}{hyphen}{number.zero_pad(2)}"
+      if is_month {
+        first = Date { year, month: number, day: 1 }
+        expect reading(text, calendar).map(ends_of) == (first, first.with_day(31))
+      } else {
+        expect periods.parse(text, calendar, today) fails :ambiguous_years
+      }
+    }
+  }
+}
+
 test "days beside a month's name are never read as a year" (calendar: Calendar, month: time.Month) {
   name = time.month_names[month - 1]
   for first in 1..=31 {
