@@ -7,6 +7,8 @@
 - Should `last 4 weeks to W02 last year` be refused when an extra week leaves its match with three
   weeks, or five? It gives the match, as `last 4 weeks last year` does, so I took rule 10 to be
   about the name before `last year`.
+- Should `from 2024-45` be refused, as `2024-45` is? The ticket covers a name that's only those
+  digits, and says that all others keep their answers. So it's still the years FY2024 to FY2045.
 
 ## Rules that must always hold
 1. Every day of a fiscal year is in exactly one of its periods, the extra week included. The same
@@ -68,7 +70,8 @@
   `YTD Mar last year` is the match of `YTD Mar`, which is a year before that until March begins.
 - A bare year or quarter is fiscal beside a total too, so `2025 CYTD` and `CYTD Q2` mix fiscal and
   calendar. So does `CY25 YTD`, even where fiscal years start on January 1.
-- A total's end that's refused by itself, as in `YTD Q5` or `YTD 11/12`, keeps its reason.
+- A total's end that's refused by itself, as in `YTD Q5` or `YTD 11/12`, keeps its reason. But
+  `2024-45` is only ambiguous as a whole name, and is unrecognized as the end of anything.
 - A written year makes `last year` unrecognized even if what comes before has a reason of its own,
   as in `Q5 FY25 last year`. A date, or a pair such as `11/12`, counts as a written year.
 - Only the word `last` is refused before a unit and `of last year`, so

@@ -262,7 +262,7 @@ test "a span may end on a date" {
 }
 
 test "a span without one clear meaning is refused" {
-  expect read(each("Q3 FY24–Q2 FY24", "FY25 to 2024-06-30", "2024-13")) fails :backwards
+  expect read(each("Q3 FY24–Q2 FY24", "FY25 to 2024-06-30", "2024–13")) fails :backwards
   expect read(
     each("Q1–P07", "Q1 FY24–Q3 CY24", "Nov 2023–Feb FY24", "2024-01-05 to Q3")
   ) fails :mixed_span
@@ -666,6 +666,9 @@ test "last year may follow a trailing count whose end has no written year" {
 test "a refusal says what to write instead" {
   expect "{Problem.not_in_progress}"
     == `the period isn't in progress: write its name alone or followed by "to today"`
+  expect "{Problem.ambiguous_years}"
+    == "write one fiscal year as FY2023/24, two as FY23 to FY24, a month by name, "
+      + "a week as W07 FY2024, or a date as 2024-11-12"
   expect "{Problem.iso_week}" == "ISO weeks aren't read: write a fiscal week as W07 FY2024"
   expect "{Problem.mixed_total}"
     == "the total mixes fiscal and calendar: try YTD P07, YTD last period or CYTD Jan"

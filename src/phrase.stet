@@ -44,6 +44,11 @@ pub fn read_phrase(tokens: [Token], context: Context) -> Phrase? fails Problem {
     return :named(name, name)
   }
 
+  // "2024-45" may be a week, so by itself it's never a span of years.
+  if tokens is [:number(_, 4), :hyphen, :number(_, 2)] {
+    return :named(:refused(:ambiguous_years), :refused(:ambiguous_years))
+  }
+
   if strip_to_date(ends) is some(first) {
     name = try read_name(first, context)
     if has_from or ends is [.., :word("today")] { return :since(name) }

@@ -1,7 +1,7 @@
 // Why a name has no range. The messages are meant for the person who typed the name.
 pub table Problem  | message: Str {
   unrecognized     | "that isn't a period name such as Q3 FY24, Nov 2024 or last quarter"
-  ambiguous_years  | "write one fiscal year as FY2023/24, two as FY23 to FY24, or a month by name"
+  ambiguous_years  | how_to_write_digits
   no_such_period   | "that year has no such period or date"
   no_weeks         | "only a fiscal year of whole weeks has weeks"
   no_fiscal_months | "this calendar has thirteen periods, which don't match the months"
@@ -13,6 +13,9 @@ pub table Problem  | message: Str {
   mixed_total      | "the total mixes fiscal and calendar: try YTD P07, YTD last period or CYTD Jan"
   ambiguous_last   | "write Q4 last year for the final one, or last quarter last year for the match"
 }
+
+const how_to_write_digits = "write one fiscal year as FY2023/24, two as FY23 to FY24, "
+  + "a month by name, a week as W07 FY2024, or a date as 2024-11-12"
 
 pub Problem is Shown {
   fn text(self) -> Text { @message }
