@@ -1,0 +1,38 @@
+// Follows README.md's advice for a year that's known by its end, and checks where the years end.
+
+import periods { Calendar, StartRule, Weekday, Weeks }
+import time { Date }
+import ../src/samples { date }
+import ./model { ends_of, plus }
+
+// A year ends on the weekday that `rule` picks around this date. February 29 is February's last
+// day.
+data YearEnd { month: time.Month, day: time.Day, weekday: Weekday, rule: StartRule }
+
+fn YearEnd.date_in(self, year: Int) -> Date { Date { year, month: @month, day: 1 }.with_day(@day) }
+
+// The calendar that README.md leads to.
+fn YearEnd.advised(self) -> Calendar {
+  start = plus(@date_in(2024), 1)
+  starts_on = Weekday.all[(Int(@weekday) + 1) % 7]
+  Calendar {
+    start_month: start.month,
+    start_day: start.day,
+    named_for: :last_year,
+    layout: :weeks(Weeks { starts_on, rule: @rule, pattern: :four_four_five }),
+  }
+}
+
+fn days_of_year(calendar: Calendar, name: time.Year) -> (Date, Date) {
+  ends_of(periods.in_year(calendar, name, :year)[0])
+}
+
+test "a year can end on the Saturday nearest February 28" {
+  end = YearEnd { month: 2, day: 28, weekday: :saturday, rule: :nearest }
+  expect days_of_year(end.advised(), 2029) == (date("2028-02-27"), date("2029-03-03"))
+  expect days_of_year(end.advised(), 2012) == (date("2011-02-27"), date("2012-02-25"))
+  for year in 2000..=2050 {
+    (_, last) = days_of_year(end.advised(), year)
+    expect last.weekday() == 6 and time.days_between(end.date_in(year), last).abs() <= 3
+  }
+}
