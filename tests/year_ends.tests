@@ -36,3 +36,30 @@ test "a year can end on the Saturday nearest February 28" {
     expect last.weekday() == 6 and time.days_between(end.date_in(year), last).abs() <= 3
   }
 }
+
+// These have every weekday in a leap year and in a common one, and a century with no leap day.
+fn YearEnd.is_kept_by(self, calendar: Calendar) -> Bool {
+  for year in 2072..=2104 {
+    (_, last) = days_of_year(calendar, year)
+    days_late = time.days_between(@date_in(year), last)
+    is_in_reach = match @rule {
+      :nearest => -3 <= days_late <= 3
+      :on_or_after => 0 <= days_late <= 6
+      :on_or_before => -6 <= days_late <= 0
+    }
+
+    if not is_in_reach or last.weekday() != Int(@weekday) + 1 { return false }
+  }
+
+  true
+}
+
+fn every_date() -> List<Date> { date("2024-01-01").through(date("2024-12-31")) }
+
+test "the advice gives every year's end, whatever its date, weekday and rule" {
+  (weekday, rule) = (each(Weekday.all), each(StartRule.all))
+  for day in every_date() {
+    end = YearEnd { month: day.month, day: day.day, weekday, rule }
+    expect end.is_kept_by(end.advised())
+  }
+}
