@@ -47,12 +47,27 @@ retail = Calendar {
 }
 ```
 
-- `rule` is `:nearest`, `:on_or_before` or `:on_or_after` the start date. If you know your year by
-  its end, add a day: one that ends on the last Saturday of September starts on the Sunday on or
-  before October 1.
+- `rule` is `:nearest`, `:on_or_before` or `:on_or_after` the start date.
 - `pattern` is `:four_four_five`, `:four_five_four`, `:five_four_four` or `:thirteen_periods(4)`,
   where the number is the quarter that has four periods.
 - A 53rd week goes in the last period, unless you name another, as in `extra_week_in: :period(3)`.
+
+If you know your year by its end, add a day to both its date and its weekday, and keep its rule. One
+that ends on the last Saturday of September, which is on or before September 30, starts on the
+Sunday on or before October 1. After the last day of February comes March 1.
+
+That doesn't work for February 28, since the next day isn't the same date every year. Use this
+table instead, and likewise for other weekdays:
+
+| The year ends on | It starts on |
+|-|-|
+| The Saturday nearest February 28 | The Sunday on or after February 26 |
+| The Saturday on or before February 28 | The Sunday on or after February 23 |
+| The Saturday on or after February 28 | No calendar describes this |
+| February 28 itself, even in a leap year | No calendar describes this |
+
+Nor can a calendar describe an end that goes by anything but a date and a weekday, such as the last
+working day of June.
 
 ## Names
 Case doesn't matter, and a space is only needed between two words or two numbers. `FY` and `CY` need
