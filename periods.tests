@@ -255,6 +255,22 @@ test "a span of years may shorten its last" {
   expect read("FY2023-24", january) == "FY2023–FY2024: 2023-01-01..2024-12-31"
 }
 
+test "a short year that ends a span is near the first end's" {
+  expect read(each("FY1965–FY70", "1965–'70")) == "FY1965–FY1970: 1964-07-01..1970-06-30"
+  expect read("CY1965–CY70").starts_with("CY1965–CY1970:")
+  expect read("Jan 1970–Dec '74").starts_with("Jan 1970–Dec 1974:")
+  expect read("Q1 1970–Q4 74").starts_with("Q1 FY1970–Q4 FY1974:")
+  expect read("FY1965/66–FY69/70").starts_with("FY1966–FY1970:")
+  expect read("FY2060–FY80").starts_with("FY2060–FY2080:")
+  expect read("FY1970–FY76", today: each("2025-02-14", "2027-01-08")).starts_with("FY1970–FY1976:")
+  expect read(each("FY1970–FY24", "FY1970–24", "FY2024–FY23")) fails :backwards
+}
+
+test "a span's first written year is near today" {
+  expect read("FY99–FY01").starts_with("FY1999–FY2001:")
+  expect read("Nov–Feb '24").starts_with("Nov 2023–Feb 2024:")
+}
+
 test "a span may end on a date" {
   expect read("2011-12-01-2012-01-05") == "2011-12-01 to 2012-01-05: 2011-12-01..2012-01-05"
   expect read("Q2 to 2024-10-01") == "Q2 FY2025 to 2024-10-01: 2024-10-01..2024-10-01"
