@@ -26,6 +26,8 @@
 9. A name with `ago`, `last`, `prior` or `PYTD` ends before today.
 10. Any range that I get for a trailing count with an end, such as `LTM Dec 2024`, has exactly the
     count of blocks that I asked for, and ends on the end's last day.
+11. A span whose first end has a four-digit year, and whose last end has any written year, gives me
+    the same answer on any day.
 
 ## Other rules
 - A span's year belongs to the end that it's written beside, so `Nov–Feb 2024` begins in 2023.
@@ -34,9 +36,11 @@
 - A bare `P07` is in today's fiscal year even if it hasn't begun.
 - Years aren't restated after a 53-week year: Q1 is compared with Q1, and week 1 with week 1.
 - A label keeps the unit that was asked for: `Q1–Q2 FY24` isn't relabeled `H1 FY2024`.
-- A year of two digits is from 50 years before today's to 49 after. At the end of a span, as in
-  `FY2021–24`, it's near the span's first year instead. With no FY, CY or apostrophe, it's only read
-  there, after a quarter or a half, or in a pair, so `Nov 24` is refused.
+- With no FY, CY or apostrophe, a year of two digits is only read at the end of a span of years, as
+  in `FY2021–24`, after a quarter or a half, or in a pair, so `Nov 24` is refused.
+- A pair that ends a span gets its century by its first number. One that begins a span counts as the
+  year that it's named for. `FY69/1970` is unrecognized unless 1969 is near today, but not when it
+  begins a span to another written year, because of rule 11.
 - With no FY or apostrophe of its own, the pair `23/24` is only read beside a half, quarter, period
   or week, and `23-24` only beside a quarter or a half. So `FY22/23 to 23/24`, `March 14–15`,
   `02-03-2024`, `11/2012` and `P07, 08-09` are refused. A pair that couldn't be a fiscal year, such

@@ -111,6 +111,9 @@ none before them, as in `3QFY24`. These labels are for the July calendar above, 
 - `trailing N years` is the last 12 × N calendar months. With `fiscal`, `calendar`, `FY`, `CY` or
   `full`, as in `trailing 2 fiscal years`, it counts whole years, as `last N years` does.
 - Weeks, as in `W07 FY24` and `last week`, need a layout of whole weeks.
+- A year of two digits is from 50 years before today's to 49 after. In a span's last end it's that
+  near the first end's year instead, if one is written. So `FY1965–FY70` ends in 1970, and
+  `FY1970–FY24` is backwards. A span that ends 50 or more years later needs its last year in full.
 - A name without a year is in today's fiscal year. Before a date, `to today` or `to date`, it's the
   latest one begun by then, so `W53 to today` may begin several years ago.
 - `last` never includes the period in progress, even on its last day, and `to date` includes today.

@@ -269,6 +269,7 @@ test "a short year that ends a span is near the first end's" {
 test "a span's first written year is near today" {
   expect read("FY99–FY01").starts_with("FY1999–FY2001:")
   expect read("Nov–Feb '24").starts_with("Nov 2023–Feb 2024:")
+  expect read(each("FY69/1970", "Q1 69/1970–Q3")) fails :unrecognized
 }
 
 test "a span may end on a date" {

@@ -11,6 +11,9 @@ import ./wording { asks_for_full_periods, is_finished }
 // What a name's meaning depends on.
 pub data Context { calendar: Calendar, today: time.Date }
 
+// What the reading of a name depends on. A year of two digits gets its century from `near`.
+pub data Setting { calendar: Calendar, near: Int } where -50 <= near <= 10_050
+
 // A month and a period are the same unit. They differ in that a month is the calendar's, unless
 // the name says that it's fiscal.
 pub table Noun | unit: Unit {
@@ -60,15 +63,21 @@ pub const whole_year = Part { noun: :year, number: 1 }
 
 pub fn read_name(tokens: [Token], context: Context) -> Name? {
   claim if result is some(name) { name.is_near_a_date() }
+
+  read_name_in(tokens, Setting { calendar: context.calendar, near: context.today.year })
+}
+
+pub fn read_name_in(tokens: [Token], setting: Setting) -> Name? {
+  claim if result is some(name) and 0 <= setting.near <= 9999 { name.is_near_a_date() }
   claim result is none or could_be_one_name(tokens)
   claim result is none or tokens is not [.., :word("year" | "years")]
   claim result is none or is_finished(tokens)
 
-  read_digits(tokens, context) else read_block(tokens, context)
+  read_digits(tokens, setting) else read_block(tokens, setting)
 }
 
 // Reads 2024-03-15 and 2024-03, and refuses the forms in digits that have two meanings.
-fn read_digits(tokens: [Token], context: Context) -> Name? {
+fn read_digits(tokens: [Token], setting: Setting) -> Name? {
   match tokens {
     [:number(year, 4), :hyphen, :number(month, 2), :hyphen, :number(day, 2)] => {
       date = time.Date.of(year, month, day) else return :refused(:no_such_period)
@@ -77,11 +86,11 @@ fn read_digits(tokens: [Token], context: Context) -> Name? {
 
     // In many countries, 2011-12 and 2023–24 are how one fiscal year is written. They could also
     // be December 2011 and a span of two years.
-    [_, ..] if read_split_year(tokens, context) is not none and not tokens.has(:slash) =>
+    [_, ..] if read_split_year(tokens, setting) is not none and not tokens.has(:slash) =>
       :refused(:ambiguous_years)
 
     // 11/12 could be that fiscal year too, or a day or a month.
-    [_, ..] if is_short_pair(tokens) and read_split_year(tokens, context) is not none =>
+    [_, ..] if is_short_pair(tokens) and read_split_year(tokens, setting) is not none =>
       :refused(:ambiguous_years)
 
     [:number(year, 4), :hyphen, :number(month, 2)] if 1 <= month <= 12 => :block(Block {
@@ -95,8 +104,8 @@ fn read_digits(tokens: [Token], context: Context) -> Name? {
 
 pub fn is_short_pair(tokens: [Token]) -> Bool { tokens is [:number(_, 2), :slash, :number(_, 2)] }
 
-fn read_block(tokens: [Token], context: Context) -> Name? {
-  if read_year(:year, tokens, context) is some(year) {
+fn read_block(tokens: [Token], setting: Setting) -> Name? {
+  if read_year(:year, tokens, setting) is some(year) {
     return :block(Block { part: whole_year, year })
   }
 
@@ -105,14 +114,14 @@ fn read_block(tokens: [Token], context: Context) -> Name? {
   // A part is one or two tokens, before or after its year.
   for size in 1..=min(2, tokens.size) {
     if read_part(tokens[..size]) is some(part)
-        and read_year_after(part, tokens[size..], context) is some(year) {
+        and read_year_after(part, tokens[size..], setting) is some(year) {
       return :block(Block { part, year })
     }
 
     rest = tokens.size - size
     if read_part(tokens[rest..]) is some(part)
-        and read_year_before(part, tokens[..rest], context) is some(year) {
-      if could_be_iso_week(part, year, context.calendar) { return :refused(:iso_week) }
+        and read_year_before(part, tokens[..rest], setting) is some(year) {
+      if could_be_iso_week(part, year, setting.calendar) { return :refused(:iso_week) }
       return :block(Block { part, year })
     }
   }
@@ -142,32 +151,32 @@ fn numbered_part(word: Str, number: Int) -> Part? {
   Part { noun: try part_noun(word), number: try TwoDigits.of(number) }
 }
 
-fn read_year_after(part: Part, tokens: [Token], context: Context) -> Year? {
+fn read_year_after(part: Part, tokens: [Token], setting: Setting) -> Year? {
   match tokens {
     // This reads "Q3 24". In "Nov 24" the number could be a day, and in "P07, 08" a period.
     [:number(_, 2)] if part.noun is :half | :quarter => Year {
-      name: try year_number(tokens, context),
+      name: try year_number(tokens, setting),
       basis: none,
     }
-    [:hyphen | :word("of"), ..] => read_year(part.noun, tokens[1..], context)
-    else => read_year(part.noun, tokens, context)
+    [:hyphen | :word("of"), ..] => read_year(part.noun, tokens[1..], setting)
+    else => read_year(part.noun, tokens, setting)
   }
 }
 
-fn read_year_before(part: Part, tokens: [Token], context: Context) -> Year? {
+fn read_year_before(part: Part, tokens: [Token], setting: Setting) -> Year? {
   year = if tokens is [.., :hyphen] { tokens[..tokens.size - 1] } else { tokens }
-  read_year(part.noun, year, context)
+  read_year(part.noun, year, setting)
 }
 
 // `noun` is for the part that the year is written beside.
-fn read_year(noun: Noun, tokens: [Token], context: Context) -> Year? {
+fn read_year(noun: Noun, tokens: [Token], setting: Setting) -> Year? {
   claim result is none or could_be_one_name(tokens)
   claim result is none or tokens is [.., :number(_, _)]
 
   (basis, digits) = strip_year_mark(tokens)
   if basis is none and needs_a_year_mark(noun, digits) { return none }
-  if basis != :calendar and read_split_year(digits, context) is some(year) { return year }
-  Year { name: try year_number(digits, context), basis }
+  if basis != :calendar and read_split_year(digits, setting) is some(year) { return year }
+  Year { name: try year_number(digits, setting), basis }
 }
 
 // Two digits could be a day, a month, a week or a period, even in a pair, as in "March 14–15",
@@ -187,27 +196,39 @@ fn strip_year_mark(tokens: [Token]) -> (Basis?, [Token]) {
 }
 
 // Reads 2023/24 as the fiscal year that starts in 2023, whichever year the calendar names it for.
-fn read_split_year(tokens: [Token], context: Context) -> Year? {
+fn read_split_year(tokens: [Token], setting: Setting) -> Year? {
   mark = if tokens is [:apostrophe, ..] { 2 } else { 1 }
   if tokens.get(mark) is not some(:slash | :hyphen | :dash) { return none }
-  first = try year_number(tokens[..mark], context)
+  first = try year_number(tokens[..mark], setting)
   is_next = match tokens[mark + 1..] {
     [:number(second, 4)] => second == first + 1
     [:number(second, 2)] | [:apostrophe, :number(second, 2)] => second == (first + 1) % 100
     else => false
   }
 
-  if not is_next or not context.calendar.straddles_new_year() { return none }
-  Year { name: context.calendar.name_of(first), basis: :fiscal, is_pair: true }
+  if not is_next or not setting.calendar.straddles_new_year() { return none }
+  Year { name: setting.calendar.name_of(first), basis: :fiscal, is_pair: true }
 }
 
-fn year_number(tokens: [Token], context: Context) -> Int? {
+fn year_number(tokens: [Token], setting: Setting) -> Int? {
   match tokens {
     [:number(year, 4)] => try time.Year.of(year)
     [:number(short, 2)] | [:apostrophe, :number(short, 2)] =>
-      year_near(context.today.year, try TwoDigits.of(short))
+      year_near(setting.near, try TwoDigits.of(short))
     else => none
   }
+}
+
+// "Third quarter of fiscal year '23/'24" has this many tokens.
+const longest_name = 10
+
+// Returns the first year that a name writes with four digits.
+pub fn year_in_full(tokens: [Token]) -> time.Year? {
+  for token in tokens.first_items(longest_name) {
+    if token is :number(year, 4) { return time.Year.of(year) }
+  }
+
+  none
 }
 
 // Returns the year that ends in these two digits, from 50 years before `near` to 49 years after it.

@@ -2,7 +2,7 @@
 
 part proofs/phrase
 
-import ./names { Block, Context, Name, Part, Year, read_name }
+import ./names { Block, Context, Name, Part, Setting, Year, read_name, read_name_in }
 import ./problem { Problem }
 import ./relative { Relative, read_relative, strip_to_date }
 import ./tokens { Token }
@@ -92,11 +92,19 @@ fn read_ends(tokens: [Token], joint: Size, context: Context) -> Phrase? {
 
   if not may_join(tokens[joint]) { return none }
   (before, after) = (tokens[..joint], tokens[joint + 1..])
-  first = try read_name(before, context)
+
+  // Once a year is written in full, today settles no century, even in "FY69/1970".
+  near = names.year_in_full(before) else context.today.year
+  setting = Setting { calendar: context.calendar, near }
+  first = try read_name_in(before, setting)
 
   // "03/04–05" is refused for the reason that its pair is, which leaves the 05 no year to be near.
   if names.is_short_pair(before) and after is [:number(_, 2)] { return :named(first, first) }
-  :named(first, try read_last(first, after, context))
+  last = try read_last(first, after, setting)
+
+  // With no second year, the first end has to be a name by itself.
+  if not last.has_written_year() and read_name(before, context) is none { return none }
+  :named(first, last)
 }
 
 fn may_join(token: Token) -> Bool { token is :hyphen | :dash | :word("to" | "through" | "thru") }
@@ -105,17 +113,19 @@ spec fn is_only_joint(tokens: [Token], joint: Int, context: Context) -> Bool {
   every other in 0..tokens.size { other == joint or read_ends(tokens, other, context) is none }
 }
 
-fn read_last(first: Name, tokens: [Token], context: Context) -> Name? {
+// A short year here is near the first end's year, if that has one.
+fn read_last(first: Name, tokens: [Token], setting: Setting) -> Name? {
   proved require first.is_near_a_date()
 
-  // A span of years may shorten its last, as in "FY2021–24".
-  if first is :block(Block { part: Part { noun: :year, .. }, year: some(year) })
-      and tokens is [:number(short, 2)] {
+  :block(Block { part, year: some(year) }) = first else return read_name_in(tokens, setting)
+
+  // A span of years may shorten its last to bare digits, as in "FY2021–24".
+  if part.noun == :year and tokens is [:number(short, 2)] {
     return :block(Block {
       part: names.whole_year,
       year: Year { ..year, name: names.year_near(year.name, try names.TwoDigits.of(short)) },
     })
   }
 
-  read_name(tokens, context)
+  read_name_in(tokens, Setting { ..setting, near: year.name })
 }

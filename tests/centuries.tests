@@ -46,7 +46,12 @@ test "a span with a short last year is the span with that year in full, on any d
     for last in [year + later, year - 50, year + 49] {
       in_full = last_form.replace("'", "").replace("’", "").replace("4Q", "4Q ")
       expected = answer("{first} to {in_full.replace("#", last.zero_pad(4))}", calendar, other_day)
-      expect expected is :period(_) | :refused(:backwards | :no_weeks | :no_fiscal_months)
+      if first.ends_with("00-01") and (calendar.start_month, calendar.start_day) != (1, 1) {
+        expect expected == :refused(:ambiguous_years)  // "2000-01" could be a pair.
+      } else {
+        expect expected is :period(_) | :refused(:backwards | :no_weeks | :no_fiscal_months)
+      }
+
       for joint in joints {
         // "2023–'24" is a pair, and not a span.
         if last_form == "'#" and last == year + 1 and joint is "–" | " - " { continue }

@@ -53,7 +53,7 @@ proof fn a_name_reads_back(name: Name, context: Context) {
 proof fn a_clear_joint_is_found(all: [Token], at: Size, first: Name, last: Name, context: Context) {
   require 0 < at < all.size - 1, all.size <= 11
   require all[0] != :word("from"), all[all.size - 1] is :number(_, _)
-  require read_name(all[..at], context) == first, read_last(first, all[at + 1..], context) == last
+  require read_ends(all, at, context) == :named(first, last)
   require all[at] == :word("to")
     or (all[at] == :dash
       and all[at + 1] is :word(_)
