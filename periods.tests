@@ -693,7 +693,29 @@ test "a refusal says what to write instead" {
     == "write Q4 last year for the final one, or last quarter last year for the match"
 }
 
-test "half a year isn't read as five" { expect read("last .5 years") fails :unrecognized }
+test "half a year isn't read as five" {
+  text = each(
+    "last .5 years",
+    ".5 years ago",
+    ".25 years ago",
+    ",5 years ago",
+    "last.5 years",
+    "next.5 years",
+    "last ,5 years",
+    ".5 months ago YTD",
+    ".33333333333333333333 years ago",
+  )
+  expect read(text) fails :unrecognized
+}
+
+test "a point or a comma before any other number is only punctuation" {
+  expect read("Nov.2024").starts_with("Nov 2024:")
+  expect read("Q3,2024").starts_with("Q3 FY2024:")
+  expect read("P.07").starts_with("P07 FY2025:")
+  expect read(each("FY.25 year to date", ",2025 year to date")) == read("YTD")
+  expect read(each("last, 3 months to Dec.2024", "last.three months,2024-12")) == read("Oct–Dec")
+  expect read("Nov.99999999999999999999") fails :out_of_range
+}
 
 test "a count may reach the ends of the calendar, and no further" {
   expect read("last 3652424 days", today: "9999-12-31").starts_with("0000-01-01 to 9999-12-30")
