@@ -208,6 +208,40 @@ test "a count with a fraction or a sign is refused" (whole: u8, fraction: u8) {
   }
 }
 
+// Each place that a count can stand, as the words before it and after it.
+const around_counts: List<(Text, Text)> = [
+  ("last", "months"),
+  ("the previous full", "fiscal quarters"),
+  ("prior", "complete days"),
+  ("trailing", "years"),
+  ("next", "periods"),
+  ("last", "months to Dec.2024"),
+  ("last", "months last year"),
+  ("", "years ago"),
+  ("the", "half-years ago"),
+  ("", "days ago of prior year"),
+  ("", "months ago YTD"),
+  ("", "months ago last year YTD"),
+  ("YTD", "months ago"),
+  ("QTD through", "days ago"),
+  ("YTD last", "month"),
+]
+
+type SmallCount = Int where 1 <= it <= 999
+
+test "a count is never the digits after a decimal mark" (count: SmallCount, zeros: Bool) {
+  for (before, after) in around_counts {
+    digits = (if after == "month" { 1 } else { count }).zero_pad(if zeros { 4 } else { 1 })
+    expect reading("{before} {digits} {after}", gregorian) is not none
+    for gap in ["", " ", "  ", "\u{a0}", "_", ",", ".", ", ", " 0"] {
+      for mark in [".", ","] {
+        text = "{before}{gap}{mark}{digits} {after}"
+        expect periods.parse(text, gregorian, today) fails :unrecognized
+      }
+    }
+  }
+}
+
 test "the last of last year is never read, alone or in a total" (calendar: Calendar, pick: u8) {
   nouns = noun_wordings.flat_map(((_, wordings)) => wordings)
   noun = nouns[Int(pick) % nouns.size]
