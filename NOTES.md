@@ -28,6 +28,7 @@
     count of blocks that I asked for, and ends on the end's last day.
 11. A span whose first end has a four-digit year, and whose last end has any written year, gives me
     the same answer on any day.
+12. A count that I get is never the digits after a decimal mark.
 
 ## Other rules
 - A span's year belongs to the end that it's written beside, so `Nov–Feb 2024` begins in 2023.
@@ -67,6 +68,9 @@
   A calendar of thirteen periods has no fiscal months.
 - A range's dates and its years' names have to be in the years 0000 to 9999.
 - `ago` needs a count, and takes no `full`, so `a month ago` and `2 full months ago` are refused.
+- The second point of `..` is directly before a count too, so `YTD..2 months ago` is unrecognized.
+  So is any name where digits that are too many for a number come after a point or a comma, and
+  before a word. Any other number that long is out of range.
 - Any total may be spelled out, as in `quarter to date Nov` or `calendar year to date Nov`, but not
   with `this` or `to today`. `last half year to date` is refused, since `half` could be in either
   the end or the total.

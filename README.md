@@ -151,6 +151,7 @@ These are refused, since they could give a range that the writer didn't mean:
 | `last year` after a written year, or twice: `Q3 FY25 last year`, `Q3 last year last year` | `:unrecognized` | The year itself, as in `Q3 FY24` |
 | `last` and a unit straight before `of last year`, `of prior year` or `of previous year`, anywhere in a name: `last quarter of last year`, `YTD last month of prior year` | `:ambiguous_last` | `Q4 last year` for that year's final quarter, and `last quarter last year` for last quarter's match |
 | `last year` with no match, or with one that isn't over before today: `same day last year` on February 29, `next 2 years last year` | `:no_such_period` | The dates or the years themselves |
+| A count with a point or a comma directly before it: `.5 years ago`, `last,5 years` | `:unrecognized` | A smaller unit, as in `6 months ago` |
 | In a calendar of weeks, a week after a bare year, which may be an ISO week: `2024-W07`, `2024 week 7`, `W01 FY24 to 2024-W10` | `:iso_week` | `W07 FY2024`, `W07 2024` or `FY2024-W07` for the fiscal week. An ISO week needs its dates, as in `2024-02-12 to 2024-02-18` |
 | Only a year, a hyphen and two digits that aren't a month, which may be a week: `2024-45`, `2024 - 13`, `2021-24` | `:ambiguous_years` | `W45 FY2024` for the fiscal week, and `FY2021-24` or `2021 to 24` for the years |
 | Two short numbers that stand alone, and may be a date: `11/12`, `23/24`, `03/04 to 04/05`, `03/04 to today` | `:ambiguous_years` | `FY23/24`, `'23/24` or `2023/24` for the fiscal year, and `2024-11-12` for a day. `Q3 23/24` and `P07 23/24` need no more |

@@ -55,7 +55,7 @@ pub spec fn Name.is_near_a_date(self) -> Bool {
 pub spec fn could_be_one_name(tokens: [Token]) -> Bool {
   not asks_for_full_periods(tokens) and every at, token in tokens {
     token != :word("to")
-      and (token != :dash or tokens.get(at + 1) is some(:number(_, _) | :apostrophe))
+      and (token != :dash or tokens.get(at + 1) is some(:number(_, _, _) | :apostrophe))
   }
 }
 
@@ -79,7 +79,7 @@ pub fn read_name_in(tokens: [Token], setting: Setting) -> Name? {
 // Reads 2024-03-15 and 2024-03, and refuses the forms in digits that have two meanings.
 fn read_digits(tokens: [Token], setting: Setting) -> Name? {
   match tokens {
-    [:number(year, 4), :hyphen, :number(month, 2), :hyphen, :number(day, 2)] => {
+    [:number(year, 4, _), :hyphen, :number(month, 2, _), :hyphen, :number(day, 2, _)] => {
       date = time.Date.of(year, month, day) else return :refused(:no_such_period)
       :date(date)
     }
@@ -93,7 +93,7 @@ fn read_digits(tokens: [Token], setting: Setting) -> Name? {
     [_, ..] if is_short_pair(tokens) and read_split_year(tokens, setting) is not none =>
       :refused(:ambiguous_years)
 
-    [:number(year, 4), :hyphen, :number(month, 2)] if 1 <= month <= 12 => :block(Block {
+    [:number(year, 4, _), :hyphen, :number(month, 2, _)] if 1 <= month <= 12 => :block(Block {
       part: Part { noun: :month, number: month },
       year: Year { name: try time.Year.of(year), basis: none },
     })
@@ -102,7 +102,9 @@ fn read_digits(tokens: [Token], setting: Setting) -> Name? {
   }
 }
 
-pub fn is_short_pair(tokens: [Token]) -> Bool { tokens is [:number(_, 2), :slash, :number(_, 2)] }
+pub fn is_short_pair(tokens: [Token]) -> Bool {
+  tokens is [:number(_, 2, _), :slash, :number(_, 2, _)]
+}
 
 fn read_block(tokens: [Token], setting: Setting) -> Name? {
   if read_year(:year, tokens, setting) is some(year) {
@@ -140,8 +142,8 @@ fn read_part(tokens: [Token]) -> Part? {
 
   match tokens {
     [:word(word)] => Part { noun: :month, number: try month_named(word) }
-    [:word(word), :number(number, 1 | 2)] => numbered_part(word, number)
-    [:number(number, 1), :word(word)] if word is "q" | "h" => numbered_part(word, number)
+    [:word(word), :number(number, 1 | 2, _)] => numbered_part(word, number)
+    [:number(number, 1, _), :word(word)] if word is "q" | "h" => numbered_part(word, number)
     [:word(ordinal), :word(word)] => numbered_part(word, try ordinal_named(ordinal))
     else => none
   }
@@ -154,7 +156,7 @@ fn numbered_part(word: Str, number: Int) -> Part? {
 fn read_year_after(part: Part, tokens: [Token], setting: Setting) -> Year? {
   match tokens {
     // This reads "Q3 24". In "Nov 24" the number could be a day, and in "P07, 08" a period.
-    [:number(_, 2)] if part.noun is :half | :quarter => Year {
+    [:number(_, 2, _)] if part.noun is :half | :quarter => Year {
       name: try year_number(tokens, setting),
       basis: none,
     }
@@ -171,7 +173,7 @@ fn read_year_before(part: Part, tokens: [Token], setting: Setting) -> Year? {
 // `noun` is for the part that the year is written beside.
 fn read_year(noun: Noun, tokens: [Token], setting: Setting) -> Year? {
   claim result is none or could_be_one_name(tokens)
-  claim result is none or tokens is [.., :number(_, _)]
+  claim result is none or tokens is [.., :number(_, _, _)]
 
   (basis, digits) = strip_year_mark(tokens)
   if basis is none and needs_a_year_mark(noun, digits) { return none }
@@ -183,9 +185,9 @@ fn read_year(noun: Noun, tokens: [Token], setting: Setting) -> Year? {
 // "11/2012" and "P07, 08-09".
 fn needs_a_year_mark(noun: Noun, digits: [Token]) -> Bool {
   match digits {
-    [:number(_, 2), :slash, :number(_, 2)] => noun == :month
-    [:number(_, 2), _, ..] => noun is not (:half | :quarter)
-    else => digits is [:number(_, 2)]
+    [:number(_, 2, _), :slash, :number(_, 2, _)] => noun == :month
+    [:number(_, 2, _), _, ..] => noun is not (:half | :quarter)
+    else => digits is [:number(_, 2, _)]
   }
 }
 
@@ -201,8 +203,8 @@ fn read_split_year(tokens: [Token], setting: Setting) -> Year? {
   if tokens.get(mark) is not some(:slash | :hyphen | :dash) { return none }
   first = try year_number(tokens[..mark], setting)
   is_next = match tokens[mark + 1..] {
-    [:number(second, 4)] => second == first + 1
-    [:number(second, 2)] | [:apostrophe, :number(second, 2)] => second == (first + 1) % 100
+    [:number(second, 4, _)] => second == first + 1
+    [:number(second, 2, _)] | [:apostrophe, :number(second, 2, _)] => second == (first + 1) % 100
     else => false
   }
 
@@ -212,8 +214,8 @@ fn read_split_year(tokens: [Token], setting: Setting) -> Year? {
 
 fn year_number(tokens: [Token], setting: Setting) -> Int? {
   match tokens {
-    [:number(year, 4)] => try time.Year.of(year)
-    [:number(short, 2)] | [:apostrophe, :number(short, 2)] =>
+    [:number(year, 4, _)] => try time.Year.of(year)
+    [:number(short, 2, _)] | [:apostrophe, :number(short, 2, _)] =>
       year_near(setting.near, try TwoDigits.of(short))
     else => none
   }
@@ -225,7 +227,7 @@ const longest_name = 10
 // Returns the first year that a name writes with four digits.
 pub fn year_in_full(tokens: [Token]) -> time.Year? {
   for token in tokens.first_items(longest_name) {
-    if token is :number(year, 4) { return time.Year.of(year) }
+    if token is :number(year, 4, _) { return time.Year.of(year) }
   }
 
   none

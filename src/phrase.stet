@@ -45,7 +45,7 @@ pub fn read_phrase(tokens: [Token], context: Context) -> Phrase? fails Problem {
   }
 
   // "2024-45" may be a week, so by itself it's never a span of years.
-  if tokens is [:number(_, 4), :hyphen, :number(_, 2)] {
+  if tokens is [:number(_, 4, _), :hyphen, :number(_, 2, _)] {
     return :named(:refused(:ambiguous_years), :refused(:ambiguous_years))
   }
 
@@ -99,7 +99,7 @@ fn read_ends(tokens: [Token], joint: Size, context: Context) -> Phrase? {
   first = try read_name_in(before, setting)
 
   // "03/04–05" is refused for the reason that its pair is, which leaves the 05 no year to be near.
-  if names.is_short_pair(before) and after is [:number(_, 2)] { return :named(first, first) }
+  if names.is_short_pair(before) and after is [:number(_, 2, _)] { return :named(first, first) }
   last = try read_last(first, after, setting)
 
   // With no second year, the first end has to be a name by itself.
@@ -120,7 +120,7 @@ fn read_last(first: Name, tokens: [Token], setting: Setting) -> Name? {
   :block(Block { part, year: some(year) }) = first else return read_name_in(tokens, setting)
 
   // A span of years may shorten its last to bare digits, as in "FY2021–24".
-  if part.noun == :year and tokens is [:number(short, 2)] {
+  if part.noun == :year and tokens is [:number(short, 2, _)] {
     return :block(Block {
       part: names.whole_year,
       year: Year { ..year, name: names.year_near(year.name, try names.TwoDigits.of(short)) },

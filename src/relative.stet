@@ -163,7 +163,7 @@ fn read_plain_years(tokens: [Token]) -> Count? {
 
 fn read_count(tokens: [Token]) -> Count? {
   match tokens {
-    [:number(count, _), ..] => Count.of(count)
+    [:number(count, _, may_be_decimals), ..] if not may_be_decimals => Count.of(count)
     [:word(word), ..] => Count.of((try count_words.find(word)) + 1)
     else => none
   }

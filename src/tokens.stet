@@ -5,7 +5,15 @@ part proofs/tokens
 
 import ./problem { Problem }
 
-pub type Token = word(Text) | number(value: Int, digits: Int) | hyphen | dash | slash | apostrophe
+// A number may be decimals if a point or a comma is directly before it. Only the words around it
+// can tell the fraction in "last.5 years" from the year in "Nov.2024".
+pub type Token =
+  | word(Text)
+  | number(value: Int, digits: Int, may_be_decimals: Bool)
+  | hyphen
+  | dash
+  | slash
+  | apostrophe
 
 // The words are in lower case, and ".." is the word "to".
 pub fn tokenize(text: Str) -> List<Token> fails Problem {
@@ -25,7 +33,16 @@ pub fn tokenize(text: Str) -> List<Token> fails Problem {
         tokens.push(:word(text_of(run[run.size - 2..])))
       }
       :letter => tokens.push(:word(text_of(run)))
-      :digit => tokens.push(:number(text_of(run).to_int() else fail :out_of_range, run.size))
+      :digit => {
+        may_be_decimals = done > 0 and runs[done - 1] is [.., '.' | ',']
+        value = text_of(run).to_int() else {
+          // ".33333333333333333333 years ago" is a long fraction, and not a large count.
+          has_unit = runs[done..].any(later => later is [first, ..] and kind_of(first) == :letter)
+          fail if may_be_decimals and has_unit { :unrecognized } else { :out_of_range }
+        }
+
+        tokens.push(:number(value, run.size, may_be_decimals))
+      }
       :dot if run.size > 1 => tokens.push(:word("to"))
       :dot => if begins_a_fraction(runs, done) { fail :unrecognized }
       :space => {}
@@ -46,7 +63,7 @@ fn runs_into_year_mark(letters: [Char]) -> Bool {
   letters is [_, .., 'f' | 'F' | 'c' | 'C', 'y' | 'Y']
 }
 
-// Tells the dot in "last .5 years" from the one in "Sept.2024".
+// After a space, a dot is a decimal point whatever the number is for, as in "Sept .2024".
 fn begins_a_fraction(runs: [[Char]], dot: Size) -> Bool {
   kind_at(runs, dot - 1) == :space and kind_at(runs, dot + 1) == :digit
 }

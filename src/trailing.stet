@@ -26,7 +26,7 @@ pub fn read_trailing(tokens: [Token], context: Context) -> Trailing? fails Probl
     :last(count) = phrase.reach else continue
 
     // "Last quarter" is read as "last 1 quarter" is, but has no count.
-    if count == 1 and not tokens[..size].any(token => token is :number(_, _) | :word("one")) {
+    if count == 1 and not tokens[..size].any(token => token is :number(_, _, _) | :word("one")) {
       return none
     }
 

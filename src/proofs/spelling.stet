@@ -88,7 +88,7 @@ spec fn spell_date(date: time.Date) -> Spelling {
 spec fn word(text: Str, lower: Str) -> Spelling { piece(text, :letter, [:word(lower)]) }
 
 spec fn number(value: Int, digits: Int) -> Spelling {
-  piece(zero_padded(value, digits), :digit, [:number(value, digits)])
+  piece(zero_padded(value, digits), :digit, [:number(value, digits, false)])
 }
 
 spec fn space() -> Spelling { piece(" ", :space, []) }

@@ -93,14 +93,14 @@ pub proof fn a_number_is_right(value: time.Year, digits: Int) {
 
   spec text = zero_padded(value, digits)
 
-  claim piece(text, :digit, [:number(value, digits)]).is_right()
+  claim piece(text, :digit, [:number(value, digits, false)]).is_right()
 
   number_reads_back(value, digits)
   int_reads_back(value, digits)
   prove text.size == digits
   ascii_is_one_run(text, :digit)
   prove lowered(chars_of(text)) == text
-  unfold piece(text, :digit, [:number(value, digits)]).is_right()
+  unfold piece(text, :digit, [:number(value, digits, false)]).is_right()
 }
 
 pub proof fn marks_are_right() {
@@ -135,7 +135,7 @@ spec fn is_plain(run: [Char]) -> Bool {
   0 < run.size <= longest_plain_run and match kind_of(run[0]) {
     :letter | :digit =>
       is_ascii(run) and not runs_into_year_mark(run) and plain_tokens(run).size == 1
-    :space | :hyphen | :dash => run.size == 1
+    :space | :hyphen | :dash => run.size == 1 and run[0] != ','
     :dot | :slash | :apostrophe | :other => false
   }
 }
@@ -145,7 +145,9 @@ spec fn plain_tokens(run: [Char]) -> List<Token> {
   text = lowered(run)
   match kind_of(run[0]) {
     :letter if is_utf8(text) => [:word(text)]
-    :digit if parsed_int(text) is some(value) and 0 <= value <= 9999 => [:number(value, run.size)]
+    :digit if parsed_int(text) is some(value) and 0 <= value <= 9999 => [
+      :number(value, run.size, false),
+    ]
     :hyphen => [:hyphen]
     :dash => [:dash]
     else => []
