@@ -1,12 +1,6 @@
 # Notes
 
 ## Open questions
-- Should a trailing count take an end that isn't over, such as `LTM Feb` in February or
-  `last 4 quarters to Q4 FY26`? Rules 3 and 9 forbid it, so it's unrecognized in every wording until
-  the day after the end. `LTM Feb last year` is refused along with `LTM Feb`.
-- Should `last 4 weeks to W02 last year` be refused when an extra week leaves its match with three
-  weeks, or five? It gives the match, as `last 4 weeks last year` does, so I took rule 10 to be
-  about the name before `last year`.
 - Should `from 2024-45` be refused, as `2024-45` is? The ticket covers a name that's only those
   digits, and says that all others keep their answers. So it's still the years FY2024 to FY2045.
 
@@ -25,7 +19,8 @@
    earlier, if it has one.
 9. A name with `ago`, `last`, `prior` or `PYTD` ends before today.
 10. Any range that I get for a trailing count with an end, such as `LTM Dec 2024`, has exactly the
-    count of blocks that I asked for, and ends on the end's last day.
+    count of blocks that I asked for, and ends on the end's last day. This is about the name before
+    any `last year`, whose match can have more blocks or fewer.
 11. A span whose first end has a four-digit year, and whose last end has any written year, gives me
     the same answer on any day.
 12. A count that I get is never the digits after a decimal mark.
@@ -94,3 +89,6 @@
   where the days would be the same.
 - A name that's refused by itself keeps its reason as a trailing count's end, even if it's of the
   wrong kind, as in `TTM Q5`. A span or a relative phrase there is always unrecognized.
+- A trailing count is only told that its end isn't over if it would be read once it is. So `TTM Q3`
+  is unrecognized, and so is a count that reaches before the year 0000 from an end that isn't over.
+  Before `last year` it keeps that reason, whether or not it will have a match.
