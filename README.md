@@ -147,7 +147,7 @@ These are refused, since they could give a range that the writer didn't mean:
 | A total that says `full` and would include today: `YTD next full month` | `:unrecognized` | `YTD next month` |
 | A trailing count whose end isn't the name of one block of its kind: `TTM Q2`, `TTM P06`, `last 4 quarters to Dec`, `last 3 months to Oct–Dec`, `LTM last month` | `:unrecognized`, or the end's own reason, as for `last 4 quarters to Q5` | `TTM Dec`, `last 12 periods to P06` or `last 4 quarters to Q2` |
 | An end after a phrase that has no count, or counts forward: `last quarter to Q1`, `next 3 months to Jun` | `:unrecognized` | `Q1`, or a span such as `Apr–Jun` |
-| A trailing count whose end isn't over before today: `LTM Feb`, `last 4 quarters to Q4 FY26` | `:unrecognized` | `LTM Jan`, or a span such as `Mar 2024–Feb 2025` |
+| A trailing count whose end isn't over before today: `LTM Feb`, `last 4 quarters to Q4 FY26`, `LTM Feb last year` | `:end_not_over`, if nothing else is wrong | `LTM Jan`, or a span such as `Mar 2024–Feb 2025` |
 | `last year` after a written year, or twice: `Q3 FY25 last year`, `Q3 last year last year` | `:unrecognized` | The year itself, as in `Q3 FY24` |
 | `last` and a unit straight before `of last year`, `of prior year` or `of previous year`, anywhere in a name: `last quarter of last year`, `YTD last month of prior year` | `:ambiguous_last` | `Q4 last year` for that year's final quarter, and `last quarter last year` for last quarter's match |
 | `last year` with no match, or with one that isn't over before today: `same day last year` on February 29, `next 2 years last year` | `:no_such_period` | The dates or the years themselves |

@@ -663,21 +663,39 @@ test "a trailing count may reach the year 0, and no further" {
 
 test "a trailing count is refused until its end is over" {
   text = each("LTM Feb", "TTM Feb 2025", "last 3 full months to Feb", "last 7 days to 2025-02-28")
-  expect read(text, today: each("2025-02-14", "2025-02-28")) fails :unrecognized
+  expect read(text, today: each("2025-02-14", "2025-02-28")) fails :end_not_over
   expect read(text, today: "2025-03-01").ends_with("..2025-02-28")
-  expect read(each("last 4 quarters to Q4 FY26", "TTM Dec 2030")) fails :unrecognized
+  expect read("LTM Feb", today: "2025-03-01").starts_with("Mar 2024–Feb 2025:")
+  expect read(each("last 4 quarters to Q4 FY26", "TTM Dec 2030")) fails :end_not_over
+  expect read(
+    each("LTM Feb last year", "last 4 quarters to Q3", "last 7 days to 2025-02-14")
+  ) fails :end_not_over
+}
+
+test "an end that isn't over is only the reason if nothing else is wrong" {
+  text = each(
+    "TTM Q3",
+    "last quarter to Q3",
+    "LTM Feb 2025 last year",
+    "last 30000 months to Feb",
+    "last {Int.max_value()} months to Feb",
+  )
+  expect read(text) fails :unrecognized
+  expect read("last 3 fiscal months to P06", costco) fails :no_fiscal_months
 }
 
 test "last year may follow a trailing count whose end has no written year" {
   expect read(each("LTM Dec last year", "last 12 months ended Dec of prior year"))
     == "Jan–Dec 2023: 2023-01-01..2023-12-31"
-  expect read(
-    "{each("LTM Dec 2024", "last 7 days to 2025-01-31", "LTM Feb")} last year"
-  ) fails :unrecognized
+  expect read("{each("LTM Dec 2024", "last 7 days to 2025-01-31")} last year") fails :unrecognized
 
   // FY2023's extra week has no match.
   expect read("last 4 weeks to W02 last year", retail, "2024-06-01")
     == "W52 FY2022–W02 FY2023: 2023-01-22..2023-02-11"
+
+  // And it's inside this match, which has five weeks.
+  expect read("last 4 weeks to W01 last year", retail)
+    == "W50 FY2023–W01 FY2024: 2024-01-07..2024-02-10"
 }
 
 test "a refusal says what to write instead" {
@@ -691,6 +709,8 @@ test "a refusal says what to write instead" {
     == "the total mixes fiscal and calendar: try YTD P07, YTD last period or CYTD Jan"
   expect "{Problem.ambiguous_last}"
     == "write Q4 last year for the final one, or last quarter last year for the match"
+  expect "{Problem.end_not_over}"
+    == "the end isn't over yet: write an earlier one, or a span such as Mar to Feb"
 }
 
 test "half a year isn't read as five" {

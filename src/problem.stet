@@ -12,6 +12,7 @@ pub table Problem  | message: Str {
   iso_week         | "ISO weeks aren't read: write a fiscal week as W07 FY2024"
   mixed_total      | "the total mixes fiscal and calendar: try YTD P07, YTD last period or CYTD Jan"
   ambiguous_last   | "write Q4 last year for the final one, or last quarter last year for the match"
+  end_not_over     | "the end isn't over yet: write an earlier one, or a span such as Mar to Feb"
 }
 
 const how_to_write_digits = "write one fiscal year as FY2023/24, two as FY23 to FY24, "

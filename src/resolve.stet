@@ -86,10 +86,18 @@ pub fn resolve_trailing(trailing: Trailing, context: Context) -> Span fails Prob
   if end.basis != basis or end.scale.unit != trailing.noun.unit { fail :unrecognized }
   scale = scale_for(trailing.noun, basis, context)
 
-  // Only full blocks are counted, so "LTM Feb" has to wait until February is over.
-  if end.last_day() >= context.today.day_number() { fail :unrecognized }
-  if trailing.count > days_in_all_years { fail :out_of_range }
-  Span { scale, basis, first: end.first - trailing.count + 1, end: end.end }
+  is_over = end.last_day() < context.today.day_number()
+  if trailing.count > days_in_all_years {
+    fail if is_over { :out_of_range } else { :unrecognized }
+  }
+
+  span = Span { scale, basis, first: end.first - trailing.count + 1, end: end.end }
+  if is_over { return span }
+
+  // Only full blocks are counted, so "LTM Feb" has to wait until February is over. It's only told
+  // so if waiting would help.
+  span.check() catch _ { fail :unrecognized }
+  fail :end_not_over
 }
 
 // Returns the block that ends a total or a trailing count. A name with no year is the latest begun.

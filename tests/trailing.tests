@@ -13,7 +13,7 @@ fn expect_counts(cut: Cut, last: Int, text: Str, calendar: Calendar, today: Date
     from = cut.names.get(last + 1 - count) else continue
     (to, request) = (cut.names[last], "last {count} {cut.noun} to {text}")
     if to.block.last >= today {
-      expect periods.parse(request, calendar, today) fails :unrecognized
+      expect periods.parse(request, calendar, today) fails :end_not_over
       continue
     }
 
@@ -69,7 +69,9 @@ type Days = Int where 1 <= it <= 4_000_000
 test "a count of days ends on its date" (calendar: Calendar, end: Date, today: Date, count: Days) {
   text = "last {count} {each("days", "calendar days")} to {end}"
   if end >= today {
-    expect periods.parse(text, calendar, today) fails :unrecognized
+    fits = end.plus_days(1 - count) is not none
+    expected: periods.Problem = if fits { :end_not_over } else { :unrecognized }
+    expect periods.parse(text, calendar, today) fails expected
   } else if end.plus_days(1 - count) is some(first) {
     expect periods.parse(text, calendar, today)
       == periods.parse("{first} to {end}", calendar, today)
