@@ -133,8 +133,15 @@ none before them, as in `3QFY24`. These labels are for the July calendar above, 
   with or without `of`. That gives the match a year earlier of all that comes before, or the reason
   why that's refused. If this year has no W53, `W53 last year` is last year's, if it had one. After
   `last` and a unit, as in `last quarter last year`, leave out the `of`.
+
+Some names may not mean what their writer expects, and give no warning:
 - A bare month is in today's fiscal year, so `Nov last year` may not be in the last calendar year.
   Above it's November 2023, since `Nov` is November 2024.
+- `same period last year` is one fiscal period, which above is `P08 FY2024`. To match the range that
+  a report shows, call that range's `year_earlier()`.
+- `Dec to Dec 2024` is one month. For more, write both years, as in `Dec 2023 to Dec 2024`.
+- Where years start on January 1, `LTM Dec last year` ends a year before `Dec last year` does. On
+  2025-02-14 it's `Jan–Dec 2023`, the match of `LTM Dec`, while `Dec last year` is `Dec 2024`.
 
 These are refused, since they could give a range that the writer didn't mean:
 

@@ -698,6 +698,13 @@ test "last year may follow a trailing count whose end has no written year" {
     == "W50 FY2023–W01 FY2024: 2024-01-07..2024-02-10"
 }
 
+test "the names that README.md warns of mean what it says" {
+  expect read("same period last year") == "P08 FY2024: 2024-02-01..2024-02-29"
+  expect read("Dec to Dec 2024") == "Dec 2024: 2024-12-01..2024-12-31"
+  expect read("LTM Dec last year", january) == "Jan–Dec 2023: 2023-01-01..2023-12-31"
+  expect read("Dec last year", january) == "Dec 2024: 2024-12-01..2024-12-31"
+}
+
 test "a refusal says what to write instead" {
   expect "{Problem.not_in_progress}"
     == `the period isn't in progress: write its name alone or followed by "to today"`
