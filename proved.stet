@@ -18,8 +18,8 @@ import ./src/request {
   Request, last_year_keeps_its_subject, names_are_read_as_phrases, read_request,
 }
 import ./src/resolve {
-  a_total_is_in_its_block, resolve, resolve_end, resolve_trailing, to_date_is_in_its_block,
-  written_ends_mean_their_span,
+  a_fiscal_year_makes_a_fiscal_block, a_total_is_in_its_block, resolve, resolve_end,
+  resolve_trailing, to_date_is_in_its_block, written_ends_mean_their_span,
 }
 import ./src/scale {
   a_date_has_one_block, blocks_are_in_order, blocks_have_days, blocks_near_a_date_are_inner,
@@ -242,12 +242,24 @@ pub proof fn to_date_stays_in_its_period(
     names_are_read_as_phrases(words, :named(:block(block), :block(block)), context)
     names_are_read_as_phrases(all, :to_date(:block(block)), context)
     to_date_is_in_its_block(block, context)
+    a_fiscal_year_makes_a_fiscal_block(block, context)
+    prove read_request(tokenize(name), context)
+      == Request { subject: :phrase(:named(:block(block), :block(block))), is_last_year: false }
+    prove read_request(tokenize(text), context)
+      == Request { subject: :phrase(:to_date(:block(block))), is_last_year: false }
     prove if parse(name, calendar, today) returns whole {
       resolve(:named(:block(block), :block(block)), context) == span_of(whole)
     }
 
     prove if parse(text, calendar, today) returns so_far {
       resolve(:to_date(:block(block)), context) == span_of(so_far)
+    }
+
+    if parse(name, calendar, today) returns whole
+        and parse(text, calendar, today) returns so_far
+        and not is_calendar_month(block) {
+      prove block.part.noun != :month or span_of(whole).basis == :fiscal
+      prove so_far.first.day_number() == whole.first.day_number()
     }
   }
 }

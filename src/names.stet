@@ -266,3 +266,10 @@ table ordinal_named(word: Str) -> Int? {
   "fourth" => 4
   else     => none
 }
+
+// A name doesn't begin as a span or a relative phrase may.
+pub proof fn a_name_has_no_lead(tokens: [Token], setting: Setting) {
+  require read_name_in(tokens, setting) is not none
+
+  claim tokens is not [:word("from" | "the" | "this" | "current" | "next"), ..]
+}

@@ -12,13 +12,15 @@ pub proof fn a_span_reads_back(first: Name, last: Name, context: Context) {
 
   claim read_phrase(spell_span(first, last).tokens, context) == :named(first, last)
 
-  a_name_reads_back(first, context)
-  a_name_reads_back(last, context)
+  a_name_reads_back(first, Setting { calendar: context.calendar, near: context.today.year })
+  a_name_reads_back(last, Setting { calendar: context.calendar, near: context.today.year })
   if first != last {
     (before, after) = (spell(first).tokens, spell(last).tokens)
     joint: Token = if last is :date(_) { :word("to") } else { :dash }
     all = spell_span(first, last).tokens
     prove all == before + [joint] + after
+    prove all[..before.size] == before and all[before.size + 1..] == after
+    both_ends_read_back(all, before.size, first, last, context)
     a_clear_joint_is_found(all, before.size, first, last, context)
   }
 }
@@ -30,24 +32,43 @@ pub proof fn to_date_keeps_its_name(words: [Token], all: [Token], name: Name, co
   claim read_phrase(words, context) == :named(name, name)
   claim read_phrase(all, context) == :to_date(name)
 
-  prove words is not [:word("from" | "the" | "this" | "current" | "next"), ..]
+  names.a_name_has_no_lead(words, Setting { calendar: context.calendar, near: context.today.year })
   prove strip_to_date(all) == words
-  prove read_relative(words) is none
+  relative.a_name_is_not_relative(words, context)
   prove all[0] == words[0]
 
   relative.a_name_to_date_is_not_relative(words, all, context)
 }
 
-proof fn a_name_reads_back(name: Name, context: Context) {
+proof fn a_name_reads_back(name: Name, setting: Setting) {
   require is_canonical(name)
 
   spec all = spell(name).tokens
 
   claim 1 <= all.size <= 5
-  claim read_name(all, context) == name
+  claim read_name_in(all, setting) == name
   claim all[0] != :word("from") and all is not [:number(_, _, _)]
   claim if name is :block(_) { all[0] is :word(_) and not all.any(may_join) }
   claim name is :block(Block { year: none, .. }) or all[all.size - 1] is :number(_, _, _)
+}
+
+// A label's years are in full, so it doesn't matter which year each end is read near.
+proof fn both_ends_read_back(all: [Token], at: Size, first: Name, last: Name, context: Context) {
+  require is_canonical(first), is_canonical(last), last.has_written_year()
+  require at < all.size, may_join(all[at])
+  require all[..at] == spell(first).tokens, all[at + 1..] == spell(last).tokens
+
+  claim read_ends(all, at, context) == :named(first, last)
+
+  near = names.year_in_full(all[..at]) else context.today.year
+  setting = Setting { calendar: context.calendar, near }
+  a_name_reads_back(first, setting)
+  a_name_reads_back(last, setting)
+  if first is :block(Block { year: some(year), .. }) {
+    a_name_reads_back(last, Setting { ..setting, near: year.name })
+  }
+
+  prove read_last(first, all[at + 1..], setting) == last
 }
 
 proof fn a_clear_joint_is_found(all: [Token], at: Size, first: Name, last: Name, context: Context) {

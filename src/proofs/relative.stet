@@ -1,6 +1,21 @@
-// Shows that a name to date, such as "Q3 to date", is never read as "quarter to date" is.
+// Shows that a name, or a name to date such as "Q3 to date", is never read as a relative phrase.
 
 part of relative
+
+pub proof fn a_name_is_not_relative(name: [Token], context: names.Context) {
+  require names.read_name(name, context) is not none
+
+  claim read_relative(name) is none
+
+  names.a_name_has_no_lead(name, names.Setting {
+    calendar: context.calendar,
+    near: context.today.year,
+  })
+
+  prove not says_last(name) and strip_to_date(name) is none
+  prove skip_word(name, ["the"]) == name
+  prove if name is [:word(word)] { one_word(word) is none }
+}
 
 pub proof fn a_name_to_date_is_not_relative(name: [Token], all: [Token], context: names.Context) {
   require names.read_name(name, context) is not none, strip_to_date(all) == name
@@ -8,7 +23,11 @@ pub proof fn a_name_to_date_is_not_relative(name: [Token], all: [Token], context
   claim read_relative(all) is none
 
   // No word of the name is skipped.
-  prove name is not [:word("the" | "this" | "current"), ..]
+  names.a_name_has_no_lead(name, names.Setting {
+    calendar: context.calendar,
+    near: context.today.year,
+  })
+
   prove name.size > 0 and all[0] == name[0]
   prove skip_word(all, ["the"]) == all
   prove skip_word(name, this_words) == name

@@ -39,6 +39,13 @@ proof fn a_written_block_means_its_index(span: Span, index: Index, context: Cont
   a_block_has_a_number(span, index)
 }
 
+pub proof fn a_fiscal_year_makes_a_fiscal_block(block: Block, context: Context) {
+  claim if block.year is some(Year { basis: some(:fiscal), .. })
+      and resolve(:named(:block(block), :block(block)), context) returns whole {
+    whole.basis == :fiscal
+  }
+}
+
 // Apart from a calendar month, a block to date begins where the block does, and ends inside it.
 pub proof fn to_date_is_in_its_block(block: Block, context: Context) {
   claim if resolve(:named(:block(block), :block(block)), context) returns whole
