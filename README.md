@@ -227,10 +227,13 @@ Only tested, by examples or against a slow model over generated calendars:
   whether it's fiscal, and the year that it gets. So it includes which century a short year is in,
   and which block a start or an end with no year means, as in `W53 to today`, `YTD Jan` or `TTM Mar`.
   It also includes `same quarter last year`, the other names of `YTD last year`, and `W53 last year`
-  in a year that has no W53.
+  in a year that has no W53. Once a span's ends are found, they're proved to mean the same on any
+  day if both have years and the first is in full. Finding them is only tested.
 - **Which names are accepted, and the reason for a refusal,** beyond what's said above. Dates in
   other forms are tested not to be read as years, and ISO weeks not to be read as fiscal ones. In
   the first and last years, relative phrases and their matches are compared with those 400 years
-  away.
+  away. Digits that are known to follow a point or a comma are proved never to be a count, but
+  noticing that mark is only tested.
+- **The advice for a year that's known by its end,** which is tried for every date, weekday and rule.
 - **Which periods make up each quarter and half.** The proofs take that from the code. Every part's
   dates are compared with the model, and some with real companies'.

@@ -34,6 +34,11 @@ pub fn read_relative(tokens: [Token]) -> Relative? fails Problem {
   claim if succeeds and result is some(found) { found.heeds(tokens) and tokens is [.., :word(_)] }
   claim if succeeds and result is not none { is_finished(tokens) }
 
+  // No wording takes the digits after a decimal mark for its count.
+  claim if succeeds and result is not none {
+    every token in tokens { token is not :number(_, _, true) }
+  }
+
   words = skip_word(tokens, ["the"])
   if words is [:word(word)] { return one_word(word) }
   if strip_to_date(words) is some(rest) { return read_noun(:to_date, skip_word(rest, this_words)) }

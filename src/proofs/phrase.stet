@@ -25,6 +25,21 @@ pub proof fn a_span_reads_back(first: Name, last: Name, context: Context) {
   }
 }
 
+// If the first end has a year in full, and the last has any, they're the same names on any day.
+pub proof fn ends_with_years_ignore_today(
+  all: [Token],
+  at: Size,
+  context: Context,
+  other: Context,
+) {
+  require at < all.size, other.calendar == context.calendar
+  require names.year_in_full(all[..at]) is not none
+
+  claim if read_ends(all, at, context) is some(:named(first, last)) and last.has_written_year() {
+    read_ends(all, at, other) == :named(first, last)
+  }
+}
+
 pub proof fn to_date_keeps_its_name(words: [Token], all: [Token], name: Name, context: Context) {
   require read_name(words, context) == name
   require adds_to_date(words, all)

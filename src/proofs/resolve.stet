@@ -39,6 +39,20 @@ proof fn a_written_block_means_its_index(span: Span, index: Index, context: Cont
   a_block_has_a_number(span, index)
 }
 
+// A span from one written year to another is the same on any day.
+pub proof fn spans_with_years_ignore_today(
+  first: Name,
+  last: Name,
+  context: Context,
+  other: Context,
+) {
+  require first.has_written_year(), last.has_written_year(), other.calendar == context.calendar
+
+  claim if resolve(:named(first, last), context) returns span {
+    resolve(:named(first, last), other) == span
+  }
+}
+
 pub proof fn a_fiscal_year_makes_a_fiscal_block(block: Block, context: Context) {
   claim if block.year is some(Year { basis: some(:fiscal), .. })
       and resolve(:named(:block(block), :block(block)), context) returns whole {
