@@ -239,6 +239,8 @@ pub proof fn to_date_stays_in_its_period(
       and tokenize(text) returns all
       and adds_to_date(words, all) {
     phrase.to_date_keeps_its_name(words, all, :block(block), context)
+
+    // Neither text is read as a total, or as anything but its phrase.
     names_are_read_as_phrases(words, :named(:block(block), :block(block)), context)
     names_are_read_as_phrases(all, :to_date(:block(block)), context)
     to_date_is_in_its_block(block, context)
@@ -258,7 +260,6 @@ pub proof fn to_date_stays_in_its_period(
     if parse(name, calendar, today) returns whole
         and parse(text, calendar, today) returns so_far
         and not is_calendar_month(block) {
-      prove block.part.noun != :month or span_of(whole).basis == :fiscal
       prove so_far.first.day_number() == whole.first.day_number()
     }
   }

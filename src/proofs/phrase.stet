@@ -19,7 +19,6 @@ pub proof fn a_span_reads_back(first: Name, last: Name, context: Context) {
     joint: Token = if last is :date(_) { :word("to") } else { :dash }
     all = spell_span(first, last).tokens
     prove all == before + [joint] + after
-    prove all[..before.size] == before and all[before.size + 1..] == after
     both_ends_read_back(all, before.size, first, last, context)
     a_clear_joint_is_found(all, before.size, first, last, context)
   }
@@ -48,7 +47,6 @@ pub proof fn to_date_keeps_its_name(words: [Token], all: [Token], name: Name, co
   claim read_phrase(all, context) == :to_date(name)
 
   names.a_name_has_no_lead(words, Setting { calendar: context.calendar, near: context.today.year })
-  prove strip_to_date(all) == words
   relative.a_name_is_not_relative(words, context)
   prove all[0] == words[0]
 
@@ -82,8 +80,6 @@ proof fn both_ends_read_back(all: [Token], at: Size, first: Name, last: Name, co
   if first is :block(Block { year: some(year), .. }) {
     a_name_reads_back(last, Setting { ..setting, near: year.name })
   }
-
-  prove read_last(first, all[at + 1..], setting) == last
 }
 
 proof fn a_clear_joint_is_found(all: [Token], at: Size, first: Name, last: Name, context: Context) {
