@@ -79,7 +79,7 @@
   as in `Q5 FY25 last year`. A date, or a pair such as `11/12`, counts as a written year.
 - Only the word `last` is refused before a unit and `of last year`, so
   `previous quarter of last year` is the match of `previous quarter`. That reason comes before the
-  calendar's, such as having no weeks. `last months of last year` is unrecognized, as `last months` is.
+  calendar's, such as having no weeks. With no count, `last months of last year` is unrecognized.
 - `prior year YTD`, `previous year YTD` and `previous year to date` are `YTD last year` too. None of
   its other names takes an end, so `PYTD Jan` is unrecognized.
 - Only `to`, `through`, `ending` or `ended` comes between a trailing count and its end, so

@@ -234,6 +234,6 @@ Only tested, by examples or against a slow model over generated calendars:
   the first and last years, relative phrases and their matches are compared with those 400 years
   away. Digits that are known to follow a point or a comma are proved never to be a count, but
   noticing that mark is only tested.
-- **The advice for a year that's known by its end,** which is tried for every date, weekday and rule.
+- **The advice for a year that's known by its end,** tried for every date, weekday and rule.
 - **Which periods make up each quarter and half.** The proofs take that from the code. Every part's
   dates are compared with the model, and some with real companies'.
