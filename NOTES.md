@@ -1,9 +1,5 @@
 # Notes
 
-## Open questions
-- Should `from 2024-45` be refused, as `2024-45` is? The ticket covers a name that's only those
-  digits, and says that all others keep their answers. So it's still the years FY2024 to FY2045.
-
 ## Rules that must always hold
 1. Every day of a fiscal year is in exactly one of its periods, the extra week included. The same
    goes for its halves, quarters and weeks, and no day falls between two years.

@@ -140,6 +140,8 @@ Some names may not mean what their writer expects, and give no warning:
 - `same period last year` is one fiscal period, which above is `P08 FY2024`. To match the range that
   a report shows, call that range's `year_earlier()`.
 - `Dec to Dec 2024` is one month. For more, write both years, as in `Dec 2023 to Dec 2024`.
+- `from 2024-45` and `FY2024-45` are the 22 years `FY2024–FY2045`, since `from 2021-24` is how people
+  write a span. Only a bare `2024-45` is refused as a possible week.
 - Where years start on January 1, `LTM Dec last year` ends a year before `Dec last year` does. On
   2025-02-14 it's `Jan–Dec 2023`, the match of `LTM Dec`, while `Dec last year` is `Dec 2024`.
 
