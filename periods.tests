@@ -64,6 +64,19 @@ test "the names that README.md warns of mean what it says" {
   expect read("Dec last year", january) == "Dec 2024: 2024-12-01..2024-12-31"
 }
 
+fn message(text: Str) -> Text {
+  read(text) catch problem { "{problem}" }
+}
+
+test "a refusal says what's wrong" {
+  expect message("soon") == "that isn't a period name such as Q3 FY24, Nov 2024 or last quarter"
+  expect message("Q5") == "that year has no such period or date"
+  expect message("Q1–P07")
+    == "a span's ends must be the same kind of period, unless it ends on a date"
+  expect message("FY25–FY24") == "the span ends before it begins"
+  expect message("FY0000") == "the period is outside the years 0000 to 9999"
+}
+
 test "a refusal says what to write instead" {
   expect "{Problem.not_in_progress}"
     == `the period isn't in progress: write its name alone or followed by "to today"`

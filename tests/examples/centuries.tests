@@ -29,3 +29,14 @@ test "a span's first written year is near today" {
   expect read("Nov–Feb '24").starts_with("Nov 2023–Feb 2024:")
   expect read(each("FY69/1970", "Q1 69/1970–Q3")) fails :unrecognized
 }
+
+test "with two short years, the first is near today and the last is near the first" {
+  expect read("FY75–FY80").starts_with("FY1975–FY1980:")
+  expect read("FY74–FY80").starts_with("FY2074–FY2080:")
+  expect read("FY99–FY49") fails :backwards
+}
+
+test "a pair that ends in full settles the century of a span to another year" {
+  expect read("FY69/1970–FY75").starts_with("FY1970–FY1975:")
+  expect read("Q1 69/1970–Q3 75").starts_with("Q1 FY1970–Q3 FY1975:")
+}

@@ -42,6 +42,11 @@ test "a month in digits, and years that are plainly a span, are still read" {
   expect read(each("YTD 2024-45", "2024-45 to 2024-50"), retail) fails :unrecognized
 }
 
+test "after from or FY, a year, a hyphen and two digits are a span of years" {
+  expect read(each("from 2024-45", "FY2024-45"), retail) == "FY2024–FY2045: 2024-02-04..2046-02-03"
+  expect read("FY2024-03", retail) fails :backwards
+}
+
 test "a pair of short years is read where it can't be anything else" {
   expect read(each("FY23/24", "fiscal 23/24", "'23/24", "2023/24")) == read("FY24")
   expect read("H1 23/24") == read("H1 FY24")
@@ -72,4 +77,12 @@ test "a point or a comma before any other number is only punctuation" {
   expect read(each("FY.25 year to date", ",2025 year to date")) == read("YTD")
   expect read(each("last, 3 months to Dec.2024", "last.three months,2024-12")) == read("Oct–Dec")
   expect read("Nov.99999999999999999999") fails :out_of_range
+}
+
+test "a space before a point makes it a decimal point, and two points join a span" {
+  expect read("Sept ,2024").starts_with("Sep 2024:")
+  expect read("Sept .2024") fails :unrecognized
+  expect read("Sept..2024") fails :mixed_span
+  expect read("Q1..3Q25").starts_with("Q1–Q3 FY2025:")
+  expect read("YTD, 2 months ago").starts_with("P01–P06 FY2025:")
 }

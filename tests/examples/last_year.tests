@@ -53,6 +53,13 @@ test "a total may end with a block of last year" {
   ) fails :unrecognized
 }
 
+test "a total's end may be any name or phrase, a year earlier" {
+  expect read("Q2 of prior year YTD").starts_with("Q1–Q2 FY2024:")
+  expect read("2 months ago last year QTD").starts_with("P04–P06 FY2024:")
+  expect read("yesterday previous year MTD").starts_with("Feb 2024 to 2024-02-13:")
+  expect read("same week last year YTD", retail) == "W01–W02 FY2024: 2024-02-04..2024-02-17"
+}
+
 test "the last quarter of last year isn't taken for last quarter a year earlier" {
   text = each(
     "last quarter of last year",

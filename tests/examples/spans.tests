@@ -44,6 +44,11 @@ test "a span has many spellings and one label" {
   expect read("Q3–Q3 FY24") == read("Q3 FY24")
 }
 
+test "a span may say thru, but not ending or ended" {
+  expect read("Q1 thru Q3") == "Q1–Q3 FY2025: 2024-07-01..2025-03-31"
+  expect read(each("Q1 ending Q3", "Q1 ended Q3")) fails :unrecognized
+}
+
 test "from doesn't split one name into a span of years" {
   expect read(each("from 2005-11", "from FY2023-24")) fails :unrecognized
   expect read("from 2011-12") fails :ambiguous_years

@@ -24,6 +24,10 @@ test "a total has many spellings" {
   expect read("YTD to today") == read("YTD")
 }
 
+test "a total doesn't say ending or ended" {
+  expect read(each("YTD ending Jan", "YTD ended Jan")) fails :unrecognized
+}
+
 test "June can be closed in July" {
   today = "2025-07-01"
   expect read(each("YTD Jun", "YTD last month"), today: today)

@@ -68,6 +68,12 @@ test "only a count back takes an end" {
   ) fails :unrecognized
 }
 
+test "a count of one has to be written" {
+  expect read("last 01 month to Jan").starts_with("Jan 2025:")
+  expect read("trailing 1 year to Jan").starts_with("Feb 2024–Jan 2025:")
+  expect read(each("last full month to Jan", "last year to FY24")) fails :unrecognized
+}
+
 test "a trailing count's end keeps its reason" {
   expect read(
     each("last 4 quarters to Q5", "TTM Q5", "last 7 days to 2023-02-29")
@@ -85,7 +91,7 @@ test "a trailing count's end keeps its reason" {
 
 test "a trailing count may reach the year 0, and no further" {
   expect read("LTM Dec 0000") == "Jan–Dec 0000: 0000-01-01..0000-12-31"
-  expect read("LTM Jun 0000") fails :out_of_range
+  expect read(each("LTM Jun 0000", "last 30000 months to Jan")) fails :out_of_range
   expect read("last 3652424 days to 9999-12-30", today: "9999-12-31").starts_with("0000-01-01 to")
   count = each(3_652_425, Int.max_value())
   expect read(
