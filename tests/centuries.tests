@@ -1,20 +1,13 @@
 // Checks the century of a short year that ends a span, however the two ends are written.
 
-import periods { Calendar, Period, Problem }
+import periods { Calendar }
 import time { Date }
-import ./model { name_of }
+import ./helpers { answer, pairs, short }
+import ./model { name_of, starts_on_january_1 }
 
 // These leave room for fifty years on each side.
 type FirstYear = Int where 60 <= it <= 9940
 type YearsLater = Int where -50 <= it <= 49
-
-type Answer = period(Period) | refused(Problem)
-
-fn answer(text: Str, calendar: Calendar, today: Date) -> Answer {
-  :period(periods.parse(text, calendar, today) catch problem { return :refused(problem) })
-}
-
-fn short(year: Int) -> Text { (year % 100).zero_pad(2) }
 
 // A first end, and a last one that's written with each kind of year. Each has # for its year.
 const forms: List<(Text, Text)> = [
@@ -46,10 +39,10 @@ test "a span with a short last year is the span with that year in full, on any d
     for last in [year + later, year - 50, year + 49] {
       in_full = last_form.replace("'", "").replace("’", "").replace("4Q", "4Q ")
       expected = answer("{first} to {in_full.replace("#", last.zero_pad(4))}", calendar, other_day)
-      if first.ends_with("00-01") and (calendar.start_month, calendar.start_day) != (1, 1) {
+      if first.ends_with("00-01") and not starts_on_january_1(calendar) {
         expect expected == :refused(:ambiguous_years)  // "2000-01" could be a pair.
       } else {
-        expect expected is :period(_) | :refused(:backwards | :no_weeks | :no_fiscal_months)
+        expect expected is :accepted(_) | :refused(:backwards | :no_weeks | :no_fiscal_months)
       }
 
       for joint in joints {
@@ -63,15 +56,8 @@ test "a span with a short last year is the span with that year in full, on any d
 }
 
 // The ways to write the fiscal year that starts in this year as a pair.
-fn pairs(year: Int) -> List<Text> {
-  var texts = List<Text>()
-  for first in [year.zero_pad(4), short(year), "'{short(year)}"] {
-    for second in [(year + 1).zero_pad(4), short(year + 1)] {
-      for mark in ["/", "-"] { texts.push("FY{first}{mark}{second}") }
-    }
-  }
-
-  texts
+fn fiscal_pairs(year: Int) -> List<Text> {
+  (pairs(year, "/") + pairs(year, "-")).map(pair => "FY{pair}")
 }
 
 test "a pair at either end of a span means its year in full, on any day" (
@@ -80,15 +66,15 @@ test "a pair at either end of a span means its year in full, on any day" (
   year: FirstYear,
   later: YearsLater,
 ) {
-  if (calendar.start_month, calendar.start_day) == (1, 1) { return }
+  if starts_on_january_1(calendar) { return }
   (name, part) = (name_of(calendar, year), each("", "Q3 "))
   in_full = "{part}FY{name.zero_pad(4)} to {part}FY{name_of(calendar, name + later).zero_pad(4)}"
-  for first in pairs(year) {
+  for first in fiscal_pairs(year) {
     if not first.contains(year.zero_pad(4)) and not first.contains((year + 1).zero_pad(4)) {
       continue
     }
 
-    for last in pairs(name + later) {
+    for last in fiscal_pairs(name + later) {
       expect answer("{part}{first} to {part}{last}", calendar, today)
         == answer(in_full, calendar, today)
     }

@@ -3,7 +3,7 @@
 
 import periods { Calendar, Period }
 import time { Date }
-import ./labels { expect_reads_back }
+import ./helpers { expect_reads_back }
 import ./model { ends_of, plus }
 
 const days_in_400_years = 146_097

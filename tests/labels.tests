@@ -2,27 +2,11 @@
 
 import periods { Calendar, Period }
 import time { Date }
+import ./helpers { expect_reads_back }
 
 type Noun = year | half | quarter | month | period | week | day
 type Basis = fiscal | calendar
 type Count = Int where 1 <= it <= 60
-
-// The label has to give an equal Period, which then has the same label and year-earlier match too.
-// That match's label has to read back as well.
-pub fn expect_reads_back(period: Period, calendar: Calendar, other_day: Date) {
-  expect period.first <= period.last
-  expect periods.parse(period.label, calendar, other_day) == period
-
-  // edges.tests says exactly which of the first years' periods fail here.
-  found = period.year_earlier() catch problem {
-    expect problem == :out_of_range and period.first.year < 3
-    return
-  }
-
-  earlier = found else return
-  expect earlier.first <= earlier.last
-  expect periods.parse(earlier.label, calendar, other_day) == earlier
-}
 
 // Calendars differ in what they have, and the calendar's ends cut some periods off.
 fn parse_if_it_exists(text: Str, calendar: Calendar, today: Date) -> Period? {

@@ -2,7 +2,7 @@
 
 import periods { Calendar }
 import time { Date }
-import ./labels { expect_reads_back }
+import ./helpers { expect_reads_back }
 import ./model { MiddleYear, blocks_of, days_of, ends_of }
 
 // One of each kind of name that has no written year, apart from a bare W53.

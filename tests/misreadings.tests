@@ -1,29 +1,24 @@
 // Checks that text isn't given a meaning that its writer didn't intend. A wrong range looks like a
 // good answer, so it's worse than a refusal.
 
-import periods { Calendar, Period }
+import periods { Calendar }
 import time { Date }
 import ../src/samples
-import ./model { blocks_of, ends_of, gregorian, name_of }
-import ./relative { noun_wordings }
+import ./helpers { answer, noun_wordings, pairs, short, spellings, usual_day }
+import ./model { blocks_of, gregorian, name_of, starts_on_january_1 }
 
-const today = Date { year: 2025, month: 2, day: 14 }
 const marks: List<Text> = ["-", "–", "/", ".", " ", ", ", " to "]
-
-fn reading(text: Str, calendar: Calendar) -> Period? {
-  periods.parse(text, calendar, today) catch _ { return none }
-}
 
 // A form that the package doesn't know may be refused, but mustn't get other days than these.
 fn expect_no_other_days(text: Str, calendar: Calendar, first: Date, last: Date) {
-  found = reading(text, calendar).map(ends_of)
+  found = answer(text, calendar).ends()
   expect found is none or found == (first, last)
 }
 
 test "a date in digits is never read as other days" (calendar: Calendar, year: time.Year) {
   for date in Date { year, month: 1, day: 1 }.through(Date { year, month: 12, day: 31 }) {
     (d, m) = (date.day.zero_pad(2), date.month.zero_pad(2))
-    for y in [year.zero_pad(4), (year % 100).zero_pad(2)] {
+    for y in [year.zero_pad(4), short(year)] {
       for mark in ["-", "–", "/", "."] {
         for order in [[d, m, y], [m, d, y], [y, m, d]] {
           expect_no_other_days(order.join(mark), calendar, date, date)
@@ -48,16 +43,16 @@ test "a year, a hyphen and two digits are a month, or else are ambiguous" (
   calendar: Calendar,
   year: time.Year,
 ) {
-  has_pairs = (calendar.start_month, calendar.start_day) != (1, 1)
+  has_pairs = not starts_on_january_1(calendar)
   for number in 0..=99 {
     is_month = 1 <= number <= 12 and not (has_pairs and number == (year + 1) % 100)
     for hyphen in ["-", " - ", " -", "- ", "\u{2010}", "\u{2011}"] {
       text = "{year.zero_pad(4)}{hyphen}{number.zero_pad(2)}"
       if is_month {
         first = Date { year, month: number, day: 1 }
-        expect reading(text, calendar).map(ends_of) == (first, first.with_day(31))
+        expect answer(text, calendar).ends() == (first, first.with_day(31))
       } else {
-        expect periods.parse(text, calendar, today) fails :ambiguous_years
+        expect periods.parse(text, calendar, usual_day) fails :ambiguous_years
       }
     }
   }
@@ -70,7 +65,7 @@ test "days beside a month's name are never read as a year" (calendar: Calendar, 
       for mark in marks {
         days = "{first.zero_pad(2)}{mark}{last.zero_pad(2)}"
         for text in ["{name} {days}", "{days} {name}", "{name} {days}-2024", "{days}-{name}"] {
-          expect reading(text, calendar) is none
+          expect answer(text, calendar) is :refused(_)
         }
       }
     }
@@ -81,7 +76,7 @@ test "more periods or weeks are never read as a year" (calendar: Calendar) {
   for first in 2..=53 {
     for last in first..=53 {
       for lead in ["P01, ", "P01-", "W01, ", "W01-"] {
-        expect reading("{lead}{first.zero_pad(2)}-{last.zero_pad(2)}", calendar) is none
+        expect answer("{lead}{first.zero_pad(2)}-{last.zero_pad(2)}", calendar) is :refused(_)
       }
     }
   }
@@ -90,26 +85,16 @@ test "more periods or weeks are never read as a year" (calendar: Calendar) {
 // The years that two digits can stand for today, apart from the last.
 type NearYear = Int where 1975 <= it < 2074
 
-fn spellings(year: Int) -> List<Text> {
-  short = (year % 100).zero_pad(2)
-  ["{year}", short, "'{short}", "’{short}"]
-}
-
-// Every way to write this year and the next with a mark between them.
-fn pairs(year: Int, mark: Str) -> List<Text> {
-  spellings(year).flat_map(first => spellings(year + 1).map(second => "{first}{mark}{second}"))
-}
-
 test "however a pair is spelled, it's one fiscal year" (calendar: Calendar, year: NearYear) {
-  if calendar.start_month == 1 and calendar.start_day == 1 { return }
+  if starts_on_january_1(calendar) { return }
   whole = blocks_of(calendar, :year, year, year)[0]
   third = blocks_of(calendar, :quarter, year, year)[2]
   for mark in ["/", "-", "–"] {
     for pair in pairs(year, mark) {
-      expect reading("FY{pair}", calendar).map(ends_of) == (whole.first, whole.last)
-      expect reading("Q3 {pair}", calendar).map(ends_of) == (third.first, third.last)
+      expect answer("FY{pair}", calendar).ends() == (whole.first, whole.last)
+      expect answer("Q3 {pair}", calendar).ends() == (third.first, third.last)
       if mark != "/" {
-        expect periods.parse(pair, calendar, today) fails :ambiguous_years
+        expect periods.parse(pair, calendar, usual_day) fails :ambiguous_years
       }
     }
   }
@@ -117,7 +102,7 @@ test "however a pair is spelled, it's one fiscal year" (calendar: Calendar, year
 
 test "where years start on January 1, a hyphen always joins two" (year: NearYear) {
   for pair in pairs(year, "-") {
-    expect reading("FY{pair}", gregorian)?.label == "FY{year}–FY{year + 1}"
+    expect answer("FY{pair}", gregorian).period()?.label == "FY{year}–FY{year + 1}"
   }
 }
 
@@ -125,7 +110,7 @@ test "where years start on January 1, a hyphen always joins two" (year: NearYear
 fn uses_of(name: Str, other: Str) -> List<Text> {
   var texts: List<Text> = [name, "{name} to date", "{name}-to-date", "{name} to today"]
   for joint in ["-", "–", "..", " to ", " through "] {
-    for span in ["{name}{joint}{other}", "{other}{joint}{name}", "{name}{joint}{today}"] {
+    for span in ["{name}{joint}{other}", "{other}{joint}{name}", "{name}{joint}{usual_day}"] {
       texts.push(span)
       texts.push("from {span}")
     }
@@ -138,14 +123,14 @@ test "two short numbers around a slash are never a year by themselves" (
   calendar: Calendar,
   year: NearYear,
 ) {
-  has_pairs = (calendar.start_month, calendar.start_day) != (1, 1)
+  has_pairs = not starts_on_january_1(calendar)
   for second in 0..=99 {
-    pair = "{(year % 100).zero_pad(2)}/{second.zero_pad(2)}"
+    pair = "{short(year)}/{second.zero_pad(2)}"
     could_be_years = has_pairs and second == (year + 1) % 100
     expected: periods.Problem = if could_be_years { :ambiguous_years } else { :unrecognized }
     spans = spellings(year + 5).flat_map(last => ["-", " to "].map(joint => "{pair}{joint}{last}"))
     for text in uses_of(pair, "FY{year}") + spans {
-      expect periods.parse(text, calendar, today) fails expected
+      expect periods.parse(text, calendar, usual_day) fails expected
     }
   }
 }
@@ -160,24 +145,23 @@ test "a week after its year is only read if that year is plainly fiscal" (
 ) {
   calendar = Calendar { ..start, layout: :weeks(weeks) }
   (name, block) = (name_of(calendar, year), blocks_of(calendar, :week, year, year)[number - 1])
-  short = (name % 100).zero_pad(2)
   var fiscal_years: List<Text> = [
-    "FY{short}",
-    "FY'{short}",
+    "FY{short(name)}",
+    "FY'{short(name)}",
     "fiscal {name}",
     "financial year {name}",
   ]
-  if (calendar.start_month, calendar.start_day) != (1, 1) { fiscal_years.push("{year}/{year + 1}") }
+  if not starts_on_january_1(calendar) { fiscal_years.push("{year}/{year + 1}") }
   for week in ["W{number.zero_pad(2)}", "w{number}", "Wk. {number}", "week {number}"] {
     for gap in ["", " ", "-", " - ", ", ", "_"] {
       for fiscal in fiscal_years {
-        expect reading("{fiscal}{gap}{week}", calendar).map(ends_of) == (block.first, block.last)
+        expect answer("{fiscal}{gap}{week}", calendar).ends() == (block.first, block.last)
       }
 
-      for bare in ["{name}", "'{short}"] {
-        expect reading("{week} {gap}{bare}", calendar).map(ends_of) == (block.first, block.last)
+      for bare in ["{name}", "'{short(name)}"] {
+        expect answer("{week} {gap}{bare}", calendar).ends() == (block.first, block.last)
         for text in uses_of("{bare}{gap}{week}", "W01 FY{name}") {
-          expect periods.parse(text, calendar, today) fails :iso_week
+          expect periods.parse(text, calendar, usual_day) fails :iso_week
         }
       }
     }
@@ -194,16 +178,20 @@ test "from never changes what the rest means" {
   }
 
   for text in texts {
-    found = reading("from {text}", calendar)
-    expect found is none or found == reading(text, calendar)
-    if text.contains("to") { expect found == reading(text, calendar) }
+    found = answer("from {text}", calendar).period()
+    expect found is none or found == answer(text, calendar).period()
+    if text.contains("to") { expect found == answer(text, calendar).period() }
   }
 }
 
 test "a count with a fraction or a sign is refused" (whole: u8, fraction: u8) {
   for lead in ["last", "next", "trailing", "last full"] {
     for count in [".", "{whole}.", "{whole},", "{whole}/", "-", "-.", "+", "−"] {
-      expect periods.parse("{lead} {count}{fraction} months", gregorian, today) fails :unrecognized
+      expect periods.parse(
+        "{lead} {count}{fraction} months",
+        gregorian,
+        usual_day,
+      ) fails :unrecognized
     }
   }
 }
@@ -232,11 +220,11 @@ type SmallCount = Int where 1 <= it <= 999
 test "a count is never the digits after a decimal mark" (count: SmallCount, zeros: Bool) {
   for (before, after) in around_counts {
     digits = (if after == "month" { 1 } else { count }).zero_pad(if zeros { 4 } else { 1 })
-    expect reading("{before} {digits} {after}", gregorian) is not none
+    expect answer("{before} {digits} {after}", gregorian) is :accepted(_)
     for gap in ["", " ", "  ", "\u{a0}", "_", ",", ".", ", ", " 0"] {
       for mark in [".", ","] {
         text = "{before}{gap}{mark}{digits} {after}"
-        expect periods.parse(text, gregorian, today) fails :unrecognized
+        expect periods.parse(text, gregorian, usual_day) fails :unrecognized
       }
     }
   }
@@ -252,7 +240,7 @@ test "the last of last year is never read, alone or in a total" (calendar: Calen
     for year in ["last year", "prior year", "previous year"] {
       for (before, after) in [("", ""), ("the", ""), ("YTD", ""), ("QTD to the", ""), ("", "YTD")] {
         text = "{before} last {count} {noun} of {year} {after}"
-        expect periods.parse(text, calendar, today) fails expected
+        expect periods.parse(text, calendar, usual_day) fails expected
       }
     }
   }

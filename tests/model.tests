@@ -1,10 +1,8 @@
-// Compares the package with a slow model that walks through dates, for generated calendars. The
-// model calls nothing of the package's.
+// A slow model of a fiscal calendar, which walks through dates. The other tests compare the package
+// with it, so it calls nothing of the package's.
 
 import periods { Calendar, Unit, Weeks }
 import time { Date }
-
-type InnerYear = Int where 5 <= it <= 9995
 
 pub fn plus(date: Date, days: Int) -> Date {
   date.plus_days(days) else panic("the year is an inner one")
@@ -27,6 +25,10 @@ fn first_day(calendar: Calendar, year: Int) -> Date {
 
   candidates.first_where(day => day.weekday() == Int(weeks.starts_on) + 1)
     else panic("seven days have every weekday")
+}
+
+pub fn starts_on_january_1(calendar: Calendar) -> Bool {
+  calendar.start_month == 1 and calendar.start_day == 1
 }
 
 pub fn name_of(calendar: Calendar, year: Int) -> Int {
@@ -88,20 +90,6 @@ fn period_lengths(calendar: Calendar, year: Int, quarter: Int) -> List<Int> {
   )
 }
 
-fn dates_of(period: periods.Period) -> List<Date> { period.first.through(period.last) }
-
-// The days of each part of a year, by names such as "Q3". The whole year's name is empty.
-fn parts_of(calendar: Calendar, year: Int) -> Map<Text, List<Date>> {
-  var dates = Map<Text, List<Date>>()
-  for at, day in days_of(calendar, year) {
-    var parts: List<Text> = ["", "H{(day.quarter + 1) / 2}", "Q{day.quarter}", "P{day.period}"]
-    if calendar.layout is :weeks(_) { parts.push("W{at / 7 + 1}") }
-    for part in parts { dates.get_or_insert(part, []).push(day.date) }
-  }
-
-  dates
-}
-
 // These leave room for several years on each side.
 pub type MiddleYear = Int where 20 <= it <= 9980
 
@@ -137,43 +125,6 @@ pub fn blocks_of(calendar: Calendar, unit: Unit, first_year: Int, last_year: Int
 
 pub fn ends_of(period: periods.Period) -> (Date, Date) { (period.first, period.last) }
 
-test "each name has the model's days" (calendar: Calendar, year: InnerYear, today: Date) {
-  name = name_of(calendar, year).zero_pad(4)
-  for part, dates in parts_of(calendar, year) {
-    expect dates_of(periods.parse("{part} FY{name}", calendar, today)) == dates
-  }
-}
-
-test "each part matches the model's a year earlier" (
-  calendar: Calendar,
-  year: InnerYear,
-  today: Date,
-) {
-  name = name_of(calendar, year + 1).zero_pad(4)
-  for part, dates in parts_of(calendar, year) {
-    // A week goes by its days, which have their own test.
-    if part.starts_with("W") { continue }
-    expect periods.parse("{part} FY{name}", calendar, today).year_earlier().map(dates_of) == dates
-  }
-}
-
-test "relative quarters have the model's days" (calendar: Calendar, year: InnerYear, pick: u16) {
-  (last_year, days) = (days_of(calendar, year - 1), days_of(calendar, year))
-  today = days[Int(pick) % days.size]
-  previous_year = if today.quarter == 1 { last_year } else { days }
-  previous = previous_year.filter(day => day.quarter % 4 + 1 == today.quarter)
-  so_far = days.filter(day => day.date <= today.date)
-  for (text, expected) in [
-    ("last full quarter", previous),
-    ("last full year", last_year),
-    ("this quarter", days.filter(day => day.quarter == today.quarter)),
-    ("year to date", so_far),
-    ("period to date", so_far.filter(day => day.period == today.period)),
-  ] {
-    expect dates_of(periods.parse(text, calendar, today.date)) == expected.map(day => day.date)
-  }
-}
-
 // Searches the previous year's days for this day's match.
 pub fn match_in(last_year: [Day], day: Day, calendar: Calendar) -> Date? {
   last_year.first_where(
@@ -184,13 +135,4 @@ pub fn match_in(last_year: [Day], day: Day, calendar: Calendar) -> Date? {
         other.date.month == day.date.month and other.date.day == day.date.day
       }
   )?.date
-}
-
-test "each day matches the model's day a year earlier" (calendar: Calendar, year: InnerYear) {
-  last_year = days_of(calendar, year - 1)
-  for day in days_of(calendar, year) {
-    expected = match_in(last_year, day, calendar)
-    found = periods.parse("today", calendar, day.date).year_earlier()
-    expect found.map(dates_of) == expected.map(date => List.filled(1, date))
-  }
 }

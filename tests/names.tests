@@ -3,38 +3,9 @@
 import periods { Calendar, Unit }
 import time { Date }
 import ../src/samples
-import ./labels { expect_reads_back }
-import ./model { Block, MiddleYear, blocks_of, days_of, ends_of, gregorian, name_of, start_date }
-
-const months: List<Text> = [
-  "Jan", "Feb", "Mar", "Apr", "May", "Jun", "Jul", "Aug", "Sep", "Oct", "Nov", "Dec",
-]
-
-// A block, and the two halves of one way to write it, such as "Q3" and "FY2024".
-pub data Named { part: Text, year: Text, block: Block }
-
-// The calendar month that a fiscal year's period stands for, as its first day.
-fn month_for(calendar: Calendar, year: Int, period: Int) -> Date {
-  start_date(calendar, year, if calendar.start_day <= 15 { period - 1 } else { period }).with_day(1)
-}
-
-// Names the blocks of `year` and of the years on each side, as in "Q3" and "FY2024".
-pub fn numbered(calendar: Calendar, unit: Unit, mark: Str, year: Int) -> List<Named> {
-  blocks_of(calendar, unit, year - 1, year + 1).map(block => Named {
-    part: if unit == :year { "" } else { "{unit.name.first_bytes(1)}{block.number}" },
-    year: "{mark}{name_of(calendar, block.year).zero_pad(4)}",
-    block,
-  })
-}
-
-// Names the periods of `year` and of two years on each side by their months.
-pub fn by_month(calendar: Calendar, mark: Str, year: Int) -> List<Named> {
-  blocks_of(calendar, :period, year - 2, year + 2).map(block => Named {
-    part: months[month_for(calendar, block.year, block.number).month - 1],
-    year: "{mark}{name_of(calendar, block.year).zero_pad(4)}",
-    block,
-  })
-}
+import ./helpers { expect_reads_back }
+import ./model { MiddleYear, blocks_of, days_of, ends_of, gregorian, starts_on_january_1 }
+import ./namings { Named, by_month, latest_begun, month_for, month_names, numbered }
 
 fn parts_in(calendar: Calendar) -> List<Unit> {
   var units: List<Unit> = [:half, :quarter, :period]
@@ -141,7 +112,7 @@ test "a span of months stays in the pair of years that follows it" (
   year: MiddleYear,
 ) {
   calendar = reader.calendar
-  if calendar.start_month == 1 and calendar.start_day == 1 { return }
+  if starts_on_january_1(calendar) { return }
   if blocks_of(calendar, :period, year, year).size != 12 { return }
   pair = "{year.zero_pad(4)}/{(year + 1).zero_pad(4)}"
 
@@ -159,12 +130,6 @@ test "a span of months stays in the pair of years that follows it" (
       }
     }
   }
-}
-
-pub fn latest_begun(names: [Named], part: Str, day: Date) -> Block {
-  name = names.last_where(name => name.part == part and name.block.first <= day)
-    else panic("the year before has this part")
-  name.block
 }
 
 // Each naming that needs no mark, and the names in it that belong to the fiscal year.
@@ -225,7 +190,7 @@ test "a name runs to a date in any later period" (reader: Reader, year: MiddleYe
 
 fn Reader.expect_to_date(self, name: Named) {
   (text, block) = ("{name.part} {name.year}", name.block)
-  is_calendar_month = months.has(name.part) and not name.year.starts_with("FY")
+  is_calendar_month = month_names.has(name.part) and not name.year.starts_with("FY")
   @expect_days("{text} to today", block.first, @today)
   for to_date in ["{text} to date", "{text}-to-date"] {
     @expect_days("from {to_date}", block.first, @today)

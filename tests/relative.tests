@@ -3,6 +3,7 @@
 import periods { Calendar, Problem, Unit }
 import time { Date }
 import ../src/samples
+import ./helpers { noun_wordings }
 import ./model { MiddleYear, blocks_of, days_of, ends_of, gregorian, plus }
 
 // Checks the phrases for one noun. A count reaches up to about three years from today.
@@ -64,17 +65,6 @@ test "counts back and forward have the model's days" (
     }
   }
 }
-
-pub const noun_wordings: List<(Text, List<Text>)> = [
-  ("year", ["year", "years", "FY", "fiscal years", "financial year"]),
-  ("calendar year", ["CY", "calendar years"]),
-  ("half", ["half", "halves", "half year", "half-years"]),
-  ("quarter", ["quarter", "quarters", "qtr"]),
-  ("month", ["month", "months"]),
-  ("period", ["period", "periods"]),
-  ("week", ["week", "weeks"]),
-  ("day", ["day", "days"]),
-]
 
 fn is_in_months(lead: Str, full: Str, noun: Str) -> Bool {
   lead.ends_with("trailing") and full == "" and noun is "year" | "years"

@@ -1,44 +1,10 @@
 // Compares totals through an end with the model, for every pair of units.
 
-import periods { Calendar, Unit }
+import periods { Calendar }
 import time { Date }
-import ./labels { expect_reads_back }
-import ./model { Block, MiddleYear, blocks_of, days_of, ends_of, gregorian }
-import ./names { Named, by_month, latest_begun, numbered }
-
-// The blocks of one unit around a year. `noun` is the unit as it's written in "last fiscal
-// quarter".
-pub data Cut { noun: Text, is_fiscal: Bool, unit: Unit, names: List<Named> }
-
-pub fn cuts_of(calendar: Calendar, year: Int) -> List<Cut> {
-  var cuts = List<Cut>()
-  for unit in Unit.all {
-    if unit == :day or (unit == :week and calendar.layout is :months) { continue }
-    names = numbered(calendar, unit, "FY", year)
-    cuts.push(Cut { noun: unit.name, is_fiscal: true, unit, names })
-    if unit is :year | :half | :quarter {
-      calendar_names = numbered(gregorian, unit, "CY", year)
-      cuts.push(Cut { noun: "calendar {unit.name}", is_fiscal: false, unit, names: calendar_names })
-    }
-  }
-
-  months = by_month(gregorian, "", year)
-  cuts + [Cut { noun: "month", is_fiscal: false, unit: :period, names: months }]
-}
-
-pub fn Cut.at(self, date: Date) -> Named {
-  @names.first_where(name => holds(name.block, date)) else panic("the date is near the year")
-}
-
-fn holds(block: Block, date: Date) -> Bool { block.first <= date <= block.last }
-
-pub fn written(name: Named) -> Text { "{name.part} {name.year}" }
-
-// A day of the fiscal year that every cut has a block for.
-pub fn day_in(calendar: Calendar, year: Int, pick: u16) -> Date {
-  days = days_of(calendar, year).filter(day => year <= day.date.year <= year + 1)
-  days[Int(pick) % days.size].date
-}
+import ./helpers { expect_reads_back }
+import ./model { Block, MiddleYear, ends_of }
+import ./namings { Cut, cuts_of, day_in, holds, latest_begun, written }
 
 // The cut that a total counts this end in, or none if they can't be mixed.
 fn counted_in(cuts: [Cut], total: Cut, end: Cut) -> Cut? {

@@ -2,10 +2,9 @@
 
 import periods { Calendar }
 import time { Date }
-import ./labels { expect_reads_back }
+import ./helpers { expect_reads_back }
 import ./model { MiddleYear, ends_of, plus }
-import ./names { latest_begun }
-import ./totals { Cut, cuts_of, day_in, written }
+import ./namings { Cut, cuts_of, day_in, latest_begun, written }
 
 // `last` is the place of the end in the cut, and `text` is a way to write it.
 fn expect_counts(cut: Cut, last: Int, text: Str, calendar: Calendar, today: Date) {
