@@ -6,7 +6,7 @@ import ./src/answer { end_of, span_for }
 import ./src/days
 import ./src/earlier { spans_match_as_their_days_do, year_earlier }
 import ./src/label
-import ./src/names { Block, Context, Noun, Year, read_name }
+import ./src/names { Block, Context, Year, read_name }
 import ./src/period {
   a_period_is_made_from_its_span, has_days_of, its_ends_are_periods_too, one_span_has_one_period,
   period_of, span_of,
@@ -29,6 +29,7 @@ import ./src/span { Basis, Span, date_of, ends_are_found_by_date }
 import ./src/tokens { tokenize }
 import ./src/total { Total }
 import ./src/trailing { Trailing }
+import ./src/vocabulary { Noun }
 import ./src/wording { adds_last_year, adds_to_date }
 
 // Whatever two years in a row are cut into, the second begins on the day after the first ends.

@@ -3,9 +3,9 @@
 import time
 import ./fiscal { Calendar }
 import ./problem { Problem }
-import ./scale { Unit }
 import ./span { Basis }
 import ./tokens { Token }
+import ./vocabulary { Noun, basis_named }
 import ./wording { asks_for_full_periods, is_finished }
 
 // What a name's meaning depends on.
@@ -13,18 +13,6 @@ pub data Context { calendar: Calendar, today: time.Date }
 
 // What the reading of a name depends on. A year of two digits gets its century from `near`.
 pub data Setting { calendar: Calendar, near: Int } where -50 <= near <= 10_050
-
-// A month and a period are the same unit. They differ in that a month is the calendar's, unless
-// the name says that it's fiscal.
-pub table Noun | unit: Unit {
-  year         | :year
-  half         | :half
-  quarter      | :quarter
-  month        | :period
-  period       | :period
-  week         | :week
-  day          | :day
-}
 
 // `refused` is for tokens that have the form of a name, but no single meaning. It isn't a failure
 // yet, since the tokens may turn out to be part of a longer name.
@@ -243,12 +231,6 @@ pub fn year_near(near: YearName, short: TwoDigits) -> Int {
 fn month_named(word: Str) -> Int? {
   if word.size < 3 { return none }
   (try time.month_names.find_where(name => name.lower_ascii().starts_with(word))) + 1
-}
-
-pub table basis_named(word: Str) -> Basis? {
-  "fy" or "fiscal" or "financial" => :fiscal
-  "cy" or "calendar"              => :calendar
-  else                            => none
 }
 
 table part_noun(word: Str) -> Noun? {

@@ -4,8 +4,9 @@ part proofs/phrase
 
 import ./names { Block, Context, Name, Part, Setting, Year, read_name, read_name_in }
 import ./problem { Problem }
-import ./relative { Relative, read_relative, strip_to_date }
+import ./relative { Relative, read_relative }
 import ./tokens { Token }
+import ./vocabulary { joins_a_span, strip_to_date }
 import ./wording { asks_for_full_periods, is_finished }
 
 // A single name is both ends of its span. `since` is "FY24 to today" or "from FY24 to date".
@@ -90,7 +91,7 @@ fn read_span(tokens: [Token], context: Context) -> Phrase? {
 fn read_ends(tokens: [Token], joint: Size, context: Context) -> Phrase? {
   require joint < tokens.size
 
-  if not may_join(tokens[joint]) { return none }
+  if not joins_a_span(tokens[joint]) { return none }
   (before, after) = (tokens[..joint], tokens[joint + 1..])
 
   // Once a year is written in full, today settles no century, even in "FY69/1970".
@@ -106,8 +107,6 @@ fn read_ends(tokens: [Token], joint: Size, context: Context) -> Phrase? {
   if not last.has_written_year() and read_name(before, context) is none { return none }
   :named(first, last)
 }
-
-fn may_join(token: Token) -> Bool { token is :hyphen | :dash | :word("to" | "through" | "thru") }
 
 spec fn is_only_joint(tokens: [Token], joint: Int, context: Context) -> Bool {
   every other in 0..tokens.size { other == joint or read_ends(tokens, other, context) is none }

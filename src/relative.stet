@@ -2,10 +2,12 @@
 
 part proofs/relative
 
-import ./names { Noun, basis_named }
 import ./problem { Problem }
 import ./span { Basis }
 import ./tokens { Token }
+import ./vocabulary {
+  Noun, basis_named, full_words, means_last, skip_word, strip_to_date, this_words,
+}
 import ./wording { asks_for_full_periods, is_finished, says_last }
 
 // The basis is none unless the phrase says "fiscal" or "calendar".
@@ -61,85 +63,11 @@ pub fn read_relative(tokens: [Token]) -> Relative? fails Problem {
 
   // "Last months" doesn't say how many, and a "trailing quarter" may not be the last fiscal one.
   if count is none and (lead == "trailing" or is_plural(noun)) { return none }
-  match lead {
-    "last" | "previous" | "prior" | "trailing" => read_noun(:last(count else 1), noun)
-    "next" => read_noun(:next(count else 1), noun)
-    else => none
-  }
+  if means_last(lead) or lead == "trailing" { return read_noun(:last(count else 1), noun) }
+  if lead == "next" { read_noun(:next(count else 1), noun) } else { none }
 }
 
-// Reads the "YTD" or "quarter to date" of a total through an end. That total needn't hold today, so
-// it can't say "this" or "to today".
-pub fn read_so_far(tokens: [Token]) -> Relative? {
-  claim if result is some(found) { found.noun != :day and not asks_for_full_periods(tokens) }
-  claim result is none or is_finished(tokens)
-
-  words = skip_word(tokens, ["the"])
-  found = match words {
-    [:word(word)] => try one_word(word)
-    [.., :word("date")] => try read_noun(:to_date, try strip_to_date(words))
-    else => return none
-  }
-
-  if found.reach == :to_date and found.noun != :day { found } else { none }
-}
-
-pub fn says_full(tokens: [Token]) -> Bool {
-  claim if asks_for_full_periods(tokens) { result or says_last(tokens) }
-
-  tokens.any(token => token is :word(word) and full_words.has(word))
-}
-
-// Returns what comes before a final "to date".
-pub fn strip_to_date(tokens: [Token]) -> [Token]? {
-  match tokens {
-    [.., :word("to"), :word("date" | "today")] => tokens[..tokens.size - 2]
-    [.., :hyphen, :word("to"), :hyphen, :word("date")] => tokens[..tokens.size - 4]
-    else => none
-  }
-}
-
-// Returns what comes before a final "last year", unless that's the whole phrase.
-pub fn strip_last_year(tokens: [Token]) -> [Token]? {
-  [.., :word("last" | "prior" | "previous"), :word("year")] = tokens else return none
-  before = tokens[..tokens.size - 2]
-  if before is [] | [:word("the")] { return none }
-  if before is [.., :word("of")] { before[..before.size - 1] } else { before }
-}
-
-// Whether a phrase such as "last quarter" or "last 3 months" comes just before "of last year".
-pub fn has_last_of_last_year(tokens: [Token]) -> Bool fails Problem {
-  claim says_last(tokens) or (succeeds and not result)
-
-  for at in 0..tokens.size {
-    if tokens[at..] is [:word("of"), :word("last" | "prior" | "previous"), :word("year"), ..] {
-      for start in max(0, at - longest_phrase)..at {
-        if tokens[start] is :word("last") and read_relative(tokens[start..at]) is not none {
-          return true
-        }
-      }
-    }
-  }
-
-  false
-}
-
-// Before "last year", "same quarter" is "this quarter".
-pub fn same_as_this(tokens: [Token]) -> List<Token> {
-  tokens.map(token => if token is :word("same") { :word("this") } else { token })
-}
-
-// Whether this is one of the other ways to write "YTD last year".
-pub fn is_prior_ytd(tokens: [Token]) -> Bool {
-  words = skip_word(tokens, ["the"])
-  words is [:word("pytd")]
-      | [:word("prior"), :word("ytd")]
-      | [:word("last" | "prior" | "previous"), :word("year"), :word("ytd")]
-    or (words is [.., :word("date")]
-      and strip_to_date(words) is some([:word("last" | "prior" | "previous"), :word("year")]))
-}
-
-fn read_noun(reach: Reach, tokens: [Token]) -> Relative? {
+pub fn read_noun(reach: Reach, tokens: [Token]) -> Relative? {
   claim if result is some(found) { found.reach == reach and not asks_for_full_periods(tokens) }
 
   if tokens is [:word(word)] and word is "fy" | "cy" {
@@ -176,13 +104,6 @@ fn read_count(tokens: [Token]) -> Count? {
 
 fn is_plural(tokens: [Token]) -> Bool { tokens is [.., :word(word)] and word.ends_with("s") }
 
-pub fn skip_word(tokens: [Token], words: [Str]) -> [Token] {
-  if tokens is [:word(word), ..] and words.has(word) { tokens[1..] } else { tokens }
-}
-
-const this_words: [Str; 2] = ["this", "current"]
-const full_words: [Str; 4] = ["full", "whole", "complete", "completed"]
-
 const count_words: [Str; 13] = [
   "one", "two", "three", "four", "five", "six", "seven", "eight", "nine", "ten", "eleven", "twelve",
   "thirteen",
@@ -199,7 +120,7 @@ table noun_named(word: Str) -> Noun? {
   else                             => none
 }
 
-table one_word(word: Str) -> Relative? {
+pub table one_word(word: Str) -> Relative? {
   "today"         => Relative { reach: :current, noun: :day }
   "yesterday"     => Relative { reach: :last(1), noun: :day }
   "tomorrow"      => Relative { reach: :next(1), noun: :day }

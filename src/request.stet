@@ -3,10 +3,11 @@
 
 part proofs/request
 
+import ./last_year { has_last_of_last_year, is_prior_ytd, same_as_this, strip_last_year }
 import ./names { Context }
 import ./phrase { Phrase, read_phrase }
 import ./problem { Problem }
-import ./relative { Relative, has_last_of_last_year, is_prior_ytd, same_as_this, strip_last_year }
+import ./relative { Relative }
 import ./tokens { Token }
 import ./total { Total, read_total }
 import ./trailing { Trailing, read_trailing }

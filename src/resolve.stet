@@ -4,7 +4,7 @@ part proofs/resolve
 
 import time
 import ./fiscal
-import ./names { Block, Context, Name, Noun, Part, TwoDigits, Year }
+import ./names { Block, Context, Name, Part, TwoDigits, Year }
 import ./phrase { Phrase }
 import ./problem { Problem }
 import ./relative { Relative }
@@ -12,6 +12,7 @@ import ./scale { Index, Scale }
 import ./span { Basis, Span, date_of }
 import ./total { Total }
 import ./trailing { Trailing }
+import ./vocabulary { Noun }
 
 // No more blocks than this fit in the years 0 to 9999.
 const days_in_all_years = 3_652_425

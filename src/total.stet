@@ -1,12 +1,12 @@
 // Reads a total through an end, such as "YTD Jan" or "last month QTD".
 
-import ./names { Context, Noun, read_name }
+import ./last_year { same_as_this, strip_last_year }
+import ./names { Context, read_name }
 import ./phrase { Phrase }
-import ./relative {
-  Relative, read_relative, read_so_far, same_as_this, says_full, skip_word, strip_last_year,
-}
+import ./relative { Relative, one_word, read_noun, read_relative }
 import ./span { Basis }
 import ./tokens { Token }
+import ./vocabulary { Noun, full_words, skip_word, strip_to_date, total_joints }
 import ./wording { asks_for_full_periods, is_finished, says_last }
 
 // The noun and basis are the total's own, as in "YTD". `is_full` is for an end such as "next full
@@ -35,7 +35,7 @@ pub fn read_total(tokens: [Token], context: Context) -> Total? {
   // The longest total is taken, so that "last half year to date" isn't "last half YTD".
   for size in reverse 1..=min(longest_total, tokens.size) {
     if read_so_far(tokens[..size]) is some(so_far) {
-      return with_end(so_far, skip_word(tokens[size..], ["to", "through", "thru"]), context)
+      return with_end(so_far, skip_word(tokens[size..], total_joints), context)
     }
 
     rest = tokens.size - size
@@ -46,6 +46,22 @@ pub fn read_total(tokens: [Token], context: Context) -> Total? {
   }
 
   none
+}
+
+// Reads the "YTD" or "quarter to date" of a total through an end. That total needn't hold today, so
+// it can't say "this" or "to today".
+fn read_so_far(tokens: [Token]) -> Relative? {
+  claim if result is some(found) { found.noun != :day and not asks_for_full_periods(tokens) }
+  claim result is none or is_finished(tokens)
+
+  words = skip_word(tokens, ["the"])
+  found = match words {
+    [:word(word)] => try one_word(word)
+    [.., :word("date")] => try read_noun(:to_date, try strip_to_date(words))
+    else => return none
+  }
+
+  if found.reach == :to_date and found.noun != :day { found } else { none }
 }
 
 fn with_end(so_far: Relative, tokens: [Token], context: Context) -> Total? {
@@ -87,4 +103,10 @@ fn may_end(total: Noun, end: Phrase) -> Bool {
     :named(:date(_) | :refused(_), _) => true
     :since(_) | :to_date(_) => false
   }
+}
+
+fn says_full(tokens: [Token]) -> Bool {
+  claim if asks_for_full_periods(tokens) { result or says_last(tokens) }
+
+  tokens.any(token => token is :word(word) and full_words.has(word))
 }

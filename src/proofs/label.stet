@@ -2,8 +2,9 @@
 
 part of label
 
-import ../names { Block, Noun, Part, TwoDigits, Year }
+import ../names { Block, Part, TwoDigits, Year }
 import ../tokens { Spelling }
+import ../vocabulary { Noun }
 import ./spelling { is_canonical, spell_part, spell_span, spell_year }
 
 pub spec fn is_label_of(text: [u8], span: Span) -> Bool {

@@ -61,14 +61,14 @@ proof fn a_name_reads_back(name: Name, setting: Setting) {
   claim 1 <= all.size <= 5
   claim read_name_in(all, setting) == name
   claim all[0] != :word("from") and all is not [:number(_, _, _)]
-  claim if name is :block(_) { all[0] is :word(_) and not all.any(may_join) }
+  claim if name is :block(_) { all[0] is :word(_) and not all.any(joins_a_span) }
   claim name is :block(Block { year: none, .. }) or all[all.size - 1] is :number(_, _, _)
 }
 
 // A label's years are in full, so it doesn't matter which year each end is read near.
 proof fn both_ends_read_back(all: [Token], at: Size, first: Name, last: Name, context: Context) {
   require is_canonical(first), is_canonical(last), last.has_written_year()
-  require at < all.size, may_join(all[at])
+  require at < all.size, joins_a_span(all[at])
   require all[..at] == spell(first).tokens, all[at + 1..] == spell(last).tokens
 
   claim read_ends(all, at, context) == :named(first, last)
@@ -89,7 +89,7 @@ proof fn a_clear_joint_is_found(all: [Token], at: Size, first: Name, last: Name,
   require all[at] == :word("to")
     or (all[at] == :dash
       and all[at + 1] is :word(_)
-      and every other, token in all { other == at or not may_join(token) })
+      and every other, token in all { other == at or not joins_a_span(token) })
 
   claim read_phrase(all, context) == :named(first, last)
 

@@ -2,6 +2,8 @@
 
 part of relative
 
+import ../names
+
 pub proof fn a_name_is_not_relative(name: [Token], context: names.Context) {
   require names.read_name(name, context) is not none
 
