@@ -19,6 +19,14 @@ pub type Reach = current | to_date | last(Count) | ago(Count) | next(Count)
 
 pub type Count = Int where it >= 1
 
+// Some blocks of one kind, as in "3 fiscal quarters". The count is none if the phrase leaves it
+// out, as "last quarter" does.
+pub data Blocks { count: Count? = none, noun: Noun, basis: Basis? = none }
+
+pub fn Blocks.reaching(self, reach: Reach) -> Relative {
+  Relative { reach, noun: @noun, basis: @basis }
+}
+
 // "The last full 2 full fiscal half-years" has this many tokens.
 pub const longest_phrase = 9
 
@@ -42,36 +50,71 @@ pub fn read_relative(tokens: [Token]) -> Relative? fails Problem {
   }
 
   words = skip_word(tokens, ["the"])
-  if words is [:word(word)] { return one_word(word) }
-  if strip_to_date(words) is some(rest) { return read_noun(:to_date, skip_word(rest, this_words)) }
-  if words is [_, .., :word("ago")] {
-    return read_noun(:ago(try read_count(words)), words[1..words.size - 1])
+  if words is [:word(word)] and one_word(word) is some(found) { return found }
+  if strip_to_date(words) is some(rest) {
+    return read_noun(skip_word(rest, this_words))?.reaching(:to_date)
   }
 
-  [:word(lead), ..] = words else return none
-  if this_words.has(lead) { return read_noun(:current, words[1..]) }
-
-  // A trailing year is the last twelve months, and not the last fiscal year.
-  if lead == "trailing" and read_plain_years(words[1..]) is some(years) {
-    return Relative { reach: :last(years.checked_mul(12) else fail :out_of_range), noun: :month }
+  match words {
+    [_, .., :word("ago")] => {
+      count = try read_count(words)
+      read_noun(words[1..words.size - 1])?.reaching(:ago(count))
+    }
+    [:word(lead), ..] if this_words.has(lead) => read_noun(words[1..])?.reaching(:current)
+    [:word("next"), ..] => {
+      blocks = try read_blocks(words[1..])
+      blocks.reaching(:next(blocks.count else 1))
+    }
+    else => {
+      blocks = try read_count_back(words)
+      blocks.reaching(:last(blocks.count else 1))
+    }
   }
-
-  // Only full blocks are ever counted, so "full" is skipped, before or after the count.
-  rest = skip_word(words[1..], full_words)
-  count = read_count(rest)
-  noun = if count is none { rest } else { skip_word(rest[1..], full_words) }
-
-  // "Last months" doesn't say how many, and a "trailing quarter" may not be the last fiscal one.
-  if count is none and (lead == "trailing" or is_plural(noun)) { return none }
-  if means_last(lead) or lead == "trailing" { return read_noun(:last(count else 1), noun) }
-  if lead == "next" { read_noun(:next(count else 1), noun) } else { none }
 }
 
-pub fn read_noun(reach: Reach, tokens: [Token]) -> Relative? {
-  claim if result is some(found) { found.reach == reach and not asks_for_full_periods(tokens) }
+// Reads a phrase that counts back from today, such as "last quarter", "prior 3 months" or "TTM".
+pub fn read_count_back(words: [Token]) -> Blocks? fails Problem {
+  match words {
+    [:word("ttm" | "ltm")] => Blocks { count: 12, noun: :month }
+
+    // A trailing year is the last twelve months, and not the last fiscal year.
+    [:word("trailing"), ..] if read_plain_years(words[1..]) is some(years) => Blocks {
+      count: years.checked_mul(12) else fail :out_of_range,
+      noun: :month,
+    }
+
+    // A "trailing quarter" may not be the last fiscal one, so this needs a count.
+    [:word("trailing"), ..] => {
+      blocks = try read_blocks(words[1..])
+      if blocks.count is none { none } else { blocks }
+    }
+    [:word(lead), ..] if means_last(lead) => read_blocks(words[1..])
+    else => none
+  }
+}
+
+pub fn may_count_back(words: [Token]) -> Bool {
+  words is [:word(lead), ..] and (means_last(lead) or lead is "trailing" | "ttm" | "ltm")
+}
+
+// Reads what follows "last" or "next". Only full blocks are ever counted, so "full" is skipped,
+// before or after the count.
+fn read_blocks(tokens: [Token]) -> Blocks? {
+  rest = skip_word(tokens, full_words)
+  if read_count(rest) is some(count) {
+    return Blocks { ..try read_noun(skip_word(rest[1..], full_words)), count }
+  }
+
+  // "Last months" doesn't say how many.
+  if is_plural(rest) { none } else { read_noun(rest) }
+}
+
+// Reads a unit with no count, such as "quarter" or "fiscal half year".
+pub fn read_noun(tokens: [Token]) -> Blocks? {
+  claim if result is some(found) { found.count is none and not asks_for_full_periods(tokens) }
 
   if tokens is [:word(word)] and word is "fy" | "cy" {
-    return Relative { reach, noun: :year, basis: basis_named(word) }
+    return Blocks { noun: :year, basis: basis_named(word) }
   }
 
   basis = if tokens is [:word(word), ..] { basis_named(word) } else { none }
@@ -82,7 +125,7 @@ pub fn read_noun(reach: Reach, tokens: [Token]) -> Relative? {
     else => return none
   }
 
-  Relative { reach, noun, basis }
+  Blocks { noun, basis }
 }
 
 // Counts the years in "year" or "2 years", with no other word, such as "fiscal" or "full".
@@ -131,6 +174,5 @@ pub table one_word(word: Str) -> Relative? {
   "mtd"           => Relative { reach: :to_date, noun: :month }
   "ptd"           => Relative { reach: :to_date, noun: :period }
   "wtd"           => Relative { reach: :to_date, noun: :week }
-  "ttm" or "ltm"  => Relative { reach: :last(12), noun: :month }
   else            => none
 }

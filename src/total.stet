@@ -57,7 +57,7 @@ fn read_so_far(tokens: [Token]) -> Relative? {
   words = skip_word(tokens, ["the"])
   found = match words {
     [:word(word)] => try one_word(word)
-    [.., :word("date")] => try read_noun(:to_date, try strip_to_date(words))
+    [.., :word("date")] => (try read_noun(try strip_to_date(words))).reaching(:to_date)
     else => return none
   }
 

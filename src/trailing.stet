@@ -2,10 +2,10 @@
 
 import ./names { Context, Name, read_name }
 import ./problem { Problem }
-import ./relative { Count, longest_phrase, read_relative }
+import ./relative { Count, longest_phrase, may_count_back, read_count_back }
 import ./span { Basis }
 import ./tokens { Token }
-import ./vocabulary { Noun, means_last, skip_word, trailing_joints }
+import ./vocabulary { Noun, skip_word, trailing_joints }
 import ./wording { is_finished }
 
 // The count, noun and basis are those of the phrase before the end, as in "last 4 quarters".
@@ -15,20 +15,15 @@ pub fn read_trailing(tokens: [Token], context: Context) -> Trailing? fails Probl
   claim if succeeds and result is not none { is_finished(tokens) }
 
   // This spares other names the search for an end.
-  [:word(lead), ..] = skip_word(tokens, ["the"]) else return none
-  if not means_last(lead) and lead is not ("trailing" | "ttm" | "ltm") { return none }
+  words = skip_word(tokens, ["the"])
+  if not may_count_back(words) { return none }
 
-  for size in reverse 1..=min(longest_phrase, tokens.size) {
-    end = read_name(skip_word(tokens[size..], trailing_joints), context) else continue
-    phrase = read_relative(tokens[..size]) else continue
-    :last(count) = phrase.reach else continue
+  for size in reverse 1..=min(longest_phrase, words.size) {
+    end = read_name(skip_word(words[size..], trailing_joints), context) else continue
+    blocks = read_count_back(words[..size]) else continue
 
-    // "Last quarter" is read as "last 1 quarter" is, but has no count.
-    if count == 1 and not tokens[..size].any(token => token is :number(_, _, _) | :word("one")) {
-      return none
-    }
-
-    return Trailing { count, noun: phrase.noun, basis: phrase.basis, end }
+    // "Last quarter" has no count, so it takes no end.
+    return Trailing { count: try blocks.count, noun: blocks.noun, basis: blocks.basis, end }
   }
 
   none

@@ -38,5 +38,5 @@ pub proof fn a_name_to_date_is_not_relative(name: [Token], all: [Token], context
   prove if name is [:word(word)] { noun_named(word) is none and basis_named(word) is none }
   prove if name is [:word(word), :word(_)] { word != "half" and basis_named(word) is none }
   prove name is not [_, _, .., :word("year" | "years")]
-  prove read_noun(:to_date, name) is none
+  prove read_noun(name) is none
 }
