@@ -8,8 +8,8 @@ must terminate
 
 import time
 import ./src/answer { span_for }
+import ./src/context { Context }
 import ./src/fiscal
-import ./src/names { Context }
 import ./src/period { period_of }
 import ./src/problem
 import ./src/request { read_request }

@@ -3,10 +3,11 @@
 import time
 import ./periods { Calendar, Layout, Period, Problem, Unit, Weeks, in_year, parse }
 import ./src/answer { end_of, span_for }
+import ./src/context { Context }
 import ./src/days
 import ./src/earlier { spans_match_as_their_days_do, year_earlier }
 import ./src/label
-import ./src/names { Block, Context, Year, read_name }
+import ./src/names { Block, Year, read_name }
 import ./src/period {
   a_period_is_made_from_its_span, has_days_of, its_ends_are_periods_too, one_span_has_one_period,
   period_of, span_of,

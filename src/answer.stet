@@ -1,8 +1,8 @@
 // Works out the span that a whole request means, from those of its phrases.
 
 import time
+import ./context { Context }
 import ./earlier { year_earlier }
-import ./names { Context }
 import ./phrase { Phrase }
 import ./problem { Problem }
 import ./request { Request }

@@ -1,18 +1,13 @@
 // Reads the name of one block, such as "Q3 FY24", "P07", "Nov 2024" or "2024-03-15".
 
 import time
+import ./context { Context, TwoDigits }
 import ./fiscal { Calendar }
 import ./problem { Problem }
 import ./span { Basis }
 import ./tokens { Token }
 import ./vocabulary { Noun, basis_named }
 import ./wording { asks_for_full_periods, is_finished }
-
-// What a name's meaning depends on.
-pub data Context { calendar: Calendar, today: time.Date }
-
-// What the reading of a name depends on. A year of two digits gets its century from `near`.
-pub data Setting { calendar: Calendar, near: Int } where -50 <= near <= 10_050
 
 // `refused` is for tokens that have the form of a name, but no single meaning. It isn't a failure
 // yet, since the tokens may turn out to be part of a longer name.
@@ -23,8 +18,6 @@ pub data Block { part: Part, year: Year? }
 // The number counts from 1, and a month's counts from January.
 pub data Part { noun: Noun, number: TwoDigits } where noun != :day
 
-pub type TwoDigits = Int where 0 <= it <= 99
-
 // The basis is none if the year has no mark such as FY or CY. A pair, such as 2023/24, is fiscal.
 pub data Year { name: YearName, basis: Basis?, is_pair: Bool = false }
 
@@ -33,6 +26,10 @@ pub type YearName = Int where -100 <= it <= 10_100
 
 // A date has a year, and so does each form that's refused.
 pub fn Name.has_written_year(self) -> Bool { self is not :block(Block { year: none, .. }) }
+
+pub fn Name.block_year(self) -> Year? {
+  if self is :block(block) { block.year } else { none }
+}
 
 // This leaves room for a span's last year to be written near it.
 pub spec fn Name.is_near_a_date(self) -> Bool {
@@ -50,22 +47,16 @@ pub spec fn could_be_one_name(tokens: [Token]) -> Bool {
 pub const whole_year = Part { noun: :year, number: 1 }
 
 pub fn read_name(tokens: [Token], context: Context) -> Name? {
-  claim if result is some(name) { name.is_near_a_date() }
-
-  read_name_in(tokens, Setting { calendar: context.calendar, near: context.today.year })
-}
-
-pub fn read_name_in(tokens: [Token], setting: Setting) -> Name? {
-  claim if result is some(name) and 0 <= setting.near <= 9999 { name.is_near_a_date() }
+  claim if result is some(name) and 0 <= context.known_year() <= 9999 { name.is_near_a_date() }
   claim result is none or could_be_one_name(tokens)
   claim result is none or tokens is not [.., :word("year" | "years")]
   claim result is none or is_finished(tokens)
 
-  read_digits(tokens, setting) else read_block(tokens, setting)
+  read_digits(tokens, context) else read_block(tokens, context)
 }
 
 // Reads 2024-03-15 and 2024-03, and refuses the forms in digits that have two meanings.
-fn read_digits(tokens: [Token], setting: Setting) -> Name? {
+fn read_digits(tokens: [Token], context: Context) -> Name? {
   match tokens {
     [:number(year, 4, _), :hyphen, :number(month, 2, _), :hyphen, :number(day, 2, _)] => {
       date = time.Date.of(year, month, day) else return :refused(:no_such_period)
@@ -74,11 +65,11 @@ fn read_digits(tokens: [Token], setting: Setting) -> Name? {
 
     // In many countries, 2011-12 and 2023–24 are how one fiscal year is written. They could also
     // be December 2011 and a span of two years.
-    [_, ..] if read_split_year(tokens, setting) is not none and not tokens.has(:slash) =>
+    [_, ..] if read_split_year(tokens, context) is not none and not tokens.has(:slash) =>
       :refused(:ambiguous_years)
 
     // 11/12 could be that fiscal year too, or a day or a month.
-    [_, ..] if is_short_pair(tokens) and read_split_year(tokens, setting) is not none =>
+    [_, ..] if is_short_pair(tokens) and read_split_year(tokens, context) is not none =>
       :refused(:ambiguous_years)
 
     [:number(year, 4, _), :hyphen, :number(month, 2, _)] if 1 <= month <= 12 => :block(Block {
@@ -94,8 +85,8 @@ pub fn is_short_pair(tokens: [Token]) -> Bool {
   tokens is [:number(_, 2, _), :slash, :number(_, 2, _)]
 }
 
-fn read_block(tokens: [Token], setting: Setting) -> Name? {
-  if read_year(:year, tokens, setting) is some(year) {
+fn read_block(tokens: [Token], context: Context) -> Name? {
+  if read_year(:year, tokens, context) is some(year) {
     return :block(Block { part: whole_year, year })
   }
 
@@ -104,14 +95,14 @@ fn read_block(tokens: [Token], setting: Setting) -> Name? {
   // A part is one or two tokens, before or after its year.
   for size in 1..=min(2, tokens.size) {
     if read_part(tokens[..size]) is some(part)
-        and read_year_after(part, tokens[size..], setting) is some(year) {
+        and read_year_after(part, tokens[size..], context) is some(year) {
       return :block(Block { part, year })
     }
 
     rest = tokens.size - size
     if read_part(tokens[rest..]) is some(part)
-        and read_year_before(part, tokens[..rest], setting) is some(year) {
-      if could_be_iso_week(part, year, setting.calendar) { return :refused(:iso_week) }
+        and read_year_before(part, tokens[..rest], context) is some(year) {
+      if could_be_iso_week(part, year, context.calendar) { return :refused(:iso_week) }
       return :block(Block { part, year })
     }
   }
@@ -124,6 +115,9 @@ fn read_block(tokens: [Token], setting: Setting) -> Name? {
 fn could_be_iso_week(part: Part, year: Year, calendar: Calendar) -> Bool {
   part.noun == :week and year.basis is none and calendar.layout is :weeks(_)
 }
+
+// Whether this is a name with no year, such as "Q3" or "Nov".
+pub fn is_bare_part(tokens: [Token]) -> Bool { read_part(tokens) is not none }
 
 fn read_part(tokens: [Token]) -> Part? {
   claim result is none or could_be_one_name(tokens)
@@ -141,32 +135,32 @@ fn numbered_part(word: Str, number: Int) -> Part? {
   Part { noun: try part_noun(word), number: try TwoDigits.of(number) }
 }
 
-fn read_year_after(part: Part, tokens: [Token], setting: Setting) -> Year? {
+fn read_year_after(part: Part, tokens: [Token], context: Context) -> Year? {
   match tokens {
     // This reads "Q3 24". In "Nov 24" the number could be a day, and in "P07, 08" a period.
     [:number(_, 2, _)] if part.noun is :half | :quarter => Year {
-      name: try year_number(tokens, setting),
+      name: try year_number(tokens, context),
       basis: none,
     }
-    [:hyphen | :word("of"), ..] => read_year(part.noun, tokens[1..], setting)
-    else => read_year(part.noun, tokens, setting)
+    [:hyphen | :word("of"), ..] => read_year(part.noun, tokens[1..], context)
+    else => read_year(part.noun, tokens, context)
   }
 }
 
-fn read_year_before(part: Part, tokens: [Token], setting: Setting) -> Year? {
+fn read_year_before(part: Part, tokens: [Token], context: Context) -> Year? {
   year = if tokens is [.., :hyphen] { tokens[..tokens.size - 1] } else { tokens }
-  read_year(part.noun, year, setting)
+  read_year(part.noun, year, context)
 }
 
 // `noun` is for the part that the year is written beside.
-fn read_year(noun: Noun, tokens: [Token], setting: Setting) -> Year? {
+fn read_year(noun: Noun, tokens: [Token], context: Context) -> Year? {
   claim result is none or could_be_one_name(tokens)
   claim result is none or tokens is [.., :number(_, _, _)]
 
   (basis, digits) = strip_year_mark(tokens)
   if basis is none and needs_a_year_mark(noun, digits) { return none }
-  if basis != :calendar and read_split_year(digits, setting) is some(year) { return year }
-  Year { name: try year_number(digits, setting), basis }
+  if basis != :calendar and read_split_year(digits, context) is some(year) { return year }
+  Year { name: try year_number(digits, context), basis }
 }
 
 // Two digits could be a day, a month, a week or a period, even in a pair, as in "March 14–15",
@@ -186,45 +180,27 @@ fn strip_year_mark(tokens: [Token]) -> (Basis?, [Token]) {
 }
 
 // Reads 2023/24 as the fiscal year that starts in 2023, whichever year the calendar names it for.
-fn read_split_year(tokens: [Token], setting: Setting) -> Year? {
+fn read_split_year(tokens: [Token], context: Context) -> Year? {
   mark = if tokens is [:apostrophe, ..] { 2 } else { 1 }
   if tokens.get(mark) is not some(:slash | :hyphen | :dash) { return none }
-  first = try year_number(tokens[..mark], setting)
+  first = try year_number(tokens[..mark], context)
   is_next = match tokens[mark + 1..] {
     [:number(second, 4, _)] => second == first + 1
     [:number(second, 2, _)] | [:apostrophe, :number(second, 2, _)] => second == (first + 1) % 100
     else => false
   }
 
-  if not is_next or not setting.calendar.straddles_new_year() { return none }
-  Year { name: setting.calendar.name_of(first), basis: :fiscal, is_pair: true }
+  if not is_next or not context.calendar.straddles_new_year() { return none }
+  Year { name: context.calendar.name_of(first), basis: :fiscal, is_pair: true }
 }
 
-fn year_number(tokens: [Token], setting: Setting) -> Int? {
+fn year_number(tokens: [Token], context: Context) -> Int? {
   match tokens {
     [:number(year, 4, _)] => try time.Year.of(year)
     [:number(short, 2, _)] | [:apostrophe, :number(short, 2, _)] =>
-      year_near(setting.near, try TwoDigits.of(short))
+      context.year_ending_in(try TwoDigits.of(short))
     else => none
   }
-}
-
-// "Third quarter of fiscal year '23/'24" has this many tokens.
-const longest_name = 10
-
-// Returns the first year that a name writes with four digits.
-pub fn year_in_full(tokens: [Token]) -> time.Year? {
-  for token in tokens.first_items(longest_name) {
-    if token is :number(year, 4, _) { return time.Year.of(year) }
-  }
-
-  none
-}
-
-// Returns the year that ends in these two digits, from 50 years before `near` to 49 years after it.
-pub fn year_near(near: YearName, short: TwoDigits) -> Int {
-  earliest = near - 50
-  earliest + (short - earliest).floor_mod(100)
 }
 
 // Three letters or more are enough, as in Sep and Sept.
@@ -250,8 +226,8 @@ table ordinal_named(word: Str) -> Int? {
 }
 
 // A name doesn't begin as a span or a relative phrase may.
-pub proof fn a_name_has_no_lead(tokens: [Token], setting: Setting) {
-  require read_name_in(tokens, setting) is not none
+pub proof fn a_name_has_no_lead(tokens: [Token], context: Context) {
+  require read_name(tokens, context) is not none
 
   claim tokens is not [:word("from" | "the" | "this" | "current" | "next"), ..]
 }

@@ -2,7 +2,8 @@
 
 part proofs/phrase
 
-import ./names { Block, Context, Name, Part, Setting, Year, read_name, read_name_in }
+import ./context { Context, TwoDigits }
+import ./names { Block, Name, Part, Year, is_bare_part, read_name }
 import ./problem { Problem }
 import ./relative { Relative, read_relative }
 import ./tokens { Token }
@@ -93,38 +94,29 @@ fn read_ends(tokens: [Token], joint: Size, context: Context) -> Phrase? {
 
   if not joins_a_span(tokens[joint]) { return none }
   (before, after) = (tokens[..joint], tokens[joint + 1..])
-
-  // Once a year is written in full, today settles no century, even in "FY69/1970".
-  near = names.year_in_full(before) else context.today.year
-  setting = Setting { calendar: context.calendar, near }
-  first = try read_name_in(before, setting)
+  first_context = context.for_first_end(before, last_has_year: not is_bare_part(after))
+  first = try read_name(before, first_context)
 
   // "03/04–05" is refused for the reason that its pair is, which leaves the 05 no year to be near.
   if names.is_short_pair(before) and after is [:number(_, 2, _)] { return :named(first, first) }
-  last = try read_last(first, after, setting)
-
-  // With no second year, the first end has to be a name by itself.
-  if not last.has_written_year() and read_name(before, context) is none { return none }
-  :named(first, last)
+  :named(first, try read_last(first, after, first_context))
 }
 
 spec fn is_only_joint(tokens: [Token], joint: Int, context: Context) -> Bool {
   every other in 0..tokens.size { other == joint or read_ends(tokens, other, context) is none }
 }
 
-// A short year here is near the first end's year, if that has one.
-fn read_last(first: Name, tokens: [Token], setting: Setting) -> Name? {
+fn read_last(first: Name, tokens: [Token], first_context: Context) -> Name? {
   proved require first.is_near_a_date()
 
-  :block(Block { part, year: some(year) }) = first else return read_name_in(tokens, setting)
+  context = first_context.for_last_end(first.block_year()?.name)
 
   // A span of years may shorten its last to bare digits, as in "FY2021–24".
-  if part.noun == :year and tokens is [:number(short, 2, _)] {
-    return :block(Block {
-      part: names.whole_year,
-      year: Year { ..year, name: names.year_near(year.name, try names.TwoDigits.of(short)) },
-    })
+  if first is :block(Block { part: Part { noun: :year, .. }, year: some(year) })
+      and tokens is [:number(short, 2, _)] {
+    name = context.year_ending_in(try TwoDigits.of(short))
+    return :block(Block { part: names.whole_year, year: Year { ..year, name } })
   }
 
-  read_name_in(tokens, Setting { ..setting, near: year.name })
+  read_name(tokens, context)
 }

@@ -3,8 +3,8 @@
 
 part proofs/request
 
+import ./context { Context }
 import ./last_year { has_last_of_last_year, is_prior_ytd, same_as_this, strip_last_year }
-import ./names { Context }
 import ./phrase { Phrase, read_phrase }
 import ./problem { Problem }
 import ./relative { Relative }

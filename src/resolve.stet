@@ -3,8 +3,9 @@
 part proofs/resolve
 
 import time
+import ./context { Context, TwoDigits }
 import ./fiscal
-import ./names { Block, Context, Name, Part, TwoDigits, Year }
+import ./names { Block, Name, Part, Year }
 import ./phrase { Phrase }
 import ./problem { Problem }
 import ./relative { Relative }

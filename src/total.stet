@@ -1,7 +1,8 @@
 // Reads a total through an end, such as "YTD Jan" or "last month QTD".
 
+import ./context { Context }
 import ./last_year { same_as_this, strip_last_year }
-import ./names { Context, read_name }
+import ./names { read_name }
 import ./phrase { Phrase }
 import ./relative { Relative, one_word, read_noun, read_relative }
 import ./span { Basis }

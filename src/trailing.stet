@@ -1,6 +1,7 @@
 // Reads a trailing count with an end, such as "LTM Dec 2024" or "last 4 quarters to Q2".
 
-import ./names { Context, Name, read_name }
+import ./context { Context }
+import ./names { Name, read_name }
 import ./problem { Problem }
 import ./relative { Count, longest_phrase, may_count_back, read_count_back }
 import ./span { Basis }

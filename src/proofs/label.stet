@@ -2,7 +2,8 @@
 
 part of label
 
-import ../names { Block, Part, TwoDigits, Year }
+import ../context { TwoDigits }
+import ../names { Block, Part, Year }
 import ../tokens { Spelling }
 import ../vocabulary { Noun }
 import ./spelling { is_canonical, spell_part, spell_span, spell_year }

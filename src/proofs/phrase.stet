@@ -3,6 +3,7 @@
 
 part of phrase
 
+import ../context { year_in_full }
 import ../wording { adds_to_date }
 import ./spelling { is_canonical, spell, spell_span }
 
@@ -12,8 +13,8 @@ pub proof fn a_span_reads_back(first: Name, last: Name, context: Context) {
 
   claim read_phrase(spell_span(first, last).tokens, context) == :named(first, last)
 
-  a_name_reads_back(first, Setting { calendar: context.calendar, near: context.today.year })
-  a_name_reads_back(last, Setting { calendar: context.calendar, near: context.today.year })
+  a_name_reads_back(first, context)
+  a_name_reads_back(last, context)
   if first != last {
     (before, after) = (spell(first).tokens, spell(last).tokens)
     joint: Token = if last is :date(_) { :word("to") } else { :dash }
@@ -32,7 +33,7 @@ pub proof fn ends_with_years_ignore_today(
   other: Context,
 ) {
   require at < all.size, other.calendar == context.calendar
-  require names.year_in_full(all[..at]) is not none
+  require year_in_full(all[..at]) is not none
 
   claim if read_ends(all, at, context) is some(:named(first, last)) and last.has_written_year() {
     read_ends(all, at, other) == :named(first, last)
@@ -46,20 +47,20 @@ pub proof fn to_date_keeps_its_name(words: [Token], all: [Token], name: Name, co
   claim read_phrase(words, context) == :named(name, name)
   claim read_phrase(all, context) == :to_date(name)
 
-  names.a_name_has_no_lead(words, Setting { calendar: context.calendar, near: context.today.year })
+  names.a_name_has_no_lead(words, context)
   relative.a_name_is_not_relative(words, context)
   prove all[0] == words[0]
 
   relative.a_name_to_date_is_not_relative(words, all, context)
 }
 
-proof fn a_name_reads_back(name: Name, setting: Setting) {
+proof fn a_name_reads_back(name: Name, context: Context) {
   require is_canonical(name)
 
   spec all = spell(name).tokens
 
   claim 1 <= all.size <= 5
-  claim read_name_in(all, setting) == name
+  claim read_name(all, context) == name
   claim all[0] != :word("from") and all is not [:number(_, _, _)]
   claim if name is :block(_) { all[0] is :word(_) and not all.any(joins_a_span) }
   claim name is :block(Block { year: none, .. }) or all[all.size - 1] is :number(_, _, _)
@@ -73,13 +74,9 @@ proof fn both_ends_read_back(all: [Token], at: Size, first: Name, last: Name, co
 
   claim read_ends(all, at, context) == :named(first, last)
 
-  near = names.year_in_full(all[..at]) else context.today.year
-  setting = Setting { calendar: context.calendar, near }
-  a_name_reads_back(first, setting)
-  a_name_reads_back(last, setting)
-  if first is :block(Block { year: some(year), .. }) {
-    a_name_reads_back(last, Setting { ..setting, near: year.name })
-  }
+  first_context = context.for_first_end(all[..at], not is_bare_part(all[at + 1..]))
+  a_name_reads_back(first, first_context)
+  a_name_reads_back(last, first_context.for_last_end(first.block_year()?.name))
 }
 
 proof fn a_clear_joint_is_found(all: [Token], at: Size, first: Name, last: Name, context: Context) {
