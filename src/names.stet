@@ -2,7 +2,7 @@
 
 import time
 import ./context { Context, TwoDigits }
-import ./fiscal { Calendar }
+import ./digits { could_be_iso_week, is_ambiguous_name, needs_a_year_mark, read_pair, year_number }
 import ./problem { Problem }
 import ./span { Basis }
 import ./tokens { Token }
@@ -52,25 +52,17 @@ pub fn read_name(tokens: [Token], context: Context) -> Name? {
   claim result is none or tokens is not [.., :word("year" | "years")]
   claim result is none or is_finished(tokens)
 
-  read_digits(tokens, context) else read_block(tokens, context)
+  if is_ambiguous_name(tokens, context) { return :refused(:ambiguous_years) }
+  read_date_or_month(tokens) else read_block(tokens, context)
 }
 
-// Reads 2024-03-15 and 2024-03, and refuses the forms in digits that have two meanings.
-fn read_digits(tokens: [Token], context: Context) -> Name? {
+// Reads 2024-03-15 and 2024-03.
+fn read_date_or_month(tokens: [Token]) -> Name? {
   match tokens {
     [:number(year, 4, _), :hyphen, :number(month, 2, _), :hyphen, :number(day, 2, _)] => {
       date = time.Date.of(year, month, day) else return :refused(:no_such_period)
       :date(date)
     }
-
-    // In many countries, 2011-12 and 2023–24 are how one fiscal year is written. They could also
-    // be December 2011 and a span of two years.
-    [_, ..] if read_split_year(tokens, context) is not none and not tokens.has(:slash) =>
-      :refused(:ambiguous_years)
-
-    // 11/12 could be that fiscal year too, or a day or a month.
-    [_, ..] if is_short_pair(tokens) and read_split_year(tokens, context) is not none =>
-      :refused(:ambiguous_years)
 
     [:number(year, 4, _), :hyphen, :number(month, 2, _)] if 1 <= month <= 12 => :block(Block {
       part: Part { noun: :month, number: month },
@@ -79,10 +71,6 @@ fn read_digits(tokens: [Token], context: Context) -> Name? {
 
     else => none
   }
-}
-
-pub fn is_short_pair(tokens: [Token]) -> Bool {
-  tokens is [:number(_, 2, _), :slash, :number(_, 2, _)]
 }
 
 fn read_block(tokens: [Token], context: Context) -> Name? {
@@ -102,18 +90,12 @@ fn read_block(tokens: [Token], context: Context) -> Name? {
     rest = tokens.size - size
     if read_part(tokens[rest..]) is some(part)
         and read_year_before(part, tokens[..rest], context) is some(year) {
-      if could_be_iso_week(part, year, context.calendar) { return :refused(:iso_week) }
+      if could_be_iso_week(part.noun, year.basis, context.calendar) { return :refused(:iso_week) }
       return :block(Block { part, year })
     }
   }
 
   none
-}
-
-// Whether a part that follows this year has the form of 2024-W07. A calendar of months refuses
-// every week, for a reason of its own.
-fn could_be_iso_week(part: Part, year: Year, calendar: Calendar) -> Bool {
-  part.noun == :week and year.basis is none and calendar.layout is :weeks(_)
 }
 
 // Whether this is a name with no year, such as "Q3" or "Nov".
@@ -159,48 +141,17 @@ fn read_year(noun: Noun, tokens: [Token], context: Context) -> Year? {
 
   (basis, digits) = strip_year_mark(tokens)
   if basis is none and needs_a_year_mark(noun, digits) { return none }
-  if basis != :calendar and read_split_year(digits, context) is some(year) { return year }
-  Year { name: try year_number(digits, context), basis }
-}
-
-// Two digits could be a day, a month, a week or a period, even in a pair, as in "March 14–15",
-// "11/2012" and "P07, 08-09".
-fn needs_a_year_mark(noun: Noun, digits: [Token]) -> Bool {
-  match digits {
-    [:number(_, 2, _), :slash, :number(_, 2, _)] => noun == :month
-    [:number(_, 2, _), _, ..] => noun is not (:half | :quarter)
-    else => digits is [:number(_, 2, _)]
+  if basis != :calendar and read_pair(digits, context) is some(first) {
+    return Year { name: context.calendar.name_of(first), basis: :fiscal, is_pair: true }
   }
+
+  Year { name: try year_number(digits, context), basis }
 }
 
 fn strip_year_mark(tokens: [Token]) -> (Basis?, [Token]) {
   [:word(word), ..] = tokens else return (none, tokens)
   basis = basis_named(word) else return (none, tokens)
   (basis, if tokens is [_, :word("year"), ..] { tokens[2..] } else { tokens[1..] })
-}
-
-// Reads 2023/24 as the fiscal year that starts in 2023, whichever year the calendar names it for.
-fn read_split_year(tokens: [Token], context: Context) -> Year? {
-  mark = if tokens is [:apostrophe, ..] { 2 } else { 1 }
-  if tokens.get(mark) is not some(:slash | :hyphen | :dash) { return none }
-  first = try year_number(tokens[..mark], context)
-  is_next = match tokens[mark + 1..] {
-    [:number(second, 4, _)] => second == first + 1
-    [:number(second, 2, _)] | [:apostrophe, :number(second, 2, _)] => second == (first + 1) % 100
-    else => false
-  }
-
-  if not is_next or not context.calendar.straddles_new_year() { return none }
-  Year { name: context.calendar.name_of(first), basis: :fiscal, is_pair: true }
-}
-
-fn year_number(tokens: [Token], context: Context) -> Int? {
-  match tokens {
-    [:number(year, 4, _)] => try time.Year.of(year)
-    [:number(short, 2, _)] | [:apostrophe, :number(short, 2, _)] =>
-      context.year_ending_in(try TwoDigits.of(short))
-    else => none
-  }
 }
 
 // Three letters or more are enough, as in Sep and Sept.

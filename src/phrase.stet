@@ -3,6 +3,7 @@
 part proofs/phrase
 
 import ./context { Context, TwoDigits }
+import ./digits { is_ambiguous_span }
 import ./names { Block, Name, Part, Year, is_bare_part, read_name }
 import ./problem { Problem }
 import ./relative { Relative, read_relative }
@@ -46,8 +47,7 @@ pub fn read_phrase(tokens: [Token], context: Context) -> Phrase? fails Problem {
     return :named(name, name)
   }
 
-  // "2024-45" may be a week, so by itself it's never a span of years.
-  if tokens is [:number(_, 4, _), :hyphen, :number(_, 2, _)] {
+  if is_ambiguous_span(tokens, context) {
     return :named(:refused(:ambiguous_years), :refused(:ambiguous_years))
   }
 
@@ -96,9 +96,6 @@ fn read_ends(tokens: [Token], joint: Size, context: Context) -> Phrase? {
   (before, after) = (tokens[..joint], tokens[joint + 1..])
   first_context = context.for_first_end(before, last_has_year: not is_bare_part(after))
   first = try read_name(before, first_context)
-
-  // "03/04–05" is refused for the reason that its pair is, which leaves the 05 no year to be near.
-  if names.is_short_pair(before) and after is [:number(_, 2, _)] { return :named(first, first) }
   :named(first, try read_last(first, after, first_context))
 }
 
