@@ -40,7 +40,7 @@ const longest_name = 10
 // Returns the first year that a name writes with four digits.
 pub fn year_in_full(tokens: [Token]) -> time.Year? {
   for token in tokens.first_items(longest_name) {
-    if token is :number(year, 4, _) { return time.Year.of(year) }
+    if token is :number(year, 4) { return time.Year.of(year.value) }
   }
 
   none

@@ -11,9 +11,9 @@ import ./vocabulary { Noun, joins_a_span, skip_word }
 // Reads 2024, 24 or '24.
 pub fn year_number(tokens: [Token], context: Context) -> Int? {
   match tokens {
-    [:number(year, 4, _)] => try time.Year.of(year)
-    [:number(short, 2, _)] | [:apostrophe, :number(short, 2, _)] =>
-      context.year_ending_in(try TwoDigits.of(short))
+    [:number(year, 4)] => try time.Year.of(year.value)
+    [:number(short, 2)] | [:apostrophe, :number(short, 2)] =>
+      context.year_ending_in(try TwoDigits.of(short.value))
     else => none
   }
 }
@@ -25,8 +25,8 @@ pub fn read_pair(tokens: [Token], context: Context) -> Int? {
   if tokens.get(mark) is not some(:slash | :hyphen | :dash) { return none }
   first = try year_number(tokens[..mark], context)
   is_next = match tokens[mark + 1..] {
-    [:number(second, 4, _)] => second == first + 1
-    [:number(second, 2, _)] | [:apostrophe, :number(second, 2, _)] => second == (first + 1) % 100
+    [:number(second, 4)] => second.value == first + 1
+    [:number(second, 2)] | [:apostrophe, :number(second, 2)] => second.value == (first + 1) % 100
     else => false
   }
 
@@ -39,18 +39,18 @@ pub fn is_ambiguous_name(tokens: [Token], context: Context) -> Bool {
 
   // In many countries, 2011-12 and 2023–24 are how one fiscal year is written. They could also be
   // December 2011 and a span of two years. And 11/12 could be a day or a month.
-  not tokens.has(:slash) or tokens is [:number(_, 2, _), :slash, :number(_, 2, _)]
+  not tokens.has(:slash) or tokens is [:number(_, 2), :slash, :number(_, 2)]
 }
 
 // Whether this is digits that look like a span of years. They're only refused as a whole phrase.
 pub fn is_ambiguous_span(tokens: [Token], context: Context) -> Bool {
   // "2024-45" may be a week. After "from" it's read, since "from 2021-24" is how people write a
   // span.
-  if tokens is [:number(_, 4, _), :hyphen, :number(_, 2, _)] { return true }
+  if tokens is [:number(_, 4), :hyphen, :number(_, 2)] { return true }
 
   // "03/04–05" is refused as its pair is. With no year before it, the 05 isn't a name.
   ends = skip_word(tokens, ["from"])
-  ends is [_, :slash, _, joint, :number(_, 2, _)]
+  ends is [_, :slash, _, joint, :number(_, 2)]
     and joins_a_span(joint)
     and is_ambiguous_name(ends[..3], context)
 }
@@ -65,8 +65,8 @@ pub fn could_be_iso_week(part: Noun, year_mark: Basis?, calendar: Calendar) -> B
 // "11/2012" and "P07, 08-09".
 pub fn needs_a_year_mark(noun: Noun, digits: [Token]) -> Bool {
   match digits {
-    [:number(_, 2, _), :slash, :number(_, 2, _)] => noun == :month
-    [:number(_, 2, _), _, ..] => noun is not (:half | :quarter)
-    else => digits is [:number(_, 2, _)]
+    [:number(_, 2), :slash, :number(_, 2)] => noun == :month
+    [:number(_, 2), _, ..] => noun is not (:half | :quarter)
+    else => digits is [:number(_, 2)]
   }
 }

@@ -40,11 +40,14 @@ pub spec fn Name.is_near_a_date(self) -> Bool {
 pub spec fn could_be_one_name(tokens: [Token]) -> Bool {
   not asks_for_full_periods(tokens) and every at, token in tokens {
     token != :word("to")
-      and (token != :dash or tokens.get(at + 1) is some(:number(_, _, _) | :apostrophe))
+      and (token != :dash or tokens.get(at + 1) is some(:number(_, _) | :apostrophe))
   }
 }
 
 pub const whole_year = Part { noun: :year, number: 1 }
+
+// "Q3" and "third quarter" have this many tokens.
+const longest_part = 2
 
 pub fn read_name(tokens: [Token], context: Context) -> Name? {
   claim if result is some(name) and 0 <= context.known_year() <= 9999 { name.is_near_a_date() }
@@ -59,14 +62,14 @@ pub fn read_name(tokens: [Token], context: Context) -> Name? {
 // Reads 2024-03-15 and 2024-03.
 fn read_date_or_month(tokens: [Token]) -> Name? {
   match tokens {
-    [:number(year, 4, _), :hyphen, :number(month, 2, _), :hyphen, :number(day, 2, _)] => {
-      date = time.Date.of(year, month, day) else return :refused(:no_such_period)
+    [:number(year, 4), :hyphen, :number(month, 2), :hyphen, :number(day, 2)] => {
+      date = time.Date.of(year.value, month.value, day.value) else return :refused(:no_such_period)
       :date(date)
     }
 
-    [:number(year, 4, _), :hyphen, :number(month, 2, _)] if 1 <= month <= 12 => :block(Block {
-      part: Part { noun: :month, number: month },
-      year: Year { name: try time.Year.of(year), basis: none },
+    [:number(year, 4), :hyphen, :number(month, 2)] if 1 <= month.value <= 12 => :block(Block {
+      part: Part { noun: :month, number: month.value },
+      year: Year { name: try time.Year.of(year.value), basis: none },
     })
 
     else => none
@@ -80,8 +83,8 @@ fn read_block(tokens: [Token], context: Context) -> Name? {
 
   if read_part(tokens) is some(part) { return :block(Block { part, year: none }) }
 
-  // A part is one or two tokens, before or after its year.
-  for size in 1..=min(2, tokens.size) {
+  // A part comes before or after its year.
+  for size in 1..=min(longest_part, tokens.size) {
     if read_part(tokens[..size]) is some(part)
         and read_year_after(part, tokens[size..], context) is some(year) {
       return :block(Block { part, year })
@@ -99,15 +102,17 @@ fn read_block(tokens: [Token], context: Context) -> Name? {
 }
 
 // Whether this is a name with no year, such as "Q3" or "Nov".
-pub fn is_bare_part(tokens: [Token]) -> Bool { read_part(tokens) is not none }
+pub fn is_bare_part(tokens: [Token]) -> Bool {
+  tokens.size <= longest_part and read_part(tokens) is not none
+}
 
 fn read_part(tokens: [Token]) -> Part? {
   claim result is none or could_be_one_name(tokens)
 
   match tokens {
     [:word(word)] => Part { noun: :month, number: try month_named(word) }
-    [:word(word), :number(number, 1 | 2, _)] => numbered_part(word, number)
-    [:number(number, 1, _), :word(word)] if word is "q" | "h" => numbered_part(word, number)
+    [:word(word), :number(number, 1 | 2)] => numbered_part(word, number.value)
+    [:number(number, 1), :word(word)] if word is "q" | "h" => numbered_part(word, number.value)
     [:word(ordinal), :word(word)] => numbered_part(word, try ordinal_named(ordinal))
     else => none
   }
@@ -120,7 +125,7 @@ fn numbered_part(word: Str, number: Int) -> Part? {
 fn read_year_after(part: Part, tokens: [Token], context: Context) -> Year? {
   match tokens {
     // This reads "Q3 24". In "Nov 24" the number could be a day, and in "P07, 08" a period.
-    [:number(_, 2, _)] if part.noun is :half | :quarter => Year {
+    [:number(_, 2)] if part.noun is :half | :quarter => Year {
       name: try year_number(tokens, context),
       basis: none,
     }
@@ -137,7 +142,7 @@ fn read_year_before(part: Part, tokens: [Token], context: Context) -> Year? {
 // `noun` is for the part that the year is written beside.
 fn read_year(noun: Noun, tokens: [Token], context: Context) -> Year? {
   claim result is none or could_be_one_name(tokens)
-  claim result is none or tokens is [.., :number(_, _, _)]
+  claim result is none or tokens is [.., :number(_, _)]
 
   (basis, digits) = strip_year_mark(tokens)
   if basis is none and needs_a_year_mark(noun, digits) { return none }

@@ -110,8 +110,8 @@ fn read_last(first: Name, tokens: [Token], first_context: Context) -> Name? {
 
   // A span of years may shorten its last to bare digits, as in "FY2021–24".
   if first is :block(Block { part: Part { noun: :year, .. }, year: some(year) })
-      and tokens is [:number(short, 2, _)] {
-    name = context.year_ending_in(try TwoDigits.of(short))
+      and tokens is [:number(short, 2)] {
+    name = context.year_ending_in(try TwoDigits.of(short.value))
     return :block(Block { part: names.whole_year, year: Year { ..year, name } })
   }
 

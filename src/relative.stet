@@ -4,7 +4,7 @@ part proofs/relative
 
 import ./problem { Problem }
 import ./span { Basis }
-import ./tokens { Token }
+import ./tokens { Number, Token }
 import ./vocabulary {
   Noun, basis_named, full_words, means_last, skip_word, strip_to_date, this_words,
 }
@@ -46,7 +46,9 @@ pub fn read_relative(tokens: [Token]) -> Relative? fails Problem {
 
   // No wording takes the digits after a decimal mark for its count.
   claim if succeeds and result is not none {
-    every token in tokens { token is not :number(_, _, true) }
+    every token in tokens {
+      token is not :number(Number { may_be_decimals: true, .. }, _)
+    }
   }
 
   words = skip_word(tokens, ["the"])
@@ -139,7 +141,7 @@ fn read_plain_years(tokens: [Token]) -> Count? {
 
 fn read_count(tokens: [Token]) -> Count? {
   match tokens {
-    [:number(count, _, may_be_decimals), ..] if not may_be_decimals => Count.of(count)
+    [:number(count, _), ..] if not count.may_be_decimals => Count.of(count.value)
     [:word(word), ..] => Count.of((try count_words.find(word)) + 1)
     else => none
   }

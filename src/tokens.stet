@@ -5,15 +5,10 @@ part proofs/tokens
 
 import ./problem { Problem }
 
-// A number may be decimals if a point or a comma is directly before it. Only the words around it
-// can tell the fraction in "last.5 years" from the year in "Nov.2024".
-pub type Token =
-  | word(Text)
-  | number(value: Int, digits: Int, may_be_decimals: Bool)
-  | hyphen
-  | dash
-  | slash
-  | apostrophe
+pub type Token = word(Text) | number(Number, digits: Int) | hyphen | dash | slash | apostrophe
+
+// Only a count cares whether a number may be decimals. `read_number` says when that is, and why.
+pub data Number { value: Int, may_be_decimals: Bool = false }
 
 // The words are in lower case, and ".." is the word "to".
 pub fn tokenize(text: Str) -> List<Token> fails Problem {
@@ -33,19 +28,9 @@ pub fn tokenize(text: Str) -> List<Token> fails Problem {
         tokens.push(:word(text_of(run[run.size - 2..])))
       }
       :letter => tokens.push(:word(text_of(run)))
-      :digit => {
-        may_be_decimals = done > 0 and runs[done - 1] is [.., '.' | ',']
-        value = text_of(run).to_int() else {
-          // ".33333333333333333333 years ago" is a long fraction, and not a large count.
-          has_unit = runs[done..].any(later => later is [first, ..] and kind_of(first) == :letter)
-          fail if may_be_decimals and has_unit { :unrecognized } else { :out_of_range }
-        }
-
-        tokens.push(:number(value, run.size, may_be_decimals))
-      }
+      :digit => tokens.push(:number(read_number(runs, done), run.size))
       :dot if run.size > 1 => tokens.push(:word("to"))
-      :dot => if begins_a_fraction(runs, done) { fail :unrecognized }
-      :space => {}
+      :dot | :space => {}
       :hyphen => tokens.push(if run.size == 1 { :hyphen } else { :dash })
       :dash if run.size == 1 => tokens.push(:dash)
       :slash if run.size == 1 => tokens.push(:slash)
@@ -63,12 +48,29 @@ fn runs_into_year_mark(letters: [Char]) -> Bool {
   letters is [_, .., 'f' | 'F' | 'c' | 'C', 'y' | 'Y']
 }
 
-// After a space, a dot is a decimal point whatever the number is for, as in "Sept .2024".
-fn begins_a_fraction(runs: [[Char]], dot: Size) -> Bool {
-  kind_at(runs, dot - 1) == :space and kind_at(runs, dot + 1) == :digit
+// Reads the run of digits at `at`. A point or a comma directly before them may be a decimal mark,
+// as in "last.5 years", or only punctuation, as in "Nov.2024". Telling which usually takes the
+// words around it, so the number keeps that doubt, and is later refused only as a count. Two cases
+// can't wait for that, and are refused here.
+inline fn read_number(runs: [[Char]], at: Size) -> Number fails Problem {
+  require at < runs.size
+
+  may_be_decimals = at > 0 and runs[at - 1] is [.., '.' | ',']
+
+  // After a space, a point is a decimal mark even where no count can stand, as in "Sept .2024".
+  if may_be_decimals and runs[..at] is [.., gap, ['.']] and is_run_of(:space, gap) {
+    fail :unrecognized
+  }
+
+  if text_of(runs[at]).to_int() is some(value) { return Number { value, may_be_decimals } }
+
+  // Digits that are too many for an Int make no token, so their reason is picked now. Before a word
+  // they may be a long fraction and not a large count, as in ".33333333333333333333 years ago".
+  may_be_fraction = may_be_decimals and runs[at..].any(run => is_run_of(:letter, run))
+  fail if may_be_fraction { :unrecognized } else { :out_of_range }
 }
 
-fn kind_at(runs: [[Char]], at: Int) -> Kind? { kind_of(try (try runs.get(at)).first()) }
+fn is_run_of(kind: Kind, run: [Char]) -> Bool { run is [first, ..] and kind_of(first) == kind }
 
 pub type Kind = letter | digit | dot | space | hyphen | dash | slash | apostrophe | other
 

@@ -61,9 +61,9 @@ proof fn a_name_reads_back(name: Name, context: Context) {
 
   claim 1 <= all.size <= 5
   claim read_name(all, context) == name
-  claim all[0] != :word("from") and all is not [:number(_, _, _)]
+  claim all[0] != :word("from") and all is not [:number(_, _)]
   claim if name is :block(_) { all[0] is :word(_) and not all.any(joins_a_span) }
-  claim name is :block(Block { year: none, .. }) or all[all.size - 1] is :number(_, _, _)
+  claim name is :block(Block { year: none, .. }) or all[all.size - 1] is :number(_, _)
 }
 
 // A label's years are in full, so it doesn't matter which year each end is read near.
@@ -81,7 +81,7 @@ proof fn both_ends_read_back(all: [Token], at: Size, first: Name, last: Name, co
 
 proof fn a_clear_joint_is_found(all: [Token], at: Size, first: Name, last: Name, context: Context) {
   require 0 < at < all.size - 1, all.size <= 11
-  require all[0] != :word("from"), all[all.size - 1] is :number(_, _, _)
+  require all[0] != :word("from"), all[all.size - 1] is :number(_, _)
   require read_ends(all, at, context) == :named(first, last)
   require all[at] == :word("to")
     or (all[at] == :dash

@@ -3,7 +3,7 @@
 import time
 import ../names { Block, Name, Part, Year }
 import ../tokens {
-  Spelling, a_number_is_right, a_word_is_right, marks_are_right, piece, pieces_join,
+  Number, Spelling, a_number_is_right, a_word_is_right, marks_are_right, piece, pieces_join,
 }
 
 const month_texts: [Str; 12] = [
@@ -88,7 +88,7 @@ spec fn spell_date(date: time.Date) -> Spelling {
 spec fn word(text: Str, lower: Str) -> Spelling { piece(text, :letter, [:word(lower)]) }
 
 spec fn number(value: Int, digits: Int) -> Spelling {
-  piece(zero_padded(value, digits), :digit, [:number(value, digits, false)])
+  piece(zero_padded(value, digits), :digit, [:number(Number { value }, digits)])
 }
 
 spec fn space() -> Spelling { piece(" ", :space, []) }

@@ -93,14 +93,14 @@ pub proof fn a_number_is_right(value: time.Year, digits: Int) {
 
   spec text = zero_padded(value, digits)
 
-  claim piece(text, :digit, [:number(value, digits, false)]).is_right()
+  claim piece(text, :digit, [:number(Number { value }, digits)]).is_right()
 
   number_reads_back(value, digits)
   int_reads_back(value, digits)
   prove text.size == digits
   ascii_is_one_run(text, :digit)
   prove lowered(chars_of(text)) == text
-  unfold piece(text, :digit, [:number(value, digits, false)]).is_right()
+  unfold piece(text, :digit, [:number(Number { value }, digits)]).is_right()
 }
 
 pub proof fn marks_are_right() {
@@ -146,7 +146,7 @@ spec fn plain_tokens(run: [Char]) -> List<Token> {
   match kind_of(run[0]) {
     :letter if is_utf8(text) => [:word(text)]
     :digit if parsed_int(text) is some(value) and 0 <= value <= 9999 => [
-      :number(value, run.size, false),
+      :number(Number { value }, run.size),
     ]
     :hyphen => [:hyphen]
     :dash => [:dash]
