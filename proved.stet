@@ -19,7 +19,7 @@ import ./src/request {
   Request, last_year_keeps_its_subject, names_are_read_as_phrases, read_request,
 }
 import ./src/resolve {
-  a_fiscal_year_makes_a_fiscal_block, a_total_is_in_its_block, resolve, resolve_end,
+  a_fiscal_year_makes_a_fiscal_block, a_total_is_in_its_block, latest_block, resolve,
   resolve_trailing, to_date_is_in_its_block, written_ends_mean_their_span,
 }
 import ./src/scale {
@@ -292,16 +292,15 @@ pub proof fn totals_stay_in_their_unit(total: Total, context: Context) {
 pub proof fn trailing_counts_are_exact(trailing: Trailing, context: Context) {
   spec counted = Counted { calendar: context.calendar, noun: trailing.noun, basis: trailing.basis }
   spec request = Request { subject: :trailing(trailing), is_last_year: false }
-  spec end = Phrase.named(trailing.end, trailing.end)
 
   claim if span_for(request, context) returns found {
-    found.last_day() == resolve_end(end, context).last_day()
+    found.last_day() == latest_block(trailing.end, context).last_day()
       and found == counted.span_on(date_of(found.last_day() + 1), :last(trailing.count))
   }
 
   // An end with a year means what it does by itself.
   claim if span_for(request, context) returns found and trailing.end.has_written_year() {
-    found.last_day() == resolve(end, context).last_day()
+    found.last_day() == resolve(:named(trailing.end, trailing.end), context).last_day()
   }
 
   if resolve_trailing(trailing, context) returns found and found.end is :block(last) {

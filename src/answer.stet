@@ -8,7 +8,7 @@ import ./problem { Problem }
 import ./request { Request }
 import ./resolve {
   a_total_is_in_its_block, an_end_is_whole_blocks, could_end, extra_weeks_are_past_and_alone,
-  last_years_extra_week, resolve, resolve_end, resolve_total, resolve_trailing,
+  last_years_extra_week, latest_block, resolve, resolve_total, resolve_trailing,
 }
 import ./span { Span }
 import ./total { Total }
@@ -110,6 +110,9 @@ pub fn end_of(total: Total, context: Context) -> Span fails Problem {
   claim if succeeds and total.is_past() { result.last_day() < context.today.day_number() }
 
   proof an_end_is_whole_blocks(total, context)
-  if total.is_end_last_year { return phrase_last_year(total.end, context) }
-  resolve_end(total.end, context)
+  if total.is_end_last_year { return phrase_last_year(total.end.by_itself(), context) }
+  match total.end {
+    :name(name) => latest_block(name, context)
+    :relative(relative) => resolve(:relative(relative), context)
+  }
 }

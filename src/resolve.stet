@@ -66,7 +66,7 @@ pub fn resolve_trailing(trailing: Trailing, context: Context) -> Span fails Prob
 
   // It's the count of blocks that ends with the end's own.
   claim if succeeds {
-    resolve_end(:named(trailing.end, trailing.end), context) returns end
+    latest_block(trailing.end, context) returns end
       and end.has_dates()
       and end.end == :block(end.first)
       and result == Span { ..end, first: result.first }
@@ -81,7 +81,7 @@ pub fn resolve_trailing(trailing: Trailing, context: Context) -> Span fails Prob
   }
 
   // An end that's refused by itself keeps its reason, whatever its kind.
-  end = resolve_end(:named(trailing.end, trailing.end), context)
+  end = latest_block(trailing.end, context)
   end.check()
 
   basis = counted_basis(trailing.noun, trailing.basis)
@@ -102,9 +102,10 @@ pub fn resolve_trailing(trailing: Trailing, context: Context) -> Span fails Prob
   fail :end_not_over
 }
 
-// Returns the block that ends a total or a trailing count. A name with no year is the latest begun.
-pub fn resolve_end(end: Phrase, context: Context) -> Span fails Problem {
-  :named(:block(block), _) = end else return resolve(end, context)
+// Returns the block or the day that a name means as the end of a total or a trailing count. With no
+// year, that's the latest one begun.
+pub fn latest_block(name: Name, context: Context) -> Span fails Problem {
+  :block(block) = name else return between_names(name, name, context)
   since = from_block_to_date(block, context.today, context)
   Span { ..since, end: :block(since.first) }
 }

@@ -2,7 +2,7 @@
 
 import ./context { Context }
 import ./last_year { same_as_this, strip_last_year }
-import ./names { read_name }
+import ./names { Name, read_name }
 import ./phrase { Phrase }
 import ./relative { Relative, one_word, read_noun, read_relative }
 import ./span { Basis }
@@ -15,12 +15,25 @@ import ./wording { asks_for_full_periods, is_finished, says_last }
 pub data Total {
   noun: Noun,
   basis: Basis?,
-  end: Phrase,
+  end: End,
   is_full: Bool,
   is_end_last_year: Bool = false,
 } where noun != :day, may_end(noun, end)
 
-pub spec fn Total.is_past(self) -> Bool { @is_end_last_year or @end.is_past() }
+// A total runs through a name such as "Jan", or a phrase such as "last month".
+pub type End = name(Name) | relative(Relative)
+
+// What the end's words mean with no total beside them.
+pub fn End.by_itself(self) -> Phrase {
+  match self {
+    :name(name) => :named(name, name)
+    :relative(relative) => :relative(relative)
+  }
+}
+
+pub fn End.has_written_year(self) -> Bool { self is :name(name) and name.has_written_year() }
+
+pub spec fn Total.is_past(self) -> Bool { @is_end_last_year or @end.by_itself().is_past() }
 
 // Whether a word such as "last" or "full" has had its effect.
 pub spec fn Total.heeds(self, tokens: [Token]) -> Bool {
@@ -81,13 +94,13 @@ fn with_end_last_year(so_far: Relative, tokens: [Token], context: Context) -> To
   claim if result is some(total) { total.is_end_last_year }
 
   total = try with_end(so_far, same_as_this(tokens), context)
-  is_own_unit = total.end is :named(:block(block), _) and block.part.noun.unit == total.noun.unit
+  is_own_unit = total.end is :name(:block(block)) and block.part.noun.unit == total.noun.unit
   if is_own_unit or total.end.has_written_year() { return none }
   Total { ..total, is_end_last_year: true }
 }
 
-fn read_end(tokens: [Token], context: Context) -> Phrase? {
-  if read_name(tokens, context) is some(name) { return :named(name, name) }
+fn read_end(tokens: [Token], context: Context) -> End? {
+  if read_name(tokens, context) is some(name) { return :name(name) }
 
   // This only fails for a great many trailing years, which couldn't be an end anyway.
   :relative(try (read_relative(tokens) catch _ { return none }))
@@ -95,14 +108,12 @@ fn read_end(tokens: [Token], context: Context) -> Phrase? {
 
 // An end is one block of a smaller unit, or a name of the total's own. A refused name keeps its
 // reason.
-fn may_end(total: Noun, end: Phrase) -> Bool {
+fn may_end(total: Noun, end: End) -> Bool {
   match end {
     :relative(found) => found.reach is :current | :last(1) | :ago(_) | :next(1)
       and found.noun.unit.is_smaller_than(total.unit)
-    :named(first, last) if first != last => false
-    :named(:block(block), _) => not total.unit.is_smaller_than(block.part.noun.unit)
-    :named(:date(_) | :refused(_), _) => true
-    :since(_) | :to_date(_) => false
+    :name(:block(block)) => not total.unit.is_smaller_than(block.part.noun.unit)
+    :name(:date(_) | :refused(_)) => true
   }
 }
 

@@ -157,9 +157,12 @@ pub spec fn could_end(total: Total, end: Span, context: Context) -> Bool {
 
 // Each way to resolve a total's end keeps its unit.
 pub proof fn an_end_is_whole_blocks(total: Total, context: Context) {
-  claim if resolve(total.end, context) returns end { could_end(total, end, context) }
-  claim if resolve_end(total.end, context) returns end { could_end(total, end, context) }
-  claim if last_years_extra_week(total.end, context) is some(week)
+  claim if resolve(total.end.by_itself(), context) returns end { could_end(total, end, context) }
+  claim if total.end is :name(name) and latest_block(name, context) returns end {
+    could_end(total, end, context)
+  }
+
+  claim if last_years_extra_week(total.end.by_itself(), context) is some(week)
       and resolve(week, context) returns end {
     could_end(total, end, context)
   }
