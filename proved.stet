@@ -2,7 +2,7 @@
 
 import time
 import ./periods { Calendar, Layout, Period, Problem, Unit, Weeks, in_year, parse }
-import ./src/answer { end_of, span_for }
+import ./src/answer { span_for }
 import ./src/context { Context }
 import ./src/days
 import ./src/earlier { spans_match_as_their_days_do, year_earlier }
@@ -19,9 +19,11 @@ import ./src/request {
   Request, last_year_keeps_its_subject, names_are_read_as_phrases, read_request,
 }
 import ./src/resolve {
-  a_fiscal_year_makes_a_fiscal_block, a_total_is_in_its_block, latest_block, resolve,
-  resolve_trailing, to_date_is_in_its_block, written_ends_mean_their_span,
+  a_fiscal_year_makes_a_fiscal_block, latest_block, resolve, to_date_is_in_its_block,
+  written_ends_mean_their_span,
 }
+import ./src/resolve_total { a_total_is_in_its_block, block_at_end }
+import ./src/resolve_trailing { resolve_trailing }
 import ./src/scale {
   a_date_has_one_block, blocks_are_in_order, blocks_have_days, blocks_near_a_date_are_inner,
   inner_blocks_have_dates,
@@ -276,7 +278,7 @@ pub proof fn totals_stay_in_their_unit(total: Total, context: Context) {
     Request { subject: :total(total), is_last_year: false },
     context,
   ) returns found {
-    end = end_of(total, context)
+    end = block_at_end(total, context)
     whole = counted.span_on(date_of(found.last_day()), :current)
     is_own_unit = end.scale.unit == total.noun.unit
     found.first_day() == whole.first_day()
@@ -284,7 +286,7 @@ pub proof fn totals_stay_in_their_unit(total: Total, context: Context) {
       and found.last_day() == if is_own_unit { context.today.day_number() } else { end.last_day() }
   }
 
-  if end_of(total, context) returns end { a_total_is_in_its_block(total, end, context) }
+  if block_at_end(total, context) returns end { a_total_is_in_its_block(total, end, context) }
 }
 
 // "Last 4 quarters to Q2" ends on Q2's last day, and is what "last 4 quarters" is on the next day.

@@ -1,4 +1,5 @@
-// Works out which blocks a phrase means, from the calendar and today's date.
+// Works out which blocks a phrase or a name means, from the calendar and today's date. Totals,
+// trailing counts and "last year" build on this, each in a resolve_ file of its own.
 
 part proofs/resolve
 
@@ -10,13 +11,11 @@ import ./phrase { Phrase }
 import ./problem { Problem }
 import ./relative { Relative }
 import ./scale { Index, Scale }
-import ./span { Basis, Span, date_of }
-import ./total { Total }
-import ./trailing { Trailing }
+import ./span { Basis, Span }
 import ./vocabulary { Noun }
 
 // No more blocks than this fit in the years 0 to 9999.
-const days_in_all_years = 3_652_425
+pub const days_in_all_years = 3_652_425
 
 // Any seven years in a row have a 53rd week. Six may not, if a century leaves out its leap day.
 const most_years_back = 7
@@ -56,50 +55,8 @@ fn around_today(relative: Relative, context: Context) -> Span fails Problem {
 }
 
 // A day is the same on either basis, and its label can't say which it had.
-fn counted_basis(noun: Noun, written: Basis?) -> Basis {
+pub fn counted_basis(noun: Noun, written: Basis?) -> Basis {
   if noun == :day { :fiscal } else { written else usual_basis(noun) }
-}
-
-pub fn resolve_trailing(trailing: Trailing, context: Context) -> Span fails Problem {
-  claim if succeeds { result.is_under(context.calendar) }
-  claim if succeeds { result.last_day() < context.today.day_number() }
-
-  // It's the count of blocks that ends with the end's own.
-  claim if succeeds {
-    latest_block(trailing.end, context) returns end
-      and end.has_dates()
-      and end.end == :block(end.first)
-      and result == Span { ..end, first: result.first }
-      and result.first == end.first - trailing.count + 1
-  }
-
-  // Those blocks are of the kind that's counted.
-  claim if succeeds {
-    result.basis == counted_basis(trailing.noun, trailing.basis)
-      and scale_for(trailing.noun, result.basis, context) == result.scale
-      and trailing.count <= days_in_all_years
-  }
-
-  // An end that's refused by itself keeps its reason, whatever its kind.
-  end = latest_block(trailing.end, context)
-  end.check()
-
-  basis = counted_basis(trailing.noun, trailing.basis)
-  if end.basis != basis or end.scale.unit != trailing.noun.unit { fail :unrecognized }
-  scale = scale_for(trailing.noun, basis, context)
-
-  is_over = end.last_day() < context.today.day_number()
-  if trailing.count > days_in_all_years {
-    fail if is_over { :out_of_range } else { :unrecognized }
-  }
-
-  span = Span { scale, basis, first: end.first - trailing.count + 1, end: end.end }
-  if is_over { return span }
-
-  // Only full blocks are counted, so "LTM Feb" has to wait until February is over. It's only told
-  // so if waiting would help.
-  span.check() catch _ { fail :unrecognized }
-  fail :end_not_over
 }
 
 // Returns the block or the day that a name means as the end of a total or a trailing count. With no
@@ -108,58 +65,6 @@ pub fn latest_block(name: Name, context: Context) -> Span fails Problem {
   :block(block) = name else return between_names(name, name, context)
   since = from_block_to_date(block, context.today, context)
   Span { ..since, end: :block(since.first) }
-}
-
-// `end` is the block that the total's end means.
-pub fn resolve_total(total: Total, end: Span, context: Context) -> Span fails Problem {
-  claim if succeeds { result.is_under(context.calendar) }
-
-  basis = total.basis else usual_basis(total.noun)
-  scale = scale_for(total.noun, basis, context)
-  if not suits_basis(end, basis, context) { fail :mixed_total }
-
-  // A name of the total's own unit, as in "FY25 YTD", runs through today.
-  if end.scale.unit == scale.unit {
-    if not end.contains(context.today) { fail :not_in_progress }
-    return through_day(scale, basis, context.today)
-  }
-
-  last = date_of(end.last_day())
-  days = through_day(scale, basis, last)
-  if end.scale.unit == :day { return days }
-
-  // The same days, in the end's unit. A calendar month becomes its period here.
-  blocks = Scale.of(scale.calendar, end.scale.unit)
-  first = blocks.index_at(date_of(days.first_day()))
-  Span { scale: blocks, basis, first, end: :block(blocks.index_at(last)) }
-}
-
-// A day can end any total, and a calendar month can end a fiscal one if it's exactly a period.
-fn suits_basis(end: Span, basis: Basis, context: Context) -> Bool {
-  end.basis == basis
-    or end.scale.unit == :day
-    or (basis == :fiscal and end.scale.unit == :period and context.calendar.has_calendar_months())
-}
-
-// Runs from the start of the date's block through the date.
-fn through_day(scale: Scale, basis: Basis, date: time.Date) -> Span {
-  require scale.unit != :day, basis == :fiscal or scale.calendar == fiscal.gregorian
-
-  Span { scale, basis, first: scale.index_at(date), end: :day(date.day_number()) }
-}
-
-// "W53 last year" is last year's own 53rd week, when this year has none for it to match. Returns
-// that week's name, or none for any other phrase or year.
-pub fn last_years_extra_week(phrase: Phrase, context: Context) -> Phrase? {
-  part = Part { noun: :week, number: 53 }
-  bare: Name = :block(Block { part, year: none })
-  (calendar, year) = (context.calendar, context.calendar.year_at(context.today))
-  if phrase != :named(bare, bare) or not calendar.has_extra_week(year - 1) { return none }
-
-  // Two years in a row never both have one.
-  name: Name =
-    :block(Block { part, year: Year { name: calendar.name_of(year - 1), basis: :fiscal } })
-  :named(name, name)
 }
 
 // Once FY24 is over, "FY24 to date" could mean that year alone or everything since. A calendar
@@ -268,11 +173,11 @@ fn written_basis(block: Block) -> Basis? {
   if block.part.noun == :month { year.basis else :calendar } else { year.basis }
 }
 
-fn usual_basis(noun: Noun) -> Basis {
+pub fn usual_basis(noun: Noun) -> Basis {
   if noun == :month { :calendar } else { :fiscal }
 }
 
-fn scale_for(noun: Noun, basis: Basis, context: Context) -> Scale fails Problem {
+pub fn scale_for(noun: Noun, basis: Basis, context: Context) -> Scale fails Problem {
   calendar = if basis == :fiscal { context.calendar } else { fiscal.gregorian }
   if noun == :month and calendar.periods_per_year() != 12 { fail :no_fiscal_months }
   Scale.of(calendar, noun.unit)
