@@ -43,7 +43,7 @@ pub fn parse(text: Str, calendar: Calendar, today: time.Date) -> Period fails Pr
   // proved.stet shows from this that the label reads back.
   claim if succeeds { period.span_of(result).is_under(calendar) }
 
-  parse_tokens(tokenize(text), Context { calendar, today })
+  parse_tokens(tokenize(text), Context(calendar, today))
 }
 
 fn parse_tokens(tokens: [Token], context: Context) -> Period fails Problem {

@@ -96,12 +96,12 @@ pub data Counted { calendar: Calendar, noun: Noun, basis: Basis? }
 
 pub fn Counted.on(self, today: time.Date, reach: Reach) -> Period fails Problem {
   relative = Relative { reach, noun: @noun, basis: @basis }
-  period_for(:relative(relative), Context { calendar: @calendar, today })
+  period_for(:relative(relative), Context(@calendar, today))
 }
 
 fn Counted.span_on(self, today: time.Date, reach: Reach) -> Span fails Problem {
   relative = Relative { reach, noun: @noun, basis: @basis }
-  resolve(:relative(relative), Context { calendar: @calendar, today })
+  resolve(:relative(relative), Context(@calendar, today))
 }
 
 // A phrase isn't refused if the calendar has its unit, and it can't reach the first or last years
@@ -226,7 +226,7 @@ pub proof fn to_date_stays_in_its_period(
   today: time.Date,
 ) {
   claim if tokenize(name) returns words
-      and read_name(words, Context { calendar, today }) is some(:block(block))
+      and read_name(words, Context(calendar, today)) is some(:block(block))
       and not is_calendar_month(block)
       and tokenize(text) returns all
       and adds_to_date(words, all)
@@ -237,7 +237,7 @@ pub proof fn to_date_stays_in_its_period(
       and whole.contains(today)
   }
 
-  context = Context { calendar, today }
+  context = Context(calendar, today)
   if tokenize(name) returns words
       and read_name(words, context) is some(:block(block))
       and tokenize(text) returns all
@@ -323,7 +323,7 @@ pub proof fn last_year_is_the_match(name: Str, text: Str, calendar: Calendar, to
     period.year_earlier() == found
   }
 
-  context = Context { calendar, today }
+  context = Context(calendar, today)
   if tokenize(name) returns words
       and tokenize(text) returns all
       and adds_last_year(words, all)
@@ -420,7 +420,7 @@ proof fn labels_read_back(period: Period, calendar: Calendar, today: time.Date) 
 
   claim parse(period.label, calendar, today) == period
 
-  context = Context { calendar, today }
+  context = Context(calendar, today)
   (first, last) = label.written_ends(span_of(period))
 
   // The text gives the tokens, those give the two names, and those give the span.

@@ -8,30 +8,33 @@ import time
 import ./fiscal { Calendar }
 import ./tokens { Token }
 
-pub data Context { calendar: Calendar, today: time.Date, span_year: SpanYear? = none }
+pub data Context { calendar: Calendar, today: time.Date, known_year: KnownYear }
 
-// A year that a span writes. A short one can be this far outside 0000 to 9999.
-pub type SpanYear = Int where -50 <= it <= 10_050
+// A span's first year can be this far outside 0000 to 9999, if it's a short one.
+pub type KnownYear = Int where -50 <= it <= 10_050
 
 pub type TwoDigits = Int where 0 <= it <= 99
 
-pub fn Context.known_year(self) -> SpanYear { @span_year else @today.year }
+pub fn Context.new(calendar: Calendar, today: time.Date) -> Context {
+  Context { calendar, today, known_year: today.year }
+}
 
 pub fn Context.year_ending_in(self, short: TwoDigits) -> Int {
-  earliest = @known_year() - 50
+  earliest = @known_year - 50
   earliest + (short - earliest).floor_mod(100)
 }
 
 // If both ends have years, and the first writes one in full, the span is the same on any day. So
 // the 69 of "FY69/1970–FY75" is near 1970. In "Q1 69/1970–Q3" it's near today, as it is by itself.
 pub fn Context.for_first_end(self, first: [Token], last_has_year: Bool) -> Context {
-  Context { ..self, span_year: if last_has_year { year_in_full(first) } else { none } }
+  in_full = if last_has_year { year_in_full(first) } else { none }
+  Context { ..self, known_year: in_full else @today.year }
 }
 
 // The last end is near the first end's year, as in "FY1965–FY70". If the first isn't a block with a
 // year, the last is near whatever the first was. `self` is the first end's context.
-pub fn Context.for_last_end(self, first_year: SpanYear?) -> Context {
-  Context { ..self, span_year: first_year else @span_year }
+pub fn Context.for_last_end(self, first_year: KnownYear?) -> Context {
+  Context { ..self, known_year: first_year else @known_year }
 }
 
 // "Third quarter of fiscal year '23/'24" has this many tokens.

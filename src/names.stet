@@ -50,7 +50,7 @@ pub const whole_year = Part { noun: :year, number: 1 }
 const longest_part = 2
 
 pub fn read_name(tokens: [Token], context: Context) -> Name? {
-  claim if result is some(name) and 0 <= context.known_year() <= 9999 { name.is_near_a_date() }
+  claim if result is some(name) and 0 <= context.known_year <= 9999 { name.is_near_a_date() }
   claim result is none or could_be_one_name(tokens)
   claim result is none or tokens is not [.., :word("year" | "years")]
   claim result is none or is_finished(tokens)
@@ -186,4 +186,10 @@ pub proof fn a_name_has_no_lead(tokens: [Token], context: Context) {
   require read_name(tokens, context) is not none
 
   claim tokens is not [:word("from" | "the" | "this" | "current" | "next"), ..]
+}
+
+pub proof fn a_bare_part_has_no_year(tokens: [Token], context: Context) {
+  claim if is_bare_part(tokens) and read_name(tokens, context) is some(name) {
+    not name.has_written_year()
+  }
 }

@@ -38,6 +38,12 @@ pub proof fn ends_with_years_ignore_today(
   claim if read_ends(all, at, context) is some(:named(first, last)) and last.has_written_year() {
     read_ends(all, at, other) == :named(first, last)
   }
+
+  // The first end is only read near today before a bare part, which has no year.
+  near_today = context.for_first_end(all[..at], last_has_year: false)
+  if read_name(all[..at], near_today) is some(first) {
+    names.a_bare_part_has_no_year(all[at + 1..], near_today.for_last_end(first.block_year()?.name))
+  }
 }
 
 pub proof fn to_date_keeps_its_name(words: [Token], all: [Token], name: Name, context: Context) {

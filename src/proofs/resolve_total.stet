@@ -47,10 +47,7 @@ pub proof fn a_total_is_in_its_block(total: Total, end: Span, context: Context) 
   }
 
   claim if total_through(total, end, context) returns found {
-    resolve(:relative(current), Context {
-      ..context,
-      today: date_of(found.last_day()),
-    }) returns whole
+    resolve(:relative(current), Context(context.calendar, date_of(found.last_day()))) returns whole
       and found.first_day() == whole.first_day()
       and found.last_day() <= whole.last_day()
   }
