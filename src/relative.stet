@@ -39,17 +39,19 @@ pub spec fn Relative.heeds(self, tokens: [Token]) -> Bool {
   }
 }
 
+spec fn has_no_decimals(tokens: [Token]) -> Bool {
+  every token in tokens {
+    token is not :number(Number { may_be_decimals: true, .. }, _)
+  }
+}
+
 pub fn read_relative(tokens: [Token]) -> Relative? fails Problem {
   claim if fails { says_last(tokens) and tokens is [.., :word(_)] }
   claim if succeeds and result is some(found) { found.heeds(tokens) and tokens is [.., :word(_)] }
   claim if succeeds and result is not none { is_finished(tokens) }
 
   // No wording takes the digits after a decimal mark for its count.
-  claim if succeeds and result is not none {
-    every token in tokens {
-      token is not :number(Number { may_be_decimals: true, .. }, _)
-    }
-  }
+  claim if succeeds and result is not none { has_no_decimals(tokens) }
 
   words = skip_word(tokens, ["the"])
   if words is [:word(word)] and one_word(word) is some(found) { return found }
@@ -76,6 +78,9 @@ pub fn read_relative(tokens: [Token]) -> Relative? fails Problem {
 
 // Reads a phrase that counts back from today, such as "last quarter", "prior 3 months" or "TTM".
 pub fn read_count_back(words: [Token]) -> Blocks? fails Problem {
+  // A trailing count with an end is read here too, and not by `read_relative`.
+  claim if succeeds and result is not none { has_no_decimals(words) }
+
   match words {
     [:word("ttm" | "ltm")] => Blocks { count: 12, noun: :month }
 
@@ -95,6 +100,7 @@ pub fn read_count_back(words: [Token]) -> Blocks? fails Problem {
   }
 }
 
+// Whether these begin with a word that `read_count_back` knows.
 pub fn may_count_back(words: [Token]) -> Bool {
   words is [:word(lead), ..] and (means_last(lead) or lead is "trailing" | "ttm" | "ltm")
 }
