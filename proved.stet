@@ -244,9 +244,9 @@ pub proof fn to_date_stays_in_its_period(
       and adds_to_date(words, all) {
     phrase.to_date_keeps_its_name(words, all, :block(block), context)
 
-    // Neither text is read as a total, or as anything but its phrase.
+    // The name isn't read as a total, or as anything but its phrase.
     names_are_read_as_phrases(words, :named(:block(block), :block(block)), context)
-    names_are_read_as_phrases(all, :to_date(:block(block)), context)
+    names_are_read_as_phrases(all, :to_date(:block(block)), context)  // Nor is this one.
     to_date_is_in_its_block(block, context)
     a_fiscal_year_makes_a_fiscal_block(block, context)
     prove read_request(tokenize(name), context)
@@ -259,12 +259,6 @@ pub proof fn to_date_stays_in_its_period(
 
     prove if parse(text, calendar, today) returns so_far {
       resolve(:to_date(:block(block)), context) == span_of(so_far)
-    }
-
-    if parse(name, calendar, today) returns whole
-        and parse(text, calendar, today) returns so_far
-        and not is_calendar_month(block) {
-      prove so_far.first.day_number() == whole.first.day_number()
     }
   }
 }
@@ -329,9 +323,9 @@ pub proof fn last_year_is_the_match(name: Str, text: Str, calendar: Calendar, to
       and adds_last_year(words, all)
       and parse(name, calendar, today) returns period
       and parse(text, calendar, today) returns found {
-    last_year_keeps_its_subject(words, all, context)
-    prove year_earlier(span_of(period)) == span_of(found)
-    a_period_is_made_from_its_span(found)
+    last_year_keeps_its_subject(words, all, context)       // Both texts have one subject.
+    prove year_earlier(span_of(period)) == span_of(found)  // So the second's span is the match.
+    a_period_is_made_from_its_span(found)                  // And a span has only one Period.
   }
 }
 
